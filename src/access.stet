@@ -1,0 +1,45 @@
+// Who is calling, and which tables they may reach. A statement takes each table from one of these
+// functions, so a handler can only touch what its caller's type allows.
+
+import json { Json }
+import keys
+import sql { Row }
+import server/auth
+import server/http { Staff }
+import server/tables
+
+// ## Callers
+
+// In order of rank: each role may do all that the ones before it may.
+pub type Role = foreman | bookkeeper | owner
+pub Role is Json
+pub Role is Row
+
+pub type Owner = Staff<Text>
+
+// The first migration adds this account, whose token is a setting.
+const first_owner_id: Str = "1"
+
+pub fn sign_in(request: http.SignInRequest, owner_token: keys.Key) -> auth.SignIn<Text> {
+  proof = auth.verify_key("OWNER_TOKEN", request.bearer(), owner_token) catch e {
+    return auth.key_unavailable(e)
+  }
+
+  if proof is not none {
+    return auth.by_proof_lookup(proof, _ => :found(copy first_owner_id, Int(Role.owner)))
+  }
+
+  auth.by_hash(request.bearer(), hash => {
+    holder = Accounts.whole().find_by_token<TokenHolder>("token_hash", hash) else return :unknown
+    :found("{holder.id}", Int(holder.role))
+  })
+}
+
+data TokenHolder is Row { id: Int, role: Role }
+
+// ## Tables
+
+pub type Accounts {}
+Accounts is tables.Shared { name = "account" }
+
+pub fn accounts(_: Owner) -> sql.Writable<Accounts, sql.Everyone> { Accounts.rows() }
