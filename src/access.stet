@@ -18,7 +18,7 @@ pub Role is Row
 pub type Owner = Staff<Text>
 
 // The first migration adds this account, whose token is a setting.
-const first_owner_id: Str = "1"
+pub const first_owner_id = 1
 
 pub fn sign_in(request: http.SignInRequest, owner_token: keys.Key) -> auth.SignIn<Text> {
   proof = auth.verify_key("OWNER_TOKEN", request.bearer(), owner_token) catch e {
@@ -26,7 +26,7 @@ pub fn sign_in(request: http.SignInRequest, owner_token: keys.Key) -> auth.SignI
   }
 
   if proof is not none {
-    return auth.by_proof_lookup(proof, _ => :found(copy first_owner_id, Int(Role.owner)))
+    return auth.by_proof_lookup(proof, _ => :found("{first_owner_id}", Int(Role.owner)))
   }
 
   auth.by_hash(request.bearer(), hash => {

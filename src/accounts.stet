@@ -1,13 +1,23 @@
-// The owner adds the workshop's people.
+// The owner adds the workshop's people, and hands out their tokens.
+import error
 import json { Json }
 import sql { Row }
-import server/db { Tx }
+import server/auth
+import server/db { Page, Tx }
 import server/http { Created }
+import server/owned
 import server/row
 import server/verbs { Verbs }
 import ./access { Owner, Role }
 
-pub fn add_routes(edit router: http.Router<Text>) { router.change("POST /accounts", add_account) }
+pub fn add_routes(edit router: http.Router<Text>) {
+  router.change("POST /accounts", add_account)
+  router.read("GET /accounts", list_accounts)
+
+  // A token is never stored, so a retry can't be sent the same one. It gets a new one.
+  router.change("POST /accounts/:id/token", replace_token, key: :ignored)
+  router.change("DELETE /accounts/:id/token", revoke_token)
+}
 
 type Name = Text where 1 <= it.char_count() <= 100
 
@@ -22,4 +32,33 @@ fn add_account(owner: Owner, edit tx: Tx, new: NewAccount) -> Created<Added> {
       )
     )
   )
+}
+
+data Account is Json, Row { id: Int, name: Text, role: Role }
+
+fn list_accounts(owner: Owner, paging: owned.Wanted<100>) -> Page<Account> {
+  db.page<Account>(access.accounts(owner), "id", paging.page())
+}
+
+// The account's last token stops working.
+fn replace_token(owner: Owner, edit tx: Tx, id: Int) -> http.Response {
+  check_token_is_stored(id)
+  token = auth.new_token()
+  tx.must_change("update {access.accounts(owner)} set token_hash = {token.hash} where id = {id}")
+  http.json_with_token(201, "token", token)
+}
+
+// The account stays, since the books name it.
+fn revoke_token(owner: Owner, edit tx: Tx, id: Int) {
+  check_token_is_stored(id)
+  tx.must_change("update {access.accounts(owner)} set token_hash = null where id = {id}")
+}
+
+fn check_token_is_stored(id: Int) {
+  if id == access.first_owner_id {
+    fail error.conflict(
+      "This account's token is the setting OWNER_TOKEN.",
+      code: "token_is_setting",
+    )
+  }
 }

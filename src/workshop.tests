@@ -1,9 +1,11 @@
 // Helpers for the scenes, which run the real server beside an empty database. Their clock starts on
 // 2027-03-01.
+import json
 import keys { FakeKeys }
 import server/db { Schema }
 import server/scenarios { TestClient, as_user }
 import server/test_db
+import ./access { Role }
 import ./database
 import ./main
 
@@ -21,3 +23,9 @@ pub fn with_token(name: Str, token: Str) -> TestClient {
 }
 
 pub fn owner() -> TestClient { with_token("owner", owner_token) }
+
+pub fn hire(name: Str, role: Role) -> TestClient {
+  body = json.object().put("name", name).put("role", role).finish()
+  id = owner().post("/accounts", body).int_at("id")
+  with_token(name, owner().post("/accounts/{id}/token", "").text_at("token"))
+}
