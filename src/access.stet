@@ -5,7 +5,8 @@ import json { Json }
 import keys
 import sql { Row }
 import server/auth
-import server/http { Staff }
+import server/http { SignedIn, Staff }
+import server/row_ids
 import server/tables
 
 // ## Callers
@@ -15,6 +16,7 @@ pub type Role = foreman | bookkeeper | owner
 pub Role is Json
 pub Role is Row
 
+pub type Worker = SignedIn<Text>  // in any role
 pub type Owner = Staff<Text>
 
 // The first migration adds this account, whose token is a setting.
@@ -43,3 +45,23 @@ pub type Accounts {}
 Accounts is tables.Shared { name = "account" }
 
 pub fn accounts(_: Owner) -> sql.Writable<Accounts, sql.Everyone> { Accounts.rows() }
+
+pub type Designs {}
+Designs is tables.Shared { name = "design" }
+
+pub Designs is row_ids.Table {
+  Key = Int
+  fn column() -> row_ids.Column { Designs.whole().ids_in("id") }
+}
+
+pub fn designs() -> sql.Rows<Designs> { Designs.rows().read_only() }
+pub fn designs_to_change(_: Owner) -> sql.Writable<Designs, sql.Everyone> { Designs.rows() }
+
+pub type DesignStages {}
+DesignStages is tables.Shared { name = "design_stage" }
+
+pub fn design_stages() -> sql.Rows<DesignStages> { DesignStages.rows().read_only() }
+
+pub fn design_stages_to_change(_: Owner) -> sql.Writable<DesignStages, sql.Everyone> {
+  DesignStages.rows()
+}

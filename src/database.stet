@@ -21,5 +21,17 @@ pub Migrations is db.Schema {
         insert into account (name, role) values ('owner', 'owner')
         """,
     ),
+    db.step(
+      "create_design",
+      """
+        create type stage as enum ('pressing', 'first_firing', 'painting', 'second_firing');
+        create table design (id bigserial primary key, name text not null unique);
+        create table design_stage (
+          design_id bigint not null references design,
+          stage stage not null,
+          allowance_percent numeric(5, 2) not null check (allowance_percent between 0 and 100),
+          primary key (design_id, stage))
+        """,
+    ),
   ]
 }

@@ -8,6 +8,7 @@ import server/test_db
 import ./access { Role }
 import ./database
 import ./main
+import ./stages { Stage, Step }
 
 const owner_token: Str = "the owner's token for tests"
 
@@ -28,4 +29,11 @@ pub fn hire(name: Str, role: Role) -> TestClient {
   body = json.object().put("name", name).put("role", role).finish()
   id = owner().post("/accounts", body).int_at("id")
   with_token(name, owner().post("/accounts/{id}/token", "").text_at("token"))
+}
+
+// Adds a design that allows 5% breakage at each of its stages, and returns its path.
+pub fn add_design(name: Str = "Albarrada", route: [Stage] = Stage.all) -> Text {
+  steps = route.map(stage => Step { stage, allowance_percent: 5 })
+  body = json.object().put("name", name).put("stages", steps).finish()
+  "/designs/{owner().post("/designs", body).int_at("id")}"
 }

@@ -1,0 +1,79 @@
+// The workshop's designs, each with its route through the stages.
+import error
+import json { Json }
+import sql { Row }
+import server/db { Page, Tx }
+import server/http { Created }
+import server/owned
+import server/row_ids { Id }
+import server/verbs { Verbs }
+import ./access { Designs, Owner, Worker }
+import ./stages { Allowance, Route, Stage, Step }
+
+pub fn add_routes(edit router: http.Router<Text>) {
+  router.change("POST /designs", add_design)
+  router.query("GET /designs", list_designs)
+  router.query("GET /designs/:id", show_design)
+  router.change("PUT /designs/:id/stages/:stage", set_allowance)
+}
+
+pub data Design is Json { id: Id<Designs>, name: Text, stages: Route }
+
+// Fails with 404 if there's no such design.
+pub fn find(edit tx: Tx, id: Int) -> Design {
+  named = error.found(tx.find<Named>(access.designs(), id))
+  with_routes(edit tx, [named])[0]
+}
+
+data Named is Row { id: Id<Designs>, name: Text }
+data StoredStep is Row { design_id: Int, step: Step }
+
+fn with_routes(edit tx: Tx, designs: [Named]) -> List<Design> {
+  ids = designs.map(design => design.id.value)
+  var steps = Map<Int, List<Step>>()
+  for stored in tx.all<StoredStep>(
+    "select * from {access.design_stages()} where design_id = any({ids}) order by stage"
+  ) {
+    steps.get_or_insert(stored.design_id, []).push(stored.step)
+  }
+
+  designs.map(design => Design {
+    id: design.id,
+    name: design.name,
+    stages: steps.get(design.id.value) else panic("a design is saved with its stages"),
+  })
+}
+
+type Name = Text where 1 <= it.char_count() <= 100
+data NewDesign is Json { name: Name, stages: Route }
+
+fn add_design(owner: Owner, edit tx: Tx, new: NewDesign) -> Created<Design> {
+  added = tx.execute_one<Named>("""
+    insert into {access.designs_to_change(owner)} (name) values ({new.name})
+    on conflict (name) do nothing returning *
+    """)
+    else fail error.conflict("Another design has that name.", code: "name_taken")
+
+  for step in new.stages {
+    tx.insert(access.design_stages_to_change(owner), StoredStep { design_id: added.id.value, step })
+  }
+
+  Created(Design { id: added.id, name: added.name, stages: new.stages })
+}
+
+fn list_designs(_: Worker, edit tx: Tx, paging: owned.Wanted<100>) -> Page<Design> {
+  page = tx.page<Named>(access.designs(), "id", paging.page())
+  Page { items: with_routes(edit tx, page.items), next: page.next }
+}
+
+fn show_design(_: Worker, edit tx: Tx, id: Int) -> Design { find(edit tx, id) }
+
+data NewAllowance is Json { allowance_percent: Allowance }
+
+fn set_allowance(owner: Owner, edit tx: Tx, id: Int, stage: Stage, new: NewAllowance) -> Design {
+  tx.must_change("""
+    update {access.design_stages_to_change(owner)} set allowance_percent = {new.allowance_percent}
+    where design_id = {id} and stage = {stage}
+    """)
+  find(edit tx, id)
+}
