@@ -1,0 +1,140 @@
+// Shares one cost among a stage's tiles, by the weighted-average method.
+import json { Json }
+import sql { Row }
+import ./stages { Allowance }
+import ./tiles { Batch, EquivalentTiles, Outcome }
+
+pub type Euros = Decimal(2) where it >= 0
+
+// A tile bears a cost either whole, however far along it is, or in step with the work done on it.
+pub type Basis = whole_tiles | work_done
+
+// Where a cost ended up.
+pub data Shares is Json, Row {
+  passed_on: Euros = 0,
+  unfinished: Euros = 0,
+  unusual_loss: Euros = 0,
+
+  // These two are already part of `passed_on` and `unfinished`.
+  ordinary_breakage: Euros = 0,
+  repainting: Euros = 0,
+}
+
+// The equivalent finished tiles that bear a cost, in hundredths.
+data Weights {
+  passed_on: Size,
+  unfinished: Size,
+  broken: Size,
+  repainted: Size,
+  repainted_for_next: Size,
+}
+
+fn weights(outcome: Outcome, basis: Basis) -> Weights {
+  match basis {
+    // Repainting is more work, but not more tiles.
+    :whole_tiles => Weights {
+      passed_on: outcome.passed_on * 100,
+      unfinished: outcome.unfinished.tiles * 100,
+      broken: outcome.broken.tiles * 100,
+      repainted: 0,
+      repainted_for_next: 0,
+    }
+    // If every tile broke, the repainting was lost with them.
+    :work_done => Weights {
+      passed_on: outcome.passed_on * 100,
+      unfinished: outcome.unfinished.work,
+      broken: outcome.broken.work,
+      repainted: if outcome.has_sound_tiles() { outcome.repainted.work } else { 0 },
+      repainted_for_next: outcome.repainted_for_next.work,
+    }
+  }
+}
+
+fn Weights.total(self) -> Size {
+  @passed_on + @unfinished + @broken + @repainted + @repainted_for_next
+}
+
+pub fn equivalent_tiles(outcome: Outcome, basis: Basis) -> EquivalentTiles {
+  EquivalentTiles.units(weights(outcome, basis).total())
+}
+
+pub fn share(cost: Euros, outcome: Outcome, basis: Basis, allowance: Allowance) -> Shares {
+  claim result.passed_on + result.unfinished + result.unusual_loss == cost
+
+  // Breakage within the allowance is never written off, and nor is work that wasn't done.
+  claim if outcome.ordinary_breakage(allowance) == outcome.broken.tiles { result.unusual_loss == 0 }
+  claim if basis is :work_done and outcome.broken.work == 0 {
+    result.unusual_loss == 0 and result.ordinary_breakage == 0
+  }
+
+  // Cost only moves on with tiles, and an empty stage keeps only what no tile could bear.
+  claim if outcome.passed_on == 0 and outcome.repainted_for_next.work == 0 { result.passed_on == 0 }
+  claim if outcome.unfinished.tiles == 0 and outcome.passed_on > 0 { result.unfinished == 0 }
+
+  // Without repainting, the broken tiles bear their equivalent tiles' share to within a cent. Of
+  // that, the tiles beyond the allowance bear theirs. With no breakage, so does what's passed on.
+  spec passed = outcome.passed_on * 100
+  spec everything = passed + borne(outcome.unfinished, basis) + borne(outcome.broken, basis)
+  spec breakage = result.ordinary_breakage.units + result.unusual_loss.units
+  claim if everything > 0 and outcome.repainted.work == 0 and outcome.repainted_for_next.work == 0 {
+    is_share(breakage, cost.units, borne(outcome.broken, basis), everything)
+      and (outcome.broken.tiles > 0
+        or is_share(result.passed_on.units, cost.units, passed, everything))
+  }
+
+  claim if outcome.broken.tiles > 0 {
+    is_share(
+      result.ordinary_breakage.units,
+      breakage,
+      outcome.ordinary_breakage(allowance),
+      outcome.broken.tiles,
+    )
+  }
+
+  by = weights(outcome, basis)
+  if by.total() == 0 { return Shares { unfinished: cost } }
+  [passed_on, unfinished, broken, repainted, repainted_for_next] = cost.split_by_weights([
+    by.passed_on,
+    by.unfinished,
+    by.broken,
+    by.repainted,
+    by.repainted_for_next,
+  ]) else never
+
+  ordinary_tiles = outcome.ordinary_breakage(allowance)
+  (ordinary, unusual_loss) = split(broken, ordinary_tiles, outcome.broken.tiles - ordinary_tiles)
+
+  // The sound tiles pay for ordinary breakage and repainting, by how far each has come.
+  (to_passed_on, to_unfinished) =
+    split(ordinary + repainted, outcome.passed_on * 100, outcome.unfinished.work)
+
+  Shares {
+    passed_on: passed_on + to_passed_on + repainted_for_next,
+    unfinished: unfinished + to_unfinished,
+    unusual_loss,
+    ordinary_breakage: ordinary,
+    repainting: repainted + repainted_for_next,
+  }
+}
+
+spec fn borne(batch: Batch, basis: Basis) -> Int {
+  if basis is :whole_tiles { batch.tiles * 100 } else { batch.work }
+}
+
+// Whether `cents` is less than a cent away from `part / whole` of `of`.
+spec fn is_share(cents: Int, of: Int, part: Int, whole: Int) -> Bool {
+  (cents - 1) * whole < of * part < (cents + 1) * whole
+}
+
+// Splits an amount in two, to the nearest cent. If neither part has any weight, it's the second's.
+fn split(amount: Euros, first: Size, second: Size) -> (Euros, Euros) {
+  claim result.0 + result.1 == amount
+  claim if first == 0 { result.0 == 0 } else if second == 0 { result.1 == 0 }
+  claim if first + second > 0 {
+    is_share(result.0.units, amount.units, first, first + second)
+  }
+
+  if first == 0 { return (0, amount) }
+  part = amount.mul_div(first, first + second, :half_up) else never
+  (part, amount - part)
+}
