@@ -1,0 +1,217 @@
+// Carries a design's costs from stage to stage for one month. Each cost keeps the name of the stage
+// that spent it, so a report can show what a broken or a finished tile is made of.
+import json { Json }
+import sql { Row }
+import ./shares { Basis, Euros, Shares }
+import ./stages { Stage, Step }
+import ./tiles { EquivalentTiles, Outcome }
+
+pub type Kind = materials | wages
+pub Kind is Json
+pub Kind is Row
+
+pub data Source is Json, Row { spent_in: Stage, kind: Kind }
+pub data Cost { source: Source, amount: Euros }
+
+// All that's known of one stage's month. `opening` is the value of its unfinished work at the
+// start.
+pub data StageMonth {
+  step: Step,
+  outcome: Outcome,
+  opening: List<Cost> = [],
+  materials: Euros = 0,
+  wages: Euros = 0,
+}
+
+// What one stage did with the costs from one source. `added` was spent there, or came with tiles.
+pub data Line is Row {
+  source: Source,
+  equivalent_tiles: EquivalentTiles,
+  opening: Euros,
+  added: Euros,
+  shares: Shares,
+}
+
+pub data Balance is Json, Row {
+  opening: Euros = 0,
+  new_costs: Euros = 0,
+  finished_goods: Euros = 0,
+  unfinished_work: Euros = 0,
+  unusual_loss: Euros = 0,
+}
+
+// `lines` has a list for each stage.
+pub data Valuation { balance: Balance, lines: List<List<Line>> }
+
+// `route` has the design's stages, in order.
+pub fn value(route: [StageMonth]) -> Valuation {
+  spec sums = result.balance
+  claim sums.opening + sums.new_costs
+    == sums.finished_goods + sums.unfinished_work + sums.unusual_loss
+
+  // No figure is a plug: each is the total of what went in, or of the lines that came out.
+  claim sums.opening.units == route.sum(month => cents(month.opening))
+  claim sums.new_costs.units == route.sum(month => month.materials.units + month.wages.units)
+  claim sums.unfinished_work.units == result.lines.sum(lines => cents_unfinished(lines))
+  claim sums.unusual_loss.units == result.lines.sum(lines => cents_lost(lines))
+  claim if result.lines.last() is some(last) { sums.finished_goods.units == cents_passed_on(last) }
+
+  claim result.lines == carry(route)
+
+  lines = carry(route)
+  Valuation {
+    balance: Balance {
+      opening: route.sum(month => total(month.opening)),
+      new_costs: route.sum(month => month.materials + month.wages),
+      finished_goods: total(leaving(lines)),
+      unfinished_work: lines.sum(stage => stage.sum(line => line.shares.unfinished)),
+      unusual_loss: lines.sum(stage => stage.sum(line => line.shares.unusual_loss)),
+    },
+    lines,
+  }
+}
+
+fn total(costs: [Cost]) -> Euros {
+  claim result.units == cents(costs)
+
+  costs.sum(cost => cost.amount)
+}
+
+// A stage's lines depend on nothing but its own month and the stages before it.
+fn carry(route: [StageMonth]) -> List<List<Line>> {
+  claim result.size == route.size
+  claim every at in 0..route.size { result[at] == value_stage(route[at], leaving(result[..at])) }
+  claim cents_in(route) == cents_out(result)
+
+  var lines = List<List<Line>>()
+  for done, month in route {
+    invariant lines.size == done and cents_in(route[..done]) == cents_out(lines)
+    invariant every at in 0..done { lines[at] == value_stage(route[at], leaving(lines[..at])) }
+
+    lines.push(value_stage(month, leaving(lines)))
+  }
+
+  lines
+}
+
+// Returns what the last of these stages passes on.
+fn leaving(stages: [List<Line>]) -> List<Cost> {
+  claim cents(result) == cents_leaving(stages)
+
+  last = stages.last() else return []
+  last.map(line => Cost { source: line.source, amount: line.shares.passed_on })
+}
+
+// Returns the `opening` of the stage's next month.
+pub fn carried_forward(lines: [Line]) -> List<Cost> {
+  claim cents(result) == cents_unfinished(lines)
+
+  lines.map(line => Cost { source: line.source, amount: line.shares.unfinished })
+}
+
+fn value_stage(month: StageMonth, received: [Cost]) -> List<Line> {
+  claim cents_passed_on(result) + cents_unfinished(result) + cents_lost(result)
+    == cents(month.opening) + cents(received) + month.materials.units + month.wages.units
+
+  pools = pool(month, received)
+  var lines = List<Line>()
+  for done, Pool { source, opening, added } in pools {
+    invariant cents_passed_on(lines) + cents_unfinished(lines) + cents_lost(lines)
+      == cents_pooled(pools[..done])
+
+    basis = basis_of(source, month.step.stage)
+    lines.push(Line {
+      source,
+      equivalent_tiles: shares.equivalent_tiles(month.outcome, basis),
+      opening,
+      added,
+      shares: shares.share(opening + added, month.outcome, basis, month.step.allowance_percent),
+    })
+  }
+
+  lines
+}
+
+data Pool { source: Source, opening: Euros = 0, added: Euros = 0 }
+
+// Puts together the costs that have the same source.
+fn pool(month: StageMonth, received: [Cost]) -> List<Pool> {
+  claim cents_pooled(result)
+    == cents(month.opening) + cents(received) + month.materials.units + month.wages.units
+
+  var pools = received.map(cost => Pool { source: cost.source, added: cost.amount })
+  spent_in = month.step.stage
+  pools.push(Pool { source: Source { spent_in, kind: :materials }, added: month.materials })
+  pools.push(Pool { source: Source { spent_in, kind: :wages }, added: month.wages })
+
+  spec added = cents_pooled(pools)
+  for done, cost in month.opening {
+    invariant cents_pooled(pools) == added + cents(month.opening[..done])
+
+    match pools.find_where(pool => pool.source == cost.source) {
+      some(at) => pools[at].opening += cost.amount
+      none => pools.push(Pool { source: cost.source, opening: cost.amount })
+    }
+  }
+
+  pools
+}
+
+// Every tile in a stage has had all of the earlier stages' work.
+fn basis_of(source: Source, stage: Stage) -> Basis {
+  if source.spent_in != stage { return :whole_tiles }
+  if source.kind is :materials and stage.has_materials_from_start {
+    :whole_tiles
+  } else {
+    :work_done
+  }
+}
+
+// ## What the claims mean
+
+spec fn cents(costs: [Cost]) -> Int { costs.sum(cost => cost.amount.units) }
+
+spec fn cents_pooled(pools: [Pool]) -> Int {
+  pools.sum(pool => pool.opening.units + pool.added.units)
+}
+
+spec fn cents_passed_on(lines: [Line]) -> Int { lines.sum(line => line.shares.passed_on.units) }
+spec fn cents_unfinished(lines: [Line]) -> Int { lines.sum(line => line.shares.unfinished.units) }
+spec fn cents_lost(lines: [Line]) -> Int { lines.sum(line => line.shares.unusual_loss.units) }
+
+spec fn cents_leaving(stages: [List<Line>]) -> Int {
+  if stages.last() is some(last) { cents_passed_on(last) } else { 0 }
+}
+
+spec fn cents_in(route: [StageMonth]) -> Int {
+  route.sum(month => cents(month.opening))
+    + route.sum(month => month.materials.units + month.wages.units)
+}
+
+spec fn cents_out(stages: [List<Line>]) -> Int {
+  cents_leaving(stages)
+    + stages.sum(lines => cents_unfinished(lines))
+    + stages.sum(lines => cents_lost(lines))
+}
+
+// Nothing that's done or spent in later stages changes the lines of the first `reached`. So it's no
+// part of the value of a tile that broke there.
+pub proof fn later_stages_are_ignored(a: [StageMonth], b: [StageMonth], reached: Size) {
+  require reached <= a.size, reached <= b.size, a[..reached] == b[..reached]
+  claim if value(a) returns of_a and value(b) returns of_b {
+    of_a.lines[..reached] == of_b.lines[..reached]
+  }
+
+  if value(a) returns of_a and value(b) returns of_b {
+    agree_up_to(a, of_a.lines, of_b.lines, reached)
+  }
+}
+
+proof fn agree_up_to(route: [StageMonth], a: [List<Line>], b: [List<Line>], reached: Size) {
+  require reached <= route.size, reached <= a.size, reached <= b.size
+  require every at in 0..reached { a[at] == value_stage(route[at], leaving(a[..at])) }
+  require every at in 0..reached { b[at] == value_stage(route[at], leaving(b[..at])) }
+  claim a[..reached] == b[..reached]
+
+  if reached > 0 { agree_up_to(route, a, b, reached - 1) }
+}
