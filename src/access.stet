@@ -39,6 +39,10 @@ pub fn sign_in(request: http.SignInRequest, owner_token: keys.Key) -> auth.SignI
 
 data TokenHolder is Row { id: Int, role: Role }
 
+pub fn account_id(worker: Worker) -> Int {
+  worker.id.to_int() else panic("sign_in gives an account's id")
+}
+
 // ## Tables
 
 pub type Accounts {}
@@ -65,3 +69,16 @@ pub fn design_stages() -> sql.Rows<DesignStages> { DesignStages.rows().read_only
 pub fn design_stages_to_change(_: Owner) -> sql.Writable<DesignStages, sql.Everyone> {
   DesignStages.rows()
 }
+
+pub type Entries {}
+Entries is tables.Shared { name = "entry" }
+
+pub Entries is row_ids.Table {
+  Key = Int
+  fn column() -> row_ids.Column { Entries.whole().ids_in("id") }
+}
+
+pub fn entries() -> sql.Writable<Entries, sql.Everyone> { Entries.rows() }
+
+// The entries that count.
+pub fn standing_entries() -> sql.Rows<Entries> { entries().where("voided_by is null").read_only() }

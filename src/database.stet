@@ -33,5 +33,26 @@ pub Migrations is db.Schema {
           primary key (design_id, stage))
         """,
     ),
+    db.step(
+      "create_entry",
+      """
+        create table entry (
+          id bigserial primary key,
+          design_id bigint not null,
+          kind text not null,
+          day date not null,
+          stage stage not null,
+          to_stage stage check (to_stage > stage),
+          tiles bigint not null check (tiles >= 0),
+          percent_done integer check (percent_done between 0 and 100),
+          note text,
+          recorded_by bigint not null references account,
+          voided_by bigint references account,
+          foreign key (design_id, stage) references design_stage,
+          foreign key (design_id, to_stage) references design_stage);
+        create index entry_by_design on entry (design_id, id);
+        create index entry_by_day on entry (day)
+        """,
+    ),
   ]
 }

@@ -19,6 +19,16 @@ pub fn add_routes(edit router: http.Router<Text>) {
 
 pub data Design is Json { id: Id<Designs>, name: Text, stages: Route }
 
+pub fn Design.check_has(self, stage: Stage) {
+  if not @stages.any(step => step.stage == stage) {
+    fail error.bad_request("This design has no {stage}.", code: "no_such_stage")
+  }
+}
+
+pub fn Design.stage_after(self, stage: Stage) -> Stage? {
+  @stages.first_where(step => Int(step.stage) > Int(stage))?.stage
+}
+
 // Fails with 404 if there's no such design.
 pub fn find(edit tx: Tx, id: Int) -> Design {
   named = error.found(tx.find<Named>(access.designs(), id))

@@ -6,7 +6,7 @@ with scenarios, Keys, keys.KeyChecks = server_keys()
 
 test "each design keeps its own stages, in order" {
   with_server(() => {
-    painted = workshop.add_design("Albarrada")
+    painted = workshop.add_design("Albarrada").path
     _ = workshop.add_design("Terracotta", [:pressing, :first_firing])
 
     rui = hire("Rui", :foreman)
@@ -37,7 +37,8 @@ test "a design needs a name of its own and a route that goes forward" {
 
 test "only an owner adds a design or changes an allowance" {
   with_server(() => {
-    (design, ines) = (workshop.add_design("Terracotta", [:pressing]), hire("Inês", :bookkeeper))
+    (design, ines) =
+      (workshop.add_design("Terracotta", [:pressing]).path, hire("Inês", :bookkeeper))
     body = `{"allowance_percent":2.5}`
     expect ines.post("/designs", "").status() == 403
     expect ines.put("{design}/stages/pressing", body).status() == 403

@@ -3,7 +3,7 @@
 import json
 import keys { FakeKeys }
 import server/db { Schema }
-import server/scenarios { TestClient, as_user }
+import server/scenarios { Reply, TestClient, as_user }
 import server/test_db
 import ./access { Role }
 import ./database
@@ -31,9 +31,36 @@ pub fn hire(name: Str, role: Role) -> TestClient {
   with_token(name, owner().post("/accounts/{id}/token", "").text_at("token"))
 }
 
-// Adds a design that allows 5% breakage at each of its stages, and returns its path.
-pub fn add_design(name: Str = "Albarrada", route: [Stage] = Stage.all) -> Text {
+// One design's routes, and who calls them.
+pub data Book { path: Text, client: TestClient }
+
+// Adds a design that allows 5% breakage at each of its stages.
+pub fn add_design(name: Str = "Albarrada", route: [Stage] = Stage.all) -> Book {
   steps = route.map(stage => Step { stage, allowance_percent: 5 })
   body = json.object().put("name", name).put("stages", steps).finish()
-  "/designs/{owner().post("/designs", body).int_at("id")}"
+  Book { path: "/designs/{owner().post("/designs", body).int_at("id")}", client: owner() }
+}
+
+pub fn Book.kept_by(self, client: TestClient) -> Book { Book { path: @path, client } }
+pub fn Book.get(self, rest: Str) -> Reply { @client.get("{@path}{rest}") }
+
+pub fn Book.start(self, day: Str, tiles: Int) -> Reply {
+  @client.post("{@path}/starts", json.object().put("day", day).put("tiles", tiles).finish())
+}
+
+pub fn Book.transfer(self, day: Str, stage: Stage, tiles: Int) -> Reply {
+  @client.post("{@path}/transfers", at(day, stage).put("tiles", tiles).finish())
+}
+
+pub fn Book.breakage(self, day: Str, stage: Stage, tiles: Int, percent: Int = 100) -> Reply {
+  body = at(day, stage).put("tiles", tiles).put("percent_done", percent).finish()
+  @client.post("{@path}/breakages", body)
+}
+
+fn at(day: Str, stage: Stage) -> json.Writer { json.object().put("day", day).put("stage", stage) }
+
+// Expects a write to have been saved, and returns its id.
+pub fn saved(reply: Reply) -> Int {
+  expect reply.status() == 201
+  reply.int_at("id")
 }
