@@ -54,5 +54,6 @@ pub Migrations is db.Schema {
         create index entry_by_day on entry (day)
         """,
     ),
+    db.step("add_piles", "alter table entry add column piles jsonb"),
   ]
 }

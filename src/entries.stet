@@ -19,6 +19,8 @@ pub fn add_routes(edit router: http.Router<Text>) {
   router.change("POST /designs/:id/starts", record_start)
   router.change("POST /designs/:id/transfers", record_transfer)
   router.change("POST /designs/:id/breakages", record_breakage)
+  router.change("POST /designs/:id/repaintings", record_repainting)
+  router.change("POST /designs/:id/counts", record_count)
   router.query("GET /designs/:id/entries", list_entries)
   router.change("DELETE /entries/:id", void_entry)
 }
@@ -27,11 +29,13 @@ pub type Tiles = Int where 1 <= it <= 100_000_000
 type Percent = Int where 0 <= it <= 100
 pub type Note = Text where it.char_count() <= 500
 
-type Kind = start | transfer | breakage
+pub data Pile is Json { tiles: Tiles, percent_done: Percent }
+
+type Kind = start | transfer | breakage | repainting | count
 Kind is Json
 Kind is Row
 
-data NewEntry is Row {
+data NewEntry {
   kind: Kind,
   day: Day,
   stage: Stage,
@@ -39,6 +43,7 @@ data NewEntry is Row {
   note: Text?,
   to_stage: Stage? = none,  // A transfer that has none is to finished goods.
   percent_done: Int? = none,
+  piles: json.AsText<List<Pile>>? = none,
 }
 
 data Entry is Json, Row {
@@ -50,6 +55,7 @@ data Entry is Json, Row {
   to_stage: Stage?,
   tiles: Int,
   percent_done: Int?,
+  piles: json.AsText<List<Pile>>?,
   note: Text?,
   recorded_by: Int,
   voided_by: Int?,
@@ -82,14 +88,42 @@ fn record_breakage(worker: Worker, edit tx: Tx, id: Int, sent: Breakage) -> Crea
   record(edit tx, worker, design, new)
 }
 
+// `stage` is where the tiles are, and they stay on its books while they're repainted.
+// `percent_done` is how much of their painting was done over.
+data Repainting is Json { day: Day, stage: Stage, tiles: Tiles, percent_done: Percent, note: Note? }
+
+fn record_repainting(worker: Worker, edit tx: Tx, id: Int, sent: Repainting) -> Created<Entry> {
+  design = designs.find(edit tx, id)
+  Repainting { day, stage, tiles, percent_done, note } = sent
+  design.check_has(:painting)
+  if Int(stage) < Int(Stage.painting) {
+    fail error.bad_request("Tiles in {stage} haven't been painted.", code: "not_painted")
+  }
+
+  new = NewEntry { kind: :repainting, day, stage, tiles, note, percent_done }
+  record(edit tx, worker, design, new)
+}
+
+// All of the design's piles in that stage, at the end of the day. It needn't agree with the other
+// entries yet, since a count is how a foreman finds that some are missing.
+data Count is Json { day: Day, stage: Stage, piles: List<Pile>, note: Note? }
+
+fn record_count(worker: Worker, edit tx: Tx, id: Int, sent: Count) -> Created<Entry> {
+  design = designs.find(edit tx, id)
+  Count { day, stage, piles, note } = sent
+  tiles = piles.sum(pile => pile.tiles)
+  new = NewEntry { kind: :count, day, stage, tiles, note, piles: json.AsText(piles) }
+  record(edit tx, worker, design, new)
+}
+
 fn record(edit tx: Tx, worker: Worker, design: Design, new: NewEntry) -> Created<Entry> {
   design.check_has(new.stage)
   calendar.check_is_open(new.day)
   entry = row.required(tx.execute_one<Entry>("""
     insert into {access.entries()}
-      (design_id, kind, day, stage, to_stage, tiles, percent_done, note, recorded_by)
+      (design_id, kind, day, stage, to_stage, tiles, percent_done, piles, note, recorded_by)
     values ({design.id}, {new.kind}, {new.day}, {new.stage}, {new.to_stage}, {new.tiles},
-      {new.percent_done}, {new.note}, {access.account_id(worker)})
+      {new.percent_done}, {new.piles}, {new.note}, {access.account_id(worker)})
     returning *
     """))
 

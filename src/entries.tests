@@ -76,3 +76,42 @@ test "a retry doesn't record twice, even if a reply is lost" {
     expect book.get("/entries").int_at("items.size") == 1
   })
 }
+
+test "only painted tiles that the stage had that day can be repainted" {
+  with_server(() => {
+    book = add_design("Bisque bought in", [:painting, :second_firing])
+    _ = saved(book.start("2027-01-10", 100))
+    transfer = saved(book.transfer("2027-01-11", :painting, 60))
+    expect book.repaint("2027-01-10", :second_firing, 1).text_at("code") == "too_few_tiles"
+    expect book.repaint("2027-01-12", :painting, 41).text_at("code") == "too_few_tiles"
+
+    // They may leave on the same day, and may be repainted twice.
+    for _ in 0..2 { _ = saved(book.repaint("2027-01-11", :painting, 100)) }
+    _ = saved(book.repaint("2027-01-12", :second_firing, 60))
+    expect owner().delete("/entries/{transfer}").text_at("code") == "too_few_tiles"
+
+    expect add_design().repaint("2027-01-12", :first_firing, 1).text_at("code") == "not_painted"
+    plain = add_design("Plain", [:second_firing])
+    expect plain.repaint("2027-01-12", :second_firing, 1).text_at("code") == "no_such_stage"
+  })
+}
+
+test "a count keeps its piles, and neither it nor a repainting moves tiles" {
+  with_server(() => {
+    book = add_design("Bisque bought in", [:painting, :second_firing])
+    _ = saved(book.start("2027-01-10", 100))
+    _ = saved(book.transfer("2027-01-11", :painting, 60))
+    _ = saved(book.breakage("2027-01-12", :second_firing, 4))
+    _ = saved(book.repaint("2027-01-12", :second_firing, 10))
+
+    counted = book.count("2027-01-31", :painting, [(30, 50), (8, 0)])
+    expect counted.int_at("tiles") == 38
+    expect counted.json_at("piles")
+      == `[{"tiles":30,"percent_done":50},{"tiles":8,"percent_done":0}]`
+
+    shown = book.get("/stock")
+    expect shown.int_at("stages.0.on_hand") == 40
+    expect shown.json_at("stages.1")
+      == `{"stage":"second_firing","received":60,"passed_on":0,"broken":4,"on_hand":56}`
+  })
+}

@@ -13,11 +13,13 @@ import ./accounts
 import ./database
 import ./designs
 import ./entries
+import ./stock
 
 fn add_routes(edit router: http.Router<Text>) {
   accounts.add_routes(edit router)
   designs.add_routes(edit router)
   entries.add_routes(edit router)
+  stock.add_routes(edit router)
   router.health("/healthz", () => true)
 }
 

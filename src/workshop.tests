@@ -7,6 +7,7 @@ import server/scenarios { Reply, TestClient, as_user }
 import server/test_db
 import ./access { Role }
 import ./database
+import ./entries { Pile }
 import ./main
 import ./stages { Stage, Step }
 
@@ -55,6 +56,17 @@ pub fn Book.transfer(self, day: Str, stage: Stage, tiles: Int) -> Reply {
 pub fn Book.breakage(self, day: Str, stage: Stage, tiles: Int, percent: Int = 100) -> Reply {
   body = at(day, stage).put("tiles", tiles).put("percent_done", percent).finish()
   @client.post("{@path}/breakages", body)
+}
+
+pub fn Book.repaint(self, day: Str, stage: Stage, tiles: Int, percent: Int = 100) -> Reply {
+  body = at(day, stage).put("tiles", tiles).put("percent_done", percent).finish()
+  @client.post("{@path}/repaintings", body)
+}
+
+// Each pile is its tiles, and their percentage done.
+pub fn Book.count(self, day: Str, stage: Stage, piles: [(Int, Int)]) -> Reply {
+  sent = piles.map(((tiles, percent_done)) => Pile { tiles, percent_done })
+  @client.post("{@path}/counts", at(day, stage).put("piles", sent).finish())
 }
 
 fn at(day: Str, stage: Stage) -> json.Writer { json.object().put("day", day).put("stage", stage) }
