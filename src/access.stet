@@ -8,6 +8,7 @@ import server/auth
 import server/http { SignedIn, Staff }
 import server/row_ids
 import server/tables
+import server/verbs
 
 // ## Callers
 
@@ -16,7 +17,11 @@ pub type Role = foreman | bookkeeper | owner
 pub Role is Json
 pub Role is Row
 
+const bookkeeper_rank = 1
+expect bookkeeper_rank == Int(Role.bookkeeper)
+
 pub type Worker = SignedIn<Text>  // in any role
+pub type Bookkeeper = verbs.HasRole<Text, bookkeeper_rank>
 pub type Owner = Staff<Text>
 
 // The first migration adds this account, whose token is a setting.
@@ -82,3 +87,16 @@ pub fn entries() -> sql.Writable<Entries, sql.Everyone> { Entries.rows() }
 
 // The entries that count.
 pub fn standing_entries() -> sql.Rows<Entries> { entries().where("voided_by is null").read_only() }
+
+// ## Tables with money in them
+// Each function here takes a Bookkeeper or an Owner, so a foreman's route can't reach them.
+
+pub type Costs {}
+Costs is tables.Shared { name = "cost" }
+
+pub Costs is row_ids.Table {
+  Key = Int
+  fn column() -> row_ids.Column { Costs.whole().ids_in("id") }
+}
+
+pub fn costs(_: Bookkeeper) -> sql.Writable<Costs, sql.Everyone> { Costs.rows() }

@@ -55,5 +55,23 @@ pub Migrations is db.Schema {
         """,
     ),
     db.step("add_piles", "alter table entry add column piles jsonb"),
+    db.step(
+      "create_cost",
+      """
+        create table cost (
+          id bigserial primary key,
+          design_id bigint not null,
+          day date not null,
+          stage stage not null,
+          kind text not null,
+          amount numeric(19, 2) not null check (amount > 0),
+          note text,
+          recorded_by bigint not null references account,
+          voided_by bigint references account,
+          foreign key (design_id, stage) references design_stage);
+        create index cost_by_design on cost (design_id, id);
+        create index cost_by_day on cost (day)
+        """,
+    ),
   ]
 }

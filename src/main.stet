@@ -10,6 +10,7 @@ import server/db { Db }
 import server/http
 import ./access { Role }
 import ./accounts
+import ./costs
 import ./database
 import ./designs
 import ./entries
@@ -20,6 +21,7 @@ fn add_routes(edit router: http.Router<Text>) {
   designs.add_routes(edit router)
   entries.add_routes(edit router)
   stock.add_routes(edit router)
+  costs.add_routes(edit router)
   router.health("/healthz", () => true)
 }
 

@@ -9,7 +9,9 @@ import ./access { Role }
 import ./database
 import ./entries { Pile }
 import ./main
+import ./shares { Euros }
 import ./stages { Stage, Step }
+import ./valuation { Kind }
 
 const owner_token: Str = "the owner's token for tests"
 
@@ -67,6 +69,10 @@ pub fn Book.repaint(self, day: Str, stage: Stage, tiles: Int, percent: Int = 100
 pub fn Book.count(self, day: Str, stage: Stage, piles: [(Int, Int)]) -> Reply {
   sent = piles.map(((tiles, percent_done)) => Pile { tiles, percent_done })
   @client.post("{@path}/counts", at(day, stage).put("piles", sent).finish())
+}
+
+pub fn Book.spend(self, day: Str, stage: Stage, kind: Kind, amount: Euros) -> Reply {
+  @client.post("{@path}/costs", at(day, stage).put("kind", kind).put("amount", amount).finish())
 }
 
 fn at(day: Str, stage: Stage) -> json.Writer { json.object().put("day", day).put("stage", stage) }
