@@ -24,7 +24,7 @@ pub data StageMonth {
 }
 
 // What one stage did with the costs from one source. `added` was spent there, or came with tiles.
-pub data Line is Row {
+pub data Line is Json, Row {
   source: Source,
   equivalent_tiles: EquivalentTiles,
   opening: Euros,
@@ -176,7 +176,11 @@ spec fn cents_pooled(pools: [Pool]) -> Int {
 }
 
 spec fn cents_passed_on(lines: [Line]) -> Int { lines.sum(line => line.shares.passed_on.units) }
-spec fn cents_unfinished(lines: [Line]) -> Int { lines.sum(line => line.shares.unfinished.units) }
+
+pub spec fn cents_unfinished(lines: [Line]) -> Int {
+  lines.sum(line => line.shares.unfinished.units)
+}
+
 spec fn cents_lost(lines: [Line]) -> Int { lines.sum(line => line.shares.unusual_loss.units) }
 
 spec fn cents_leaving(stages: [List<Line>]) -> Int {

@@ -1,0 +1,153 @@
+// A design's cost sheet for one month: where its tiles went, and where its costs went.
+import json { Json }
+import sql { Row }
+import time { Date }
+import ./shares { Euros }
+import ./stages { Allowance, Stage, Step }
+import ./tiles { Batch, EquivalentTiles, Outcome }
+import ./valuation { Balance, Line, StageMonth }
+
+// What was recorded for one stage in one month.
+pub data Activity {
+  started: Size = 0,
+  passed_on: Size = 0,
+  broken: Batch = Batch {},
+  repainted: Batch = Batch {},
+  last_moved: Date? = none,  // the last day on which tiles came, left or broke
+  last_count: Count? = none,
+  materials: Euros = 0,
+  wages: Euros = 0,
+}
+
+pub data Count { day: Date, piles: Batch }
+
+pub data TileFlow is Json, Row {
+  opening: Size = 0,
+  received: Size = 0,
+  passed_on: Size = 0,
+  ordinary_breakage: Size = 0,
+  unusual_loss: Size = 0,
+  unfinished: Size = 0,
+  unfinished_equivalent: EquivalentTiles = 0,
+  repainted: Size = 0,
+}
+
+pub data StageSheet is Json {
+  stage: Stage,
+  allowance_percent: Allowance,
+  needs_count: Bool = false,  // If it does, how far along its piles are is an estimate.
+  tiles: TileFlow = TileFlow {},
+  costs: List<Line> = [],
+}
+
+pub data Sheet { balance: Balance, stages: List<StageSheet> }
+
+// Returns the sheet of a month in which the design had no tiles and no costs.
+pub fn blank(route: [Step]) -> Sheet {
+  Sheet {
+    balance: Balance {},
+    stages: route.map(step => StageSheet {
+      stage: step.stage,
+      allowance_percent: step.allowance_percent,
+    }),
+  }
+}
+
+// Returns the sheet for the month after `last`'s. The activity can't take more tiles from a stage
+// than it has, which stock.stet sees to.
+pub fn next(route: [Step], last: Sheet, activity: [Activity]) -> Sheet {
+  require last.stages.size == route.size, activity.size == route.size
+
+  // A month opens with just what the last one left, and it balances.
+  spec sums = result.balance
+  claim sums.opening.units == last.stages.sum(stage => valuation.cents_unfinished(stage.costs))
+  claim sums.new_costs.units == activity.sum(done => done.materials.units + done.wages.units)
+  claim sums.opening + sums.new_costs
+    == sums.finished_goods + sums.unfinished_work + sums.unusual_loss
+  claim sums.unfinished_work.units
+    == result.stages.sum(stage => valuation.cents_unfinished(stage.costs))
+
+  stocks = List.filled_by(route.size, at => {
+    received = activity[at].started + if at > 0 { activity[at - 1].passed_on } else { 0 }
+    take_stock(last.stages[at], activity[at], received)
+  })
+
+  months = List.filled_by(route.size, at => StageMonth {
+    step: route[at],
+    outcome: outcome(route[at].stage, activity[at..], stocks[at].piles),
+    opening: valuation.carried_forward(last.stages[at].costs),
+    materials: activity[at].materials,
+    wages: activity[at].wages,
+  })
+
+  valued = valuation.value(months)
+  Sheet {
+    balance: valued.balance,
+    stages: List.filled_by(route.size, at => StageSheet {
+      stage: route[at].stage,
+      allowance_percent: route[at].allowance_percent,
+      needs_count: stocks[at].needs_count,
+      tiles: tile_flow(stocks[at], months[at], activity[at].repainted.tiles),
+      costs: valued.lines[at],
+    }),
+  }
+}
+
+data Stock { opening: Size, received: Size, piles: Batch, needs_count: Bool }
+
+// The entries say how many tiles are unfinished, and the latest count says how far along they are.
+fn take_stock(last: StageSheet, activity: Activity, received: Size) -> Stock {
+  opening = last.tiles.unfinished
+  on_hand: Size = opening + received - activity.passed_on - activity.broken.tiles
+  seen = activity.last_count?.piles
+    else Batch { tiles: opening, work: last.tiles.unfinished_equivalent.units }
+  work = if seen.tiles == 0 {
+    0
+  } else {
+    seen.work.mul_div(on_hand, seen.tiles, :floor) else panic("a tile has at most 100 of work")
+  }
+
+  Stock {
+    opening,
+    received,
+    piles: Batch { tiles: on_hand, work },
+    needs_count: needs_count(activity, on_hand, needed_before: last.needs_count),
+  }
+}
+
+// A count stands until the day after it on which tiles move, and has to agree with the entries.
+fn needs_count(activity: Activity, on_hand: Size, needed_before: Bool) -> Bool {
+  match (activity.last_count, activity.last_moved) {
+    (some(count), some(moved)) if count.day < moved => on_hand > 0
+    (some(count), _) => count.piles.tiles != on_hand
+    (none, some(_)) => on_hand > 0
+    (none, none) => needed_before
+  }
+}
+
+// `activity` is this stage's, and then the later ones'. All repainting is the painting stage's
+// work, wherever the tiles are.
+fn outcome(stage: Stage, activity: [Activity], unfinished: Batch) -> Outcome {
+  own = activity[0]
+  plain = Outcome { passed_on: own.passed_on, unfinished, broken: own.broken }
+  if stage != :painting { return plain }
+  Outcome {
+    ..plain,
+    repainted: own.repainted,
+    repainted_for_next: activity.get(1)?.repainted else Batch {},
+  }
+}
+
+fn tile_flow(stock: Stock, month: StageMonth, repainted: Size) -> TileFlow {
+  ordinary_breakage = month.outcome.ordinary_breakage(month.step.allowance_percent)
+  TileFlow {
+    opening: stock.opening,
+    received: stock.received,
+    passed_on: month.outcome.passed_on,
+    ordinary_breakage,
+    unusual_loss: month.outcome.broken.tiles - ordinary_breakage,
+    unfinished: stock.piles.tiles,
+    unfinished_equivalent: EquivalentTiles.units(stock.piles.work),
+    repainted,
+  }
+}
