@@ -1,6 +1,6 @@
 // The days that the books take entries for. They go by the workshop's clock, in Lisbon.
 import error
-import time { Date }
+import time { Date, YearMonth }
 import tzdata
 import zone
 
@@ -8,6 +8,7 @@ const lisbon: zone.Zone = tzdata.load("Europe/Lisbon") else panic("tzdata has Li
 
 // Postgres has no year 0.
 pub type Day = Date where it.year >= 1
+pub type Month = YearMonth where it.year >= 1
 
 pub fn today() -> Date { lisbon.to_local(Clock.now()).date }
 

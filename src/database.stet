@@ -73,5 +73,14 @@ pub Migrations is db.Schema {
         create index cost_by_day on cost (day)
         """,
     ),
+    db.step(
+      "add_month",
+      """
+        alter table entry add column month date not null
+          generated always as (date_trunc('month', day::timestamp)::date) stored;
+        alter table cost add column month date not null
+          generated always as (date_trunc('month', day::timestamp)::date) stored
+        """,
+    ),
   ]
 }

@@ -35,6 +35,11 @@ pub fn find(edit tx: Tx, id: Int) -> Design {
   with_routes(edit tx, [named])[0]
 }
 
+pub fn all(edit tx: Tx) -> List<Design> {
+  named = tx.all<Named>("select * from {access.designs()} order by id")
+  with_routes(edit tx, named)
+}
+
 data Named is Row { id: Id<Designs>, name: Text }
 data StoredStep is Row { design_id: Int, step: Step }
 

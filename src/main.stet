@@ -14,6 +14,7 @@ import ./costs
 import ./database
 import ./designs
 import ./entries
+import ./months
 import ./stock
 
 fn add_routes(edit router: http.Router<Text>) {
@@ -22,6 +23,7 @@ fn add_routes(edit router: http.Router<Text>) {
   entries.add_routes(edit router)
   stock.add_routes(edit router)
   costs.add_routes(edit router)
+  months.add_routes(edit router)
   router.health("/healthz", () => true)
 }
 

@@ -42,6 +42,15 @@ pub data StageSheet is Json {
 
 pub data Sheet { balance: Balance, stages: List<StageSheet> }
 
+pub fn Sheet.is_blank(self) -> Bool {
+  @balance == Balance {}
+    and @stages.all(stage => stage.tiles == TileFlow {} and not stage.needs_count)
+}
+
+pub fn Sheet.uncounted(self) -> List<Stage> {
+  @stages.filter(stage => stage.needs_count).map(stage => stage.stage)
+}
+
 // Returns the sheet of a month in which the design had no tiles and no costs.
 pub fn blank(route: [Step]) -> Sheet {
   Sheet {
@@ -62,8 +71,7 @@ pub fn next(route: [Step], last: Sheet, activity: [Activity]) -> Sheet {
   spec sums = result.balance
   claim sums.opening.units == last.stages.sum(stage => valuation.cents_unfinished(stage.costs))
   claim sums.new_costs.units == activity.sum(done => done.materials.units + done.wages.units)
-  claim sums.opening + sums.new_costs
-    == sums.finished_goods + sums.unfinished_work + sums.unusual_loss
+  claim valuation.is_even(sums)
   claim sums.unfinished_work.units
     == result.stages.sum(stage => valuation.cents_unfinished(stage.costs))
 

@@ -40,14 +40,30 @@ pub data Balance is Json, Row {
   unusual_loss: Euros = 0,
 }
 
+pub fn add_up(balances: [Balance]) -> Balance {
+  claim if balances.all(balance => is_even(balance)) { is_even(result) }
+
+  var sums = Balance {}
+  for done, balance in balances {
+    invariant if balances[..done].all(earlier => is_even(earlier)) { is_even(sums) }
+
+    sums.opening += balance.opening
+    sums.new_costs += balance.new_costs
+    sums.finished_goods += balance.finished_goods
+    sums.unfinished_work += balance.unfinished_work
+    sums.unusual_loss += balance.unusual_loss
+  }
+
+  sums
+}
+
 // `lines` has a list for each stage.
 pub data Valuation { balance: Balance, lines: List<List<Line>> }
 
 // `route` has the design's stages, in order.
 pub fn value(route: [StageMonth]) -> Valuation {
   spec sums = result.balance
-  claim sums.opening + sums.new_costs
-    == sums.finished_goods + sums.unfinished_work + sums.unusual_loss
+  claim is_even(sums)
 
   // No figure is a plug: each is the total of what went in, or of the lines that came out.
   claim sums.opening.units == route.sum(month => cents(month.opening))
@@ -168,6 +184,10 @@ fn basis_of(source: Source, stage: Stage) -> Basis {
 }
 
 // ## What the claims mean
+
+pub spec fn is_even(sums: Balance) -> Bool {
+  sums.opening + sums.new_costs == sums.finished_goods + sums.unfinished_work + sums.unusual_loss
+}
 
 spec fn cents(costs: [Cost]) -> Int { costs.sum(cost => cost.amount.units) }
 

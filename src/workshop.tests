@@ -11,7 +11,7 @@ import ./entries { Pile }
 import ./main
 import ./shares { Euros }
 import ./stages { Stage, Step }
-import ./valuation { Kind }
+import ./valuation { Balance, Kind }
 
 const owner_token: Str = "the owner's token for tests"
 
@@ -82,3 +82,36 @@ pub fn saved(reply: Reply) -> Int {
   expect reply.status() == 201
   reply.int_at("id")
 }
+
+// A January that's easy to check by hand. A blank takes 0.50 of clay and 0.30 of wages, a first
+// firing 0.20, and painting 2.00. Of the 60 tiles that the kiln breaks, 30 are ordinary, so the 540
+// that survive cost 570.00.
+pub fn Book.record_january(self) {
+  for reply in [
+    @start("2027-01-04", 1000),
+    @transfer("2027-01-11", :pressing, 800),
+    @breakage("2027-01-18", :first_firing, 60),
+    @transfer("2027-01-18", :first_firing, 540),
+    @transfer("2027-01-25", :painting, 270),
+    @count("2027-01-31", :pressing, [(100, 20), (100, 80)]),
+    @count("2027-01-31", :first_firing, [(200, 0)]),
+    @count("2027-01-31", :painting, [(270, 50)]),
+    @count("2027-01-31", :second_firing, [(270, 0)]),
+    @spend("2027-01-04", :pressing, :materials, 500),
+    @spend("2027-01-31", :pressing, :wages, 270),
+    @spend("2027-01-18", :first_firing, :materials, 120),
+    @spend("2027-01-31", :painting, :wages, 810),
+  ] {
+    _ = saved(reply)
+  }
+}
+
+// The 270 painted tiles, which cost 825.00, are fired for 0.50 each. Of the 27 that break, 13 are
+// ordinary.
+pub fn Book.record_february(self) {
+  _ = saved(@breakage("2027-02-01", :second_firing, 27))
+  _ = saved(@transfer("2027-02-01", :second_firing, 243))
+  _ = saved(@spend("2027-02-01", :second_firing, :materials, 135))
+}
+
+pub fn balance(reply: Reply) -> Balance { json.decode<Balance>(reply.json_at("balance")) }

@@ -1,0 +1,118 @@
+// Adds up the entries and costs, for each design, month and stage.
+import json
+import sql { Row }
+import time { Date, YearMonth }
+import server/db { Tx }
+import ./access { Bookkeeper }
+import ./entries { Pile }
+import ./shares { Euros }
+import ./sheets { Activity, Count }
+import ./stages { Stage }
+import ./tiles { Batch }
+
+// Some designs' months, from the one after `after` up to and including `through`.
+pub data Scope { after: YearMonth?, through: YearMonth, design_ids: List<Int> }
+
+// One design's activity. Months and stages that had none are left out.
+pub type Months = Map<YearMonth, Map<Stage, Activity>>
+
+// Returns the activity by design id.
+pub fn load(edit tx: Tx, keeper: Bookkeeper, scope: Scope) -> Map<Int, Months> {
+  var designs = Map<Int, Months>()
+
+  for moved in load_moves(edit tx, scope) {
+    edit activity = at(edit designs, moved.place)
+    activity.started = moved.started
+    activity.passed_on = moved.passed_on
+    activity.broken = Batch { tiles: moved.broken, work: moved.broken_work }
+    activity.repainted = Batch { tiles: moved.repainted, work: moved.repainted_work }
+    activity.last_moved = moved.last_moved
+  }
+
+  for Counted { place, day, piles } in load_last_counts(edit tx, scope) {
+    batch = Batch {
+      tiles: piles.value.sum(pile => pile.tiles),
+      work: piles.value.sum(pile => pile.tiles * pile.percent_done),
+    }
+
+    at(edit designs, place).last_count = Count { day, piles: batch }
+  }
+
+  for spent in load_costs(edit tx, keeper, scope) {
+    edit activity = at(edit designs, spent.place)
+    activity.materials = spent.materials
+    activity.wages = spent.wages
+  }
+
+  designs
+}
+
+data Place is Row { design_id: Int, month: Date, stage: Stage }
+
+fn at(edit designs: Map<Int, Months>, place: Place) -> edit Activity {
+  designs
+    .get_or_insert(place.design_id, Map())
+    .get_or_insert(place.month.year_month(), Map())
+    .get_or_insert(place.stage, Activity {})
+}
+
+fn Scope.condition(self) -> sql.Fragment<Scope> {
+  after = @after.map(month => month.last_day())
+  """
+    day <= {@through.last_day()} and day > coalesce({after}::date, '-infinity')
+    and design_id = any({@design_ids})
+    """
+}
+
+data Moved is Row {
+  place: Place,
+  started: Size,
+  passed_on: Size,
+  broken: Size,
+  broken_work: Size,
+  repainted: Size,
+  repainted_work: Size,
+  last_moved: Date?,
+}
+
+fn load_moves(edit tx: Tx, scope: Scope) -> List<Moved> {
+  tx.all<Moved>("""
+    select design_id, month, stage,
+      coalesce(sum(tiles) filter (where kind = 'start'), 0) as started,
+      coalesce(sum(tiles) filter (where kind = 'transfer'), 0) as passed_on,
+      coalesce(sum(tiles) filter (where kind = 'breakage'), 0) as broken,
+      coalesce(sum(tiles * percent_done) filter (where kind = 'breakage'), 0) as broken_work,
+      coalesce(sum(tiles) filter (where kind = 'repainting'), 0) as repainted,
+      coalesce(sum(tiles * percent_done) filter (where kind = 'repainting'), 0) as repainted_work,
+      max(day) filter (where kind in ('start', 'arrival', 'transfer', 'breakage')) as last_moved
+    from (
+      select design_id, month, stage, day, kind, tiles, percent_done from {access.standing_entries()}
+      union all
+      select design_id, month, to_stage, day, 'arrival', tiles, 0 from {access.standing_entries()}
+    ) moves
+    where stage is not null and {scope.condition()}
+    group by design_id, month, stage
+    """)
+}
+
+data Counted is Row { place: Place, day: Date, piles: json.AsText<List<Pile>> }
+
+fn load_last_counts(edit tx: Tx, scope: Scope) -> List<Counted> {
+  tx.all<Counted>("""
+    select distinct on (design_id, month, stage) design_id, month, stage, day, coalesce(piles, '[]') as piles
+    from {access.standing_entries()} where kind = 'count' and {scope.condition()}
+    order by design_id, month, stage, day desc, id desc
+    """)
+}
+
+data Spent is Row { place: Place, materials: Euros, wages: Euros }
+
+fn load_costs(edit tx: Tx, keeper: Bookkeeper, scope: Scope) -> List<Spent> {
+  tx.all<Spent>("""
+    select design_id, month, stage,
+      coalesce(sum(amount) filter (where kind = 'materials'), 0) as materials,
+      coalesce(sum(amount) filter (where kind = 'wages'), 0) as wages
+    from {access.costs(keeper)} where voided_by is null and {scope.condition()}
+    group by design_id, month, stage
+    """)
+}

@@ -1,0 +1,91 @@
+import keys
+import server/scenarios
+import ./workshop { add_design, balance, hire, owner, saved, server_keys, with_server }
+
+with scenarios, Keys, keys.KeyChecks = server_keys()
+
+const january = Balance { new_costs: 1700, unfinished_work: 1670, unusual_loss: 30 }
+
+// The loss is 960.00 * 14 / 270, which is 49.777…
+const february = Balance {
+  opening: 1670,
+  new_costs: 135,
+  finished_goods: 910.22,
+  unfinished_work: 845,
+  unusual_loss: 49.78,
+}
+
+test "a sheet shows where each stage's tiles and costs went" {
+  with_server(() => {
+    book = add_design()
+    book.record_january()
+    book.record_february()
+
+    sheet = book.get("/months/2027-01")
+    expect balance(sheet) == january
+    expect sheet.json_at("stages.1.tiles")
+      == `{"opening":0,"received":800,"passed_on":540,"ordinary_breakage":30,"unusual_loss":30,"unfinished":200,"unfinished_equivalent":0.00,"repainted":0}`
+    expect sheet.json_at("stages.2.costs.5")
+      == `{"source":{"spent_in":"painting","kind":"wages"},"equivalent_tiles":405.00,"opening":0.00,"added":810.00,"shares":{"passed_on":540.00,"unfinished":270.00,"unusual_loss":0.00,"ordinary_breakage":0.00,"repainting":0.00}}`
+
+    expect balance(book.get("/months/2027-02")) == february
+    expect balance(book.get("/months/2027-06")) == Balance { opening: 845, unfinished_work: 845 }
+    expect balance(book.get("/months/2026-12")) == Balance {}
+    expect book.get("/months/2027-13").status() == 404
+      and book.get("/months/0000-01").status() == 404
+  })
+}
+
+test "the workshop's month adds up its designs, and says which piles need counting" {
+  with_server(() => {
+    add_design().record_january()
+    _ = add_design("Never made")
+    plain = add_design("Plain", [:pressing, :first_firing])
+    _ = saved(plain.start("2027-01-05", 10))
+    _ = saved(plain.count("2027-01-05", :first_firing, []))
+    _ = saved(plain.transfer("2027-01-06", :pressing, 10))
+    _ = saved(plain.spend("2027-01-05", :pressing, :materials, 5))
+
+    month = hire("Inês", :bookkeeper).get("/months/2027-01")
+    expect balance(month) == Balance { new_costs: 1705, unfinished_work: 1675, unusual_loss: 30 }
+    expect month.int_at("designs.size") == 2
+    expect month.json_at("designs.0.needs_count") == "[]"
+    expect month.json_at("designs.1.needs_count") == `["first_firing"]`
+  })
+}
+
+test "what's voided doesn't count, and the latest count does" {
+  with_server(() => {
+    book = add_design()
+    book.record_january()
+    _ = saved(book.count("2027-01-30", :painting, [(270, 10)]))
+    for path in [
+      "/entries/{saved(book.count("2027-01-31", :painting, [(270, 90)]))}",
+      "/entries/{saved(book.breakage("2027-01-31", :painting, 70))}",
+      "/costs/{saved(book.spend("2027-01-31", :painting, :wages, 99))}",
+    ] {
+      expect owner().delete(path).status() == 204
+    }
+
+    expect balance(book.get("/months/2027-01")) == january
+    expect book.get("/months/2027-01").json_at("stages.2.tiles.unfinished_equivalent") == "135.00"
+
+    _ = saved(book.count("2027-01-31", :painting, [(270, 100)]))
+    expect book.get("/months/2027-01").json_at("stages.2.tiles.unfinished_equivalent") == "270.00"
+  })
+}
+
+test "repainting and early breakage count by their percentages" {
+  with_server(() => {
+    book = add_design("Bisque bought in", [:painting])
+    _ = saved(book.start("2027-01-05", 20))
+    _ = saved(book.repaint("2027-01-06", :painting, 6, percent: 50))
+    _ = saved(book.breakage("2027-01-06", :painting, 5, percent: 40))
+    _ = saved(book.transfer("2027-01-07", :painting, 15))
+    _ = saved(book.spend("2027-01-07", :painting, :wages, 100))
+
+    // The work is 15 + 3 + 2 equivalent tiles, and one of the five broken ones is ordinary.
+    expect book.get("/months/2027-01").json_at("stages.0.costs.1.shares")
+      == `{"passed_on":92.00,"unfinished":0.00,"unusual_loss":8.00,"ordinary_breakage":2.00,"repainting":15.00}`
+  })
+}
