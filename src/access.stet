@@ -88,8 +88,17 @@ pub fn entries() -> sql.Writable<Entries, sql.Everyone> { Entries.rows() }
 // The entries that count.
 pub fn standing_entries() -> sql.Rows<Entries> { entries().where("voided_by is null").read_only() }
 
+pub type ClosedMonths {}
+ClosedMonths is tables.Shared { name = "closed_month" }
+
+pub fn closed_months() -> sql.Rows<ClosedMonths> { ClosedMonths.rows().read_only() }
+
+pub fn closed_months_to_change(_: Bookkeeper) -> sql.Writable<ClosedMonths, sql.Everyone> {
+  ClosedMonths.rows()
+}
+
 // ## Tables with money in them
-// Each function here takes a Bookkeeper or an Owner, so a foreman's route can't reach them.
+// Each function here takes a Bookkeeper, so a foreman's route can't reach them.
 
 pub type Costs {}
 Costs is tables.Shared { name = "cost" }
@@ -100,3 +109,22 @@ pub Costs is row_ids.Table {
 }
 
 pub fn costs(_: Bookkeeper) -> sql.Writable<Costs, sql.Everyone> { Costs.rows() }
+
+pub type ClosedDesigns {}
+ClosedDesigns is tables.Shared { name = "closed_design" }
+
+pub fn closed_designs(_: Bookkeeper) -> sql.Writable<ClosedDesigns, sql.Everyone> {
+  ClosedDesigns.rows()
+}
+
+pub type ClosedStages {}
+ClosedStages is tables.Shared { name = "closed_stage" }
+
+pub fn closed_stages(_: Bookkeeper) -> sql.Writable<ClosedStages, sql.Everyone> {
+  ClosedStages.rows()
+}
+
+pub type ClosedLines {}
+ClosedLines is tables.Shared { name = "closed_line" }
+
+pub fn closed_lines(_: Bookkeeper) -> sql.Writable<ClosedLines, sql.Everyone> { ClosedLines.rows() }

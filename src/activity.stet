@@ -116,3 +116,13 @@ fn load_costs(edit tx: Tx, keeper: Bookkeeper, scope: Scope) -> List<Spent> {
     group by design_id, month, stage
     """)
 }
+
+// Returns the first month that has an entry or a cost.
+pub fn first_month(edit tx: Tx, keeper: Bookkeeper) -> YearMonth? {
+  first_day = try tx.one<Date>("""
+    select day from {access.standing_entries()}
+    union all select day from {access.costs(keeper)} where voided_by is null
+    order by day limit 1
+    """)
+  first_day.year_month()
+}

@@ -3,6 +3,8 @@ import error
 import time { Date, YearMonth }
 import tzdata
 import zone
+import server/db { Tx }
+import ./access
 
 const lisbon: zone.Zone = tzdata.load("Europe/Lisbon") else panic("tzdata has Lisbon")
 
@@ -12,16 +14,34 @@ pub type Month = YearMonth where it.year >= 1
 
 pub fn today() -> Date { lisbon.to_local(Clock.now()).date }
 
+// This month and all those before it are closed.
+pub fn last_closed(edit tx: Tx) -> YearMonth? {
+  first_day =
+    try tx.one<Date>("select month from {access.closed_months()} order by month desc limit 1")
+  first_day.year_month()
+}
+
+pub fn is_closed(month: YearMonth, closed_through: YearMonth?) -> Bool {
+  closed_through is some(last) and month <= last
+}
+
 // Fails unless an entry for this day may be added or voided.
-pub fn check_is_open(day: Day) {
+pub fn check_is_open(edit tx: Tx, day: Day) {
   if day > today() {
     fail error.bad_request("That day hasn't come yet.", code: "future_day")
   }
+
+  if is_closed(day.year_month(), last_closed(edit tx)) { fail already_closed(day.year_month()) }
+}
+
+pub fn already_closed(month: YearMonth) -> error.Error {
+  error.conflict("{spell_month(month)} is closed.", code: "month_closed")
 }
 
 // An error's message can hold numbers, but not dates or padded text.
 pub fn spell_day(day: Date) -> error.Sentence {
-  "{day.year}-{two_digits(day.month)}-{two_digits(day.day)}"
+  "{spell_month(day.year_month())}-{two_digits(day.day)}"
 }
 
+pub fn spell_month(month: YearMonth) -> error.Sentence { "{month.year}-{two_digits(month.month)}" }
 fn two_digits(number: Int) -> error.Sentence { "{number / 10}{number % 10}" }

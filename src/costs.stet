@@ -42,7 +42,7 @@ data EnteredCost is Json, Row {
 fn enter_cost(keeper: Bookkeeper, edit tx: Tx, id: Int, new: NewCost) -> Created<EnteredCost> {
   design = designs.find(edit tx, id)
   design.check_has(new.stage)
-  calendar.check_is_open(new.day)
+  calendar.check_is_open(edit tx, new.day)
   Created(row.required(tx.execute_one<EnteredCost>("""
     insert into {access.costs(keeper)} (design_id, day, stage, kind, amount, note, recorded_by)
     values ({design.id}, {new.day}, {new.stage}, {new.kind}, {new.amount}, {new.note},
@@ -65,7 +65,7 @@ fn list_costs(
 fn void_cost(keeper: Bookkeeper, edit tx: Tx, id: Int) {
   cost = error.found(tx.find<EnteredCost>(access.costs(keeper), id))
   if cost.voided_by is not none { return }
-  calendar.check_is_open(cost.day)
+  calendar.check_is_open(edit tx, cost.day)
   voided_by = access.account_id(keeper.caller)
   tx.must_change("update {access.costs(keeper)} set voided_by = {voided_by} where id = {id}")
 }

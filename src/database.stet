@@ -1,5 +1,6 @@
 // The tables, and the rules that the database itself keeps.
 import server/db
+import server/db_rules
 import server/idempotency_sql
 
 pub type Migrations {}
@@ -80,6 +81,78 @@ pub Migrations is db.Schema {
           generated always as (date_trunc('month', day::timestamp)::date) stored;
         alter table cost add column month date not null
           generated always as (date_trunc('month', day::timestamp)::date) stored
+        """,
+    ),
+    db.step(
+      "create_closed_month",
+      """
+        create table closed_month (
+          month date primary key,
+          closed_by bigint not null references account,
+          closed_at timestamptz not null default now());
+        create table closed_design (
+          month date not null references closed_month on delete cascade,
+          design_id bigint not null references design,
+          opening numeric(19, 2) not null,
+          new_costs numeric(19, 2) not null,
+          finished_goods numeric(19, 2) not null,
+          unfinished_work numeric(19, 2) not null,
+          unusual_loss numeric(19, 2) not null,
+          primary key (month, design_id),
+          constraint design_balances
+            check (opening + new_costs = finished_goods + unfinished_work + unusual_loss));
+        create table closed_stage (
+          month date not null,
+          design_id bigint not null,
+          stage stage not null,
+          allowance_percent numeric(5, 2) not null,
+          opening bigint not null,
+          received bigint not null,
+          passed_on bigint not null,
+          ordinary_breakage bigint not null,
+          unusual_loss bigint not null,
+          unfinished bigint not null,
+          unfinished_equivalent numeric(19, 2) not null,
+          repainted bigint not null,
+          primary key (month, design_id, stage),
+          foreign key (month, design_id) references closed_design on delete cascade,
+          constraint tiles_balance
+            check (opening + received = passed_on + ordinary_breakage + unusual_loss + unfinished));
+        create table closed_line (
+          month date not null,
+          design_id bigint not null,
+          stage stage not null,
+          spent_in stage not null,
+          kind text not null,
+          equivalent_tiles numeric(19, 2) not null,
+          opening numeric(19, 2) not null,
+          added numeric(19, 2) not null,
+          passed_on numeric(19, 2) not null,
+          unfinished numeric(19, 2) not null,
+          unusual_loss numeric(19, 2) not null,
+          ordinary_breakage numeric(19, 2) not null,
+          repainting numeric(19, 2) not null,
+          primary key (month, design_id, stage, spent_in, kind),
+          foreign key (month, design_id, stage) references closed_stage on delete cascade,
+          constraint line_balances check (opening + added = passed_on + unfinished + unusual_loss),
+          constraint cost_only_moves_forward check (spent_in <= stage))
+        """,
+    ),
+    db_rules.on_insert(
+      "month_opens_with_what_was_left",
+      "closed_month",
+      """
+        (select coalesce(sum(opening), 0) from closed_design where month = new.month)
+          = (select coalesce(sum(unfinished_work), 0) from closed_design
+             where month = (new.month - interval '1 month')::date)
+        """,
+    ),
+    db_rules.on_insert(
+      "month_has_all_its_costs",
+      "closed_month",
+      """
+        (select coalesce(sum(new_costs), 0) from closed_design where month = new.month)
+          = (select coalesce(sum(amount), 0) from cost where month = new.month and voided_by is null)
         """,
     ),
   ]

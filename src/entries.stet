@@ -118,7 +118,7 @@ fn record_count(worker: Worker, edit tx: Tx, id: Int, sent: Count) -> Created<En
 
 fn record(edit tx: Tx, worker: Worker, design: Design, new: NewEntry) -> Created<Entry> {
   design.check_has(new.stage)
-  calendar.check_is_open(new.day)
+  calendar.check_is_open(edit tx, new.day)
   entry = row.required(tx.execute_one<Entry>("""
     insert into {access.entries()}
       (design_id, kind, day, stage, to_stage, tiles, percent_done, piles, note, recorded_by)
@@ -139,7 +139,7 @@ fn list_entries(_: Worker, edit tx: Tx, id: Int, paging: owned.Wanted<500>) -> P
 fn void_entry(worker: Worker, edit tx: Tx, id: Int) {
   entry = error.found(tx.find<Entry>(access.entries(), id))
   if entry.voided_by is not none { return }
-  calendar.check_is_open(entry.day)
+  calendar.check_is_open(edit tx, entry.day)
   tx.must_change(
     "update {access.entries()} set voided_by = {access.account_id(worker)} where id = {id}"
   )

@@ -1,6 +1,7 @@
 import keys
-import server/scenarios
-import ./workshop { add_design, balance, hire, owner, saved, server_keys, with_server }
+import tasks
+import server/scenarios { kill, start }
+import ./workshop { add_design, balance, close, hire, owner, saved, server_keys, with_server }
 
 with scenarios, Keys, keys.KeyChecks = server_keys()
 
@@ -87,5 +88,85 @@ test "repainting and early breakage count by their percentages" {
     // The work is 15 + 3 + 2 equivalent tiles, and one of the five broken ones is ordinary.
     expect book.get("/months/2027-01").json_at("stages.0.costs.1.shares")
       == `{"passed_on":92.00,"unfinished":0.00,"unusual_loss":8.00,"ordinary_breakage":2.00,"repainting":15.00}`
+  })
+}
+
+test "a closed month keeps its figures, and the next one opens with what it left" {
+  with_server(() => {
+    book = add_design()
+    book.record_january()
+    book.record_february()
+    before = book.get("/months/2027-01")
+    expect balance(close("2027-01")) == january
+    expect balance(book.get("/months/2027-02")) == february
+
+    expect owner().put("{book.path}/stages/first_firing", `{"allowance_percent":50}`).status()
+      == 200
+    kill()
+    start([])
+    after = book.get("/months/2027-01")
+    expect after.json_at("is_closed") == "true" and before.json_at("is_closed") == "false"
+    expect after.json_at("stages") == before.json_at("stages")
+    expect balance(close("2027-02")) == february
+    expect balance(owner().get("/months/2027-01")) == january
+  })
+}
+
+test "nothing can be added to a closed month or voided in it, or in any before it" {
+  with_server(() => {
+    book = add_design()
+    book.record_january()
+    expect close("2027-01").status() == 200
+    for refused in [
+      book.start("2027-01-31", 1),
+      book.start("2026-06-01", 1),
+      book.count("2027-01-31", :pressing, []),
+      book.spend("2027-01-31", :pressing, :wages, 1),
+      owner().delete("/entries/3"),
+      owner().delete("/costs/1"),
+      close("2027-01"),
+      close("2026-12"),
+    ] {
+      expect refused.text_at("code") == "month_closed"
+    }
+
+    _ = saved(book.start("2027-02-01", 1))
+  })
+}
+
+test "months close in order, once they've ended and their piles are counted" {
+  with_server(() => {
+    book = add_design()
+    _ = saved(book.spend("2026-11-30", :pressing, :materials, 50))
+    _ = saved(book.start("2027-01-04", 100))
+    expect close("2027-03").text_at("code") == "month_not_over"
+    expect close("2027-01").text_at("error") == "Close 2026-11 first."
+    expect balance(close("2026-11")) == Balance { new_costs: 50, unfinished_work: 50 }
+    expect close("2027-01").text_at("error") == "Close 2026-12 first."
+    expect close("2026-12").status() == 200
+
+    expect close("2027-01").text_at("code") == "needs_count"
+    _ = saved(book.count("2027-01-31", :pressing, [(98, 50)]))
+    expect close("2027-01").text_at("code") == "needs_count"
+    _ = saved(book.breakage("2027-01-31", :pressing, 2))
+    expect balance(close("2027-01")) == Balance { opening: 50, unfinished_work: 50 }
+  })
+}
+
+test "a write that races a close is either in the month or refused" {
+  with_server(() => {
+    book = add_design()
+    book.record_january()
+    statuses = simulate(only: [], () => tasks.map_index(4, who => match who {
+      0 | 1 => close("2027-01").status()
+      2 => book.spend("2027-01-31", :painting, :wages, 7).status()
+      else => owner().delete("/costs/1").status()
+    }))
+
+    expect statuses[..2].sorted() == [200, 409]
+    expect statuses[2] is 201 | 409 and statuses[3] is 204 | 409
+    expected =
+      1700 + (if statuses[2] == 201 { 7 } else { 0 }) - (if statuses[3] == 204 { 500 } else { 0 })
+    expect balance(owner().get("/months/2027-01")).new_costs.units == expected * 100
   })
 }

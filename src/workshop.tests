@@ -115,3 +115,5 @@ pub fn Book.record_february(self) {
 }
 
 pub fn balance(reply: Reply) -> Balance { json.decode<Balance>(reply.json_at("balance")) }
+
+pub fn close(month: Str) -> Reply { owner().post("/months/{month}/close", "") }

@@ -1,0 +1,66 @@
+// The sheets of closed months. They're stored, and not worked out again, so that they outlast a
+// change to an allowance or to the code.
+import sql { Row }
+import time { Date, YearMonth }
+import server/db { Tx }
+import ./access { Bookkeeper }
+import ./designs { Design }
+import ./sheets { Sheet, StageSheet, TileFlow }
+import ./stages { Allowance, Stage }
+import ./valuation { Balance, Line }
+
+data Key is Row { month: Date, design_id: Int }
+data BalanceRow is Row { key: Key, balance: Balance }
+data StageRow is Row { key: Key, stage: Stage, allowance_percent: Allowance, tiles: TileFlow }
+data LineRow is Row { key: Key, stage: Stage, line: Line }
+
+// `closing` has a sheet for each design. The blank ones aren't stored.
+pub fn save(edit tx: Tx, keeper: Bookkeeper, month: YearMonth, all: [Design], closing: [Sheet]) {
+  var balances = List<BalanceRow>(), stages = List<StageRow>(), lines = List<LineRow>()
+  for at, sheet in closing {
+    if sheet.is_blank() { continue }
+    key = Key { month: month.first_day(), design_id: all[at].id.value }
+    balances.push(BalanceRow { key, balance: sheet.balance })
+    for StageSheet { stage, allowance_percent, tiles, costs, .. } in sheet.stages {
+      stages.push(StageRow { key, stage, allowance_percent, tiles })
+      for line in costs { lines.push(LineRow { key, stage, line }) }
+    }
+  }
+
+  tx.execute("""
+    insert into {access.closed_months_to_change(keeper)} (month, closed_by)
+    values ({month.first_day()}, {access.account_id(keeper.caller)})
+    """)
+  _ = tx.insert_all(access.closed_designs(keeper), balances)
+  _ = tx.insert_all(access.closed_stages(keeper), stages)
+  _ = tx.insert_all(access.closed_lines(keeper), lines)
+}
+
+// Returns a closed month's sheet for each of these designs.
+pub fn load(edit tx: Tx, keeper: Bookkeeper, month: YearMonth, wanted: [Design]) -> List<Sheet> {
+  ids = wanted.map(design => design.id.value)
+  is_wanted: sql.Fragment<Key> = "month = {month.first_day()} and design_id = any({ids})"
+  var stored = Map<Int, Sheet>()
+
+  for row in tx.all<BalanceRow>("select * from {access.closed_designs(keeper)} where {is_wanted}") {
+    stored[row.key.design_id] = Sheet { balance: row.balance, stages: [] }
+  }
+
+  for StageRow { key, stage, allowance_percent, tiles } in tx.all<StageRow>(
+    "select * from {access.closed_stages(keeper)} where {is_wanted} order by stage"
+  ) {
+    edit sheet = stored.get(key.design_id) else panic("a stage's row refers to its design's")
+    sheet.stages.push(StageSheet { stage, allowance_percent, tiles })
+  }
+
+  for row in tx.all<LineRow>(
+    "select * from {access.closed_lines(keeper)} where {is_wanted} order by spent_in, kind"
+  ) {
+    edit sheet = stored.get(row.key.design_id) else panic("a line refers to its design's row")
+    edit stage = sheet.stages.first_where(each => each.stage == row.stage)
+      else panic("a line refers to its stage's row")
+    stage.costs.push(row.line)
+  }
+
+  wanted.map(design => stored.swap_remove(design.id.value) else sheets.blank(design.stages))
+}
