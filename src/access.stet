@@ -93,7 +93,11 @@ ClosedMonths is tables.Shared { name = "closed_month" }
 
 pub fn closed_months() -> sql.Rows<ClosedMonths> { ClosedMonths.rows().read_only() }
 
-pub fn closed_months_to_change(_: Bookkeeper) -> sql.Writable<ClosedMonths, sql.Everyone> {
+pub fn closed_months_to_add(_: Bookkeeper) -> sql.Writable<ClosedMonths, sql.Everyone> {
+  ClosedMonths.rows()
+}
+
+pub fn closed_months_to_reopen(_: Owner) -> sql.Writable<ClosedMonths, sql.Everyone> {
   ClosedMonths.rows()
 }
 

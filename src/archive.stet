@@ -3,7 +3,7 @@
 import sql { Row }
 import time { Date, YearMonth }
 import server/db { Tx }
-import ./access { Bookkeeper }
+import ./access { Bookkeeper, Owner }
 import ./designs { Design }
 import ./sheets { Sheet, StageSheet, TileFlow }
 import ./stages { Allowance, Stage }
@@ -28,12 +28,19 @@ pub fn save(edit tx: Tx, keeper: Bookkeeper, month: YearMonth, all: [Design], cl
   }
 
   tx.execute("""
-    insert into {access.closed_months_to_change(keeper)} (month, closed_by)
+    insert into {access.closed_months_to_add(keeper)} (month, closed_by)
     values ({month.first_day()}, {access.account_id(keeper.caller)})
     """)
   _ = tx.insert_all(access.closed_designs(keeper), balances)
   _ = tx.insert_all(access.closed_stages(keeper), stages)
   _ = tx.insert_all(access.closed_lines(keeper), lines)
+}
+
+// The month's sheets are deleted with it.
+pub fn remove(edit tx: Tx, owner: Owner, month: YearMonth) {
+  tx.must_change(
+    "delete from {access.closed_months_to_reopen(owner)} where month = {month.first_day()}"
+  )
 }
 
 // Returns a closed month's sheet for each of these designs.

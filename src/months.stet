@@ -1,4 +1,4 @@
-// Reports on a month, and closes it.
+// Reports on a month, closes it, and reopens it.
 import error
 import json { Json }
 import time { YearMonth }
@@ -6,7 +6,7 @@ import server/db { Tx }
 import server/http
 import server/row_ids { Id }
 import server/verbs { Verbs }
-import ./access { Bookkeeper, Designs }
+import ./access { Bookkeeper, Designs, Owner }
 import ./activity { Months, Scope }
 import ./archive
 import ./calendar { Month }
@@ -19,6 +19,7 @@ pub fn add_routes(edit router: http.Router<Text>) {
   router.query("GET /months/:month", show_month)
   router.query("GET /designs/:id/months/:month", show_sheet)
   router.change("POST /months/:month/close", close_month)
+  router.change("DELETE /months/:month/close", reopen_month)
 }
 
 data MonthReport is Json {
@@ -99,6 +100,15 @@ fn check_is_next_to_close(edit tx: Tx, keeper: Bookkeeper, month: YearMonth) {
   if first_open is some(first) and first < month {
     fail error.conflict("Close {calendar.spell_month(first)} first.", code: "earlier_month_open")
   }
+}
+
+// Only the latest can be reopened, since each later one opened with its figures.
+fn reopen_month(owner: Owner, edit tx: Tx, month: Month) {
+  if calendar.last_closed(edit tx) != some(month) {
+    fail error.conflict("Only the last closed month can be reopened.", code: "not_last_closed")
+  }
+
+  archive.remove(edit tx, owner, month)
 }
 
 // Returns the month's sheet for each of these designs, and whether it's closed. An open month's are

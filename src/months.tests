@@ -170,3 +170,21 @@ test "a write that races a close is either in the month or refused" {
     expect balance(owner().get("/months/2027-01")).new_costs.units == expected * 100
   })
 }
+
+test "the owner can reopen the last closed month, to correct it" {
+  with_server(() => {
+    (book, ines) = (add_design(), hire("Inês", :bookkeeper))
+    book.record_january()
+    for month in ["2027-01", "2027-02"] {
+      expect ines.post("/months/{month}/close", "").status() == 200
+    }
+
+    expect ines.delete("/months/2027-02/close").status() == 403
+    expect owner().delete("/months/2027-01/close").text_at("code") == "not_last_closed"
+    expect owner().delete("/months/2027-02/close").status() == 204
+
+    expect book.start("2027-01-31", 1).text_at("code") == "month_closed"
+    book.record_february()
+    expect balance(close("2027-02")) == february
+  })
+}
