@@ -15,6 +15,7 @@ import ./database
 import ./designs
 import ./entries
 import ./months
+import ./real_cost
 import ./stock
 
 fn add_routes(edit router: http.Router<Text>) {
@@ -24,6 +25,7 @@ fn add_routes(edit router: http.Router<Text>) {
   stock.add_routes(edit router)
   costs.add_routes(edit router)
   months.add_routes(edit router)
+  real_cost.add_routes(edit router)
   router.health("/healthz", () => true)
 }
 

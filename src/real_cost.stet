@@ -1,0 +1,94 @@
+// What a design's finished tiles really cost, going by the closed months.
+import error
+import json { Json }
+import sql { Row }
+import time { YearMonth }
+import server/db { Tx }
+import server/http
+import server/row
+import server/verbs { Verbs }
+import ./access { Bookkeeper }
+import ./calendar { Month }
+import ./designs
+import ./shares { Euros }
+import ./valuation { Source }
+
+pub fn add_routes(edit router: http.Router<Text>) {
+  router.query("GET /designs/:id/real-cost", show_real_cost)
+}
+
+// Both ends are included.
+data Period is http.Query { from: Month?, to: Month? }
+
+type PerTile = Decimal(4)
+
+// Each figure for one tile is null if no tile was finished.
+data RealCost {
+  name: Text,
+  closed_through: YearMonth?,
+  finished_tiles: Size,
+  finished_goods: Euros,
+  unusual_loss: Euros,
+  per_tile: PerTile?,
+  per_tile_with_unusual_loss: PerTile?,
+  parts: List<Part>,
+}
+
+data Part { source: Source, amount: Euros, per_tile: PerTile? }
+RealCost is Json { writes_null = true }
+Part is Json { writes_null = true }
+
+data Totals is Row { finished_goods: Euros, unusual_loss: Euros }
+data Finished is Row { source: Source, amount: Euros }
+
+fn show_real_cost(keeper: Bookkeeper, edit tx: Tx, id: Int, period: Period) -> RealCost {
+  design = designs.find(edit tx, id)
+  if period.from is some(from) and period.to is some(to) {
+    error.check(from <= to, "The period ends before it begins.", code: "empty_period")
+  }
+
+  is_wanted: sql.Fragment<Period> = """
+    design_id = {id} and month
+      between coalesce({period.from?.first_day()}::date, '-infinity')
+      and coalesce({period.to?.first_day()}::date, 'infinity')
+    """
+
+  Totals { finished_goods, unusual_loss } = row.required(tx.one<Totals>("""
+    select coalesce(sum(finished_goods), 0) as finished_goods, coalesce(sum(unusual_loss), 0) as unusual_loss
+    from {access.closed_designs(keeper)} where {is_wanted}
+    """))
+
+  last_stage = design.stages[design.stages.size - 1].stage
+  finished_tiles = row.required(tx.one<Size>("""
+    select coalesce(sum(passed_on), 0) from {access.closed_stages(keeper)}
+    where {is_wanted} and stage = {last_stage}
+    """))
+
+  finished = tx.all<Finished>("""
+    select spent_in, kind, sum(passed_on) as amount from {access.closed_lines(keeper)}
+    where {is_wanted} and stage = {last_stage} group by spent_in, kind order by spent_in, kind
+    """)
+
+  RealCost {
+    name: design.name,
+    closed_through: calendar.last_closed(edit tx),
+    finished_tiles,
+    finished_goods,
+    unusual_loss,
+    per_tile: per_tile(finished_goods, finished_tiles),
+    per_tile_with_unusual_loss: per_tile(finished_goods + unusual_loss, finished_tiles),
+    parts: finished.map(part => {
+      Part {
+        source: part.source,
+        amount: part.amount,
+        per_tile: per_tile(part.amount, finished_tiles),
+      }
+    }),
+  }
+}
+
+fn per_tile(amount: Euros, tiles: Size) -> PerTile? {
+  if tiles == 0 { return none }
+  PerTile.from_ratio(amount.units, tiles * 100, :half_up)
+    else panic("no design costs hundreds of trillions")
+}
