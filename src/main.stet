@@ -10,6 +10,7 @@ import server/db { Db }
 import server/http
 import ./access { Role }
 import ./accounts
+import ./blanks
 import ./costs
 import ./database
 import ./designs
@@ -26,6 +27,7 @@ fn add_routes(edit router: http.Router<Text>) {
   costs.add_routes(edit router)
   months.add_routes(edit router)
   real_cost.add_routes(edit router)
+  blanks.add_routes(edit router)
   router.health("/healthz", () => true)
 }
 

@@ -1,0 +1,51 @@
+import keys
+import server/scenarios
+import ./workshop { add_design, owner, saved, server_keys, with_server }
+
+fn observed(survive: Size, out_of: Size) -> Yield { Yield { basis: :observed, survive, out_of } }
+
+test "every stage rounds up, but only when it has to" {
+  expect needs_for(900, [observed(9, 10)]) == some([1000, 900])
+  expect needs_for(901, [observed(9, 10)]) == some([1002, 901])
+
+  // Rounding once, at the end, would give 2 and leave the order short.
+  expect needs_for(1, [observed(9, 10), observed(9, 10)]) == some([3, 2, 1])
+}
+
+test "the largest order is counted exactly, or not at all" {
+  expect needs_for(100_000_000, [observed(1 << 54, 1 << 55)]) == some([200_000_000, 100_000_000])
+  expect needs_for(100_000_000, List.filled(4, observed(1, 1000))) is none
+}
+
+test "a suggestion allows for all observed loss, or for the allowance where there's none to go by"
+    with scenarios, Keys, keys.KeyChecks = server_keys() {
+  with_server(() => {
+    book = add_design()
+    book.record_january()
+
+    // The first firing passed 540 of 600, and no tile has been through the second.
+    suggested = book.get("/blanks?tiles=500")
+    expect suggested.int_at("blanks") == 586
+    expect suggested.json_at("stages.1")
+      == `{"stage":"first_firing","needs":586,"yield":{"basis":"observed","survive":540,"out_of":600}}`
+    expect suggested.json_at("stages.3")
+      == `{"stage":"second_firing","needs":527,"yield":{"basis":"allowance","survive":9500,"out_of":10000}}`
+
+    // It then passes 243 of 270, so it needs 556.
+    book.record_february()
+    expect book.get("/blanks?tiles=500").int_at("blanks") == 618
+    expect book.get("/blanks?tiles=0").status() == 400
+  })
+}
+
+test "there's no suggestion while a stage has only broken tiles"
+    with scenarios, Keys, keys.KeyChecks = server_keys() {
+  with_server(() => {
+    book = add_design("Blanks", [:pressing])
+    _ = saved(book.start("2027-01-04", 100))
+    breakage = saved(book.breakage("2027-01-04", :pressing, 1))
+    expect book.get("/blanks?tiles=95").text_at("code") == "no_survivors"
+    expect owner().delete("/entries/{breakage}").status() == 204
+    expect book.get("/blanks?tiles=95").int_at("blanks") == 100
+  })
+}
