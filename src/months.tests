@@ -179,6 +179,7 @@ test "the owner can reopen the last closed month, to correct it" {
       expect ines.post("/months/{month}/close", "").status() == 200
     }
 
+    expect hire("Rui", :foreman).post("/months/2027-02/close", "").status() == 403
     expect ines.delete("/months/2027-02/close").status() == 403
     expect owner().delete("/months/2027-01/close").text_at("code") == "not_last_closed"
     expect owner().delete("/months/2027-02/close").status() == 204
