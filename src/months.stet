@@ -16,10 +16,14 @@ import ./stages { Stage }
 import ./valuation { Balance }
 
 pub fn add_routes(edit router: http.Router<Text>) {
-  router.query("GET /months/:month", show_month)
   router.query("GET /designs/:id/months/:month", show_sheet)
-  router.change("POST /months/:month/close", close_month)
   router.change("DELETE /months/:month/close", reopen_month)
+
+  // These work through every design at once.
+  router.with(http.Options { cpu: 2s }, group => {
+    group.query("GET /months/:month", show_month)
+    group.change("POST /months/:month/close", close_month)
+  })
 }
 
 data MonthReport is Json {
