@@ -6,7 +6,9 @@ SPEC.md is a brief, so each of these was decided here. The owner may want anothe
 - **Weighted average or FIFO?** Weighted average: last month's unfinished value is pooled with this month's costs.
 - **Where does ordinary breakage end?** At a percentage that the owner sets for each stage of a design. Whatever breaks beyond it in a month is unusual loss.
 - **Who splits a bill that covers several designs?** The bookkeeper. Each cost names one design and one stage, since a split by tile count would charge a plain design for an intricate one's painting.
-- **What about a cost that no tile can bear yet,** such as paint bought before any tile reaches painting? It waits in that stage's unfinished work. It's never written off.
+- **What about a cost that no tile can bear yet,** such as paint bought before any tile reaches painting? It waits in that stage's unfinished work. It's never written off, so a bill that comes after a design's last tile stays there, outside the real cost, unless it's dated in the month that used it.
+- **Should unusual loss raise the suggested blanks?** It does, since SPEC.md says "observed loss". So one kiln disaster weighs on a design's suggestions until later work outnumbers it.
+- **Can a cost be negative, as for a supplier's credit note?** No. The bookkeeper voids the cost and enters the net amount, after the owner has reopened the month if it's closed.
 
 ## Rules that must always hold
 1. No cent appears or vanishes. Opening value plus new costs equals finished goods, unfinished work and unusual loss, and a month opens with just what the last one left.
@@ -16,3 +18,35 @@ SPEC.md is a brief, so each of these was decided here. The owner may want anothe
 5. No stage passes on, breaks or repaints tiles that it didn't have.
 6. A closed month's figures stay as they are, unless the owner reopens it.
 7. A foreman never sees or enters money.
+
+## Other rules
+**Breakage**
+- The allowance is a percentage of the tiles that a stage passed on or broke that month, plus its piles as equivalent finished tiles, rounded down to whole tiles.
+- If a stage has no sound tile that month, all of its breakage is unusual.
+- Sound tiles pay for ordinary breakage by how far through the stage they are, so a pile that's waiting pays nothing unless no sound tile has begun.
+- Ordinary and unusual tiles are valued alike, at the average `percent_done` of the month's breakage.
+- A changed allowance applies to every open month, including one that's reopened.
+
+**Repainting**
+- Only tiles in painting or the second firing can be repainted. They stay on that stage's books, so count them and record their breakage there.
+- It's work of the painting stage, and takes its share of that stage's materials and wages. For the second firing's tiles, that share is passed on to the second firing.
+
+**Counts**
+- A month can't close until each stage that holds tiles has a count that agrees with its entries, dated no earlier than the last day in the month on which its tiles came, left or broke. Piles that didn't move keep their last count.
+- A count that disagrees is accepted, and blocks the close until the missing entry is made or the count is voided or redone. The latest count of a month is the one that's used.
+- Until then the report is an estimate: the piles are taken to be as far along as at the last count, or not begun if there was none.
+
+**Days and months**
+- Days go by Lisbon's clock, and an entry can't be dated in the future. The order of entries within a day doesn't matter.
+- Months close in order, for the whole workshop, once they've ended. The first close may be of any month that has nothing before it, and closes the earlier ones too.
+- Work that was in progress before the service was first used is entered as the entries and costs of an earlier month.
+- A voided entry or cost stays in its list, with who voided it. Any foreman may void any entry.
+
+**Blanks and real cost**
+- A stage's yield is the tiles that it has passed on, out of those plus the ones that it has broken, over all of the design's entries. With neither, its allowance stands in.
+- There's no suggestion while a stage's yield is zero.
+- The real cost is finished goods over finished tiles, to four places. The figure with unusual loss adds all of the period's, even from batches that aren't finished.
+
+**Limits**
+- An entry or a pile has up to 100 million tiles, a cost is up to 100 million euros, a name has up to 100 characters, a note 500, and a request 64 KiB.
+- A design's name and its list of stages can't be changed.

@@ -1,3 +1,70 @@
 # The Cost of Unfinished Tiles
 
-An HTTP service on Postgres that carries cost through a tile workshop's pressing, firing and painting.
+An HTTP service, on Postgres, that carries cost through a tile workshop's pressing, first firing, painting and second firing. Foremen record what happens to the tiles, and the bookkeeper enters materials and wages. Each month it values the half-finished work and separates ordinary breakage from unusual loss. The owner gets each design's real cost, and how many blanks to start for an order.
+
+## Running it
+It needs Postgres 14 or later. `stet build` writes the program to tmp/main, which takes its database from DATABASE_URL and listens on HOST and PORT (127.0.0.1:8080). To try it on a development database:
+
+    export OWNER_TOKEN=$(openssl rand -hex 16)
+    stet run
+
+Then, in a shell with the same OWNER_TOKEN:
+
+    api() { path=$1; shift; curl -s "127.0.0.1:8080$path" -H "Authorization: Bearer $OWNER_TOKEN" "$@"; echo; }
+
+    api /designs --json '{"name": "Terracotta", "stages": [{"stage": "pressing", "allowance_percent": 2}, {"stage": "first_firing", "allowance_percent": 5}]}'
+    api /designs/1/starts    --json '{"day": "2026-11-02", "tiles": 1000}'
+    api /designs/1/transfers --json '{"day": "2026-11-16", "stage": "pressing", "tiles": 600}'
+    api /designs/1/breakages --json '{"day": "2026-11-23", "stage": "first_firing", "tiles": 60, "percent_done": 100}'
+    api /designs/1/transfers --json '{"day": "2026-11-23", "stage": "first_firing", "tiles": 540}'
+    api /designs/1/counts    --json '{"day": "2026-11-30", "stage": "pressing", "piles": [{"tiles": 400, "percent_done": 50}]}'
+    api /designs/1/costs     --json '{"day": "2026-11-02", "stage": "pressing", "kind": "materials", "amount": 500}'
+    api /designs/1/costs     --json '{"day": "2026-11-30", "stage": "pressing", "kind": "wages", "amount": 240}'
+    api /designs/1/costs     --json '{"day": "2026-11-23", "stage": "first_firing", "kind": "materials", "amount": 120}'
+
+    api /months/2026-11/close -X POST    # 860.00 = 570.00 finished + 260.00 unfinished + 30.00 lost
+    api /designs/1/real-cost             # 1.0556 a tile, or 1.1111 with the unusual loss
+    api '/designs/1/blanks?tiles=500'    # 556
+
+## Routes
+The roles are `foreman`, `bookkeeper` and `owner`, and each may do all that the ones before it may. Amounts are in euros. Entries and costs may have a `note`. Lists take `limit` and `after`. A write that's repeated with the same `Idempotency-Key` header is done once, unless it makes a token.
+
+| Role | Route | Takes, or gives |
+|-|-|-|
+| foreman | `GET /designs`, `GET /designs/:id` | The designs and their stages |
+| | `POST /designs/:id/starts` | `day`, `tiles`: blanks that enter the first stage |
+| | `POST /designs/:id/transfers` | `day`, `stage`, `tiles`: on to the next stage, or from the last to finished goods |
+| | `POST /designs/:id/breakages` | `day`, `stage`, `tiles`, and `percent_done` of that stage when they broke |
+| | `POST /designs/:id/repaintings` | `day`, the `stage` that holds the `tiles`, and `percent_done` of their painting over again |
+| | `POST /designs/:id/counts` | `day`, `stage`, and all of its `piles`, each with `tiles` and `percent_done` |
+| | `GET /designs/:id/entries`, `DELETE /entries/:id` | Lists those five kinds of entry, or voids one |
+| | `GET /designs/:id/stock` | The tiles that each stage should hold |
+| | `GET /designs/:id/blanks?tiles=N` | The blanks to start for an order, and each stage's yield |
+| bookkeeper | `POST /designs/:id/costs` | `day`, `stage`, `kind` (`materials` or `wages`), `amount` |
+| | `GET /designs/:id/costs`, `DELETE /costs/:id` | Lists costs, or voids one |
+| | `GET /months/:month` | The workshop's balance, each design's, and the stages that need a count |
+| | `GET /designs/:id/months/:month` | The cost sheet: each stage's tiles, equivalent tiles and costs |
+| | `POST /months/:month/close` | Closes the month |
+| | `GET /designs/:id/real-cost?from=&to=` | A finished tile's cost over the closed months, by stage and kind |
+| owner | `DELETE /months/:month/close` | Reopens the last closed month |
+| | `POST /designs` | `name`, and `stages`: any of `pressing`, `first_firing`, `painting` and `second_firing`, in that order |
+| | `PUT /designs/:id/stages/:stage` | `allowance_percent` |
+| | `POST /accounts`, `GET /accounts` | `name`, `role` |
+| | `POST /accounts/:id/token`, `DELETE /accounts/:id/token` | Gives out a new token, or revokes it |
+
+## How a month is valued
+A stage pools its opening value with the month's costs, and shares them among equivalent finished tiles. A tile counts as a whole one for earlier stages' costs and for pressing's materials, and by its `percent_done` for the rest. Breakage is ordinary up to the stage's allowance, and the sound tiles pay for it, as they do for repainting. The rest is unusual loss. NOTES.md has the finer rules.
+
+## What's proved, checked and tested
+**Proved,** for every calculation that returns:
+- On a design's sheet, opening value plus new costs equals finished goods, unfinished work and unusual loss, to the cent. It opens with the unfinished value of the sheet before, and the workshop's total balances if its sheets do.
+- As a month's costs are carried from stage to stage, no cost of a later stage changes an earlier one's figures, so a tile that broke there bears none of it.
+- Broken tiles are ordinary up to the allowance and no further, unless no tile survived. When a cost is shared and all breakage is ordinary, none of it is written off.
+- In a stage with no repainting, broken tiles bear their equivalent tiles' share of each cost to within a cent.
+- At the given yields, a suggested number of blanks fills the order, and one fewer wouldn't.
+
+**Checked by the database at each close:** every design, stage and cost balances, no stage holds a later one's cost, the month opens with what the last one left, and it has all the costs that were entered.
+
+**Checked on every write, and tested:** no stage is left short of tiles on any day, and a closed month takes no changes, even when requests race.
+
+**Only tested:** adding up the entries and the workshop's total, finding the yields, which costs count by whole tiles, how repainting and ordinary breakage are spread, when a count is needed, the real cost, storing and showing the sheets, and the roles. test/model.py compares a year of random books with a plain model. test/large.py, which needs psql, runs the largest entries and 2,000 designs, whose month closes in about two seconds.
