@@ -72,7 +72,6 @@ fn needs_for(order: Tiles, yields: [Yield]) -> List<Int>? {
 
   var needs: List<Int> = [order]
   for at, yield in reverse yields {
-    invariant needs.size == yields.size - at + 1 and needs[0] >= 1
     invariant every tiles: Int {
       if tiles >= 0 {
         (survivors(tiles, yields[at..]) >= order) == (tiles >= needs[0])

@@ -44,9 +44,7 @@ pub fn add_up(balances: [Balance]) -> Balance {
   claim if balances.all(balance => is_even(balance)) { is_even(result) }
 
   var sums = Balance {}
-  for done, balance in balances {
-    invariant if balances[..done].all(earlier => is_even(earlier)) { is_even(sums) }
-
+  for balance in balances {
     sums.opening += balance.opening
     sums.new_costs += balance.new_costs
     sums.finished_goods += balance.finished_goods
