@@ -7,7 +7,7 @@ import server/verbs { Verbs }
 import ./access { Worker }
 import ./designs
 import ./entries { Tiles }
-import ./stages { Allowance, Stage }
+import ./stages { Allowance, Route, Stage, Step }
 import ./stock { Totals }
 
 pub fn add_routes(edit router: http.Router<Text>) {
@@ -26,27 +26,51 @@ data StagePlan { stage: Stage, needs: Int, yield: Yield }
 
 fn suggest(_: Worker, edit tx: Tx, id: Int, order: Order) -> Suggestion {
   design = designs.find(edit tx, id)
-  totals = stock.totals(edit tx, design)
-  yields =
-    List.filled_by(totals.size, at => yield_of(totals[at], design.stages[at].allowance_percent))
-  if yields.find_where(yield => yield.survive == 0) is some(at) {
-    fail error.conflict("No tile has survived {totals[at].stage} yet.", code: "no_survivors")
+  plan(order.tiles, design.stages, stock.totals(edit tx, design))
+}
+
+// `totals` has an item for each stage of the route.
+fn plan(order: Tiles, route: Route, totals: [Totals]) -> Suggestion {
+  require totals.size == route.size
+
+  // The blanks fill the order, and one fewer wouldn't. So do the tiles that each stage needs.
+  claim if succeeds {
+    result.tiles == order
+      and result.stages.size == route.size
+      and is_just_enough(result.blanks, order, result.stages.map(stage => stage.yield))
   }
 
-  needs = needs_for(order.tiles, yields) else fail error.conflict(
+  claim if succeeds {
+    every at, stage in result.stages {
+      is_just_enough(stage.needs, order, result.stages.map(each => each.yield)[at..])
+    }
+  }
+
+  // Every stage of the route is taken to lose just what it has been losing.
+  claim if succeeds {
+    every at, stage in result.stages {
+      stage.stage == route[at].stage and is_yield_of(stage.yield, totals[at], route[at])
+    }
+  }
+
+  yields = List.filled_by(route.size, at => yield_of(totals[at], route[at].allowance_percent))
+  if yields.find_where(yield => yield.survive == 0) is some(at) {
+    fail error.conflict("No tile has survived {route[at].stage} yet.", code: "no_survivors")
+  }
+
+  needs = needs_for(order, yields) else fail error.conflict(
     "So many break that the blanks can't be counted.",
     code: "too_many_blanks",
   )
 
-  Suggestion {
-    tiles: order.tiles,
-    blanks: needs[0],
-    stages: List.filled_by(yields.size, at => StagePlan {
-      stage: totals[at].stage,
-      needs: needs[at],
-      yield: yields[at],
-    }),
-  }
+  stages = List.filled_by(route.size, at => StagePlan {
+    stage: route[at].stage,
+    needs: needs[at],
+    yield: yields[at],
+  })
+
+  prove stages.map(stage => stage.yield) == yields
+  Suggestion { tiles: order, blanks: needs[0], stages }
 }
 
 // Unfinished tiles aren't counted, since they may yet break. Unusual loss is.
@@ -64,14 +88,18 @@ fn yield_of(seen: Totals, allowance: Allowance) -> Yield {
 fn needs_for(order: Tiles, yields: [Yield]) -> List<Int>? {
   require yields.all(yield => yield.survive > 0)
 
-  // That many blanks fill the order, and one fewer wouldn't.
   claim if result is some(needs) {
     needs.size == yields.size + 1
-      and survivors(needs[0], yields) >= order > survivors(needs[0] - 1, yields)
+      and every at in 0..=yields.size { is_just_enough(needs[at], order, yields[at..]) }
   }
 
   var needs: List<Int> = [order]
   for at, yield in reverse yields {
+    invariant needs.size == yields.size - at + 1
+    invariant every later in at..=yields.size {
+      is_just_enough(needs[later - at], order, yields[later..])
+    }
+
     invariant every tiles: Int {
       if tiles >= 0 {
         (survivors(tiles, yields[at..]) >= order) == (tiles >= needs[0])
@@ -82,6 +110,22 @@ fn needs_for(order: Tiles, yields: [Yield]) -> List<Int>? {
   }
 
   needs
+}
+
+// ## What the claims mean
+
+spec fn is_just_enough(tiles: Int, order: Int, yields: [Yield]) -> Bool {
+  survivors(tiles, yields) >= order > survivors(tiles - 1, yields)
+}
+
+// With nothing to go by, the share that breaks is the allowance.
+spec fn is_yield_of(yield: Yield, seen: Totals, step: Step) -> Bool {
+  lost = yield.out_of - yield.survive
+  if seen.passed_on == 0 and seen.broken == 0 {
+    yield.basis is :allowance and lost * 10_000 == yield.out_of * step.allowance_percent.units
+  } else {
+    yield.basis is :observed and yield.survive == seen.passed_on and lost == seen.broken
+  }
 }
 
 // How many of `tiles` come out of the last stage, if part of a tile is always lost.

@@ -17,6 +17,23 @@ test "the largest order is counted exactly, or not at all" {
   expect needs_for(100_000_000, List.filled(4, observed(1, 1000))) is none
 }
 
+// A stage that has passed on at least one tile in a hundred.
+data Seen { passed_on: Tiles, broken: Size } where broken <= passed_on * 99
+
+// The claims on `plan` would hold even if it refused every order.
+test "any order gets a suggestion, unless nearly every tile breaks" (
+  order: Tiles,
+  seen: [Seen; 4],
+) {
+  route: Route = Stage.all.map(stage => Step { stage, allowance_percent: 100 })
+  totals = Stage.all.map(stage => {
+    Seen { passed_on, broken } = seen[Int(stage)]
+    Totals { stage, received: passed_on + broken, passed_on, broken, on_hand: 0 }
+  })
+
+  expect plan(order, route, totals).blanks >= order
+}
+
 test "a suggestion allows for all observed loss, or for the allowance where there's none to go by"
     with scenarios, Keys, keys.KeyChecks = server_keys() {
   with_server(() => {
