@@ -55,6 +55,8 @@ fn Weights.total(self) -> Size {
 }
 
 pub fn equivalent_tiles(outcome: Outcome, basis: Basis) -> EquivalentTiles {
+  claim result.units == all_borne(outcome, basis)
+
   EquivalentTiles.units(weights(outcome, basis).total())
 }
 
@@ -71,24 +73,20 @@ pub fn share(cost: Euros, outcome: Outcome, basis: Basis, allowance: Allowance) 
   claim if outcome.passed_on == 0 and outcome.repainted_for_next.work == 0 { result.passed_on == 0 }
   claim if outcome.unfinished.tiles == 0 and outcome.passed_on > 0 { result.unfinished == 0 }
 
-  // Without repainting, the broken tiles bear their equivalent tiles' share to within a cent. Of
-  // that, the tiles beyond the allowance bear theirs. With no breakage, so does what's passed on.
-  spec passed = outcome.passed_on * 100
-  spec everything = passed + borne(outcome.unfinished, basis) + borne(outcome.broken, basis)
-  spec breakage = result.ordinary_breakage.units + result.unusual_loss.units
-  claim if everything > 0 and outcome.repainted.work == 0 and outcome.repainted_for_next.work == 0 {
-    is_share(breakage, cost.units, borne(outcome.broken, basis), everything)
-      and (outcome.broken.tiles > 0
-        or is_share(result.passed_on.units, cost.units, passed, everything))
-  }
+  // The broken tiles bear their equivalent tiles' share, and those beyond the allowance bear theirs
+  // of that. With no breakage or repainting, what's passed on bears just its own.
+  spec everything = all_borne(outcome, basis)
+  claim charges_breakage(
+    result,
+    cost.units,
+    borne(outcome.broken, basis),
+    everything,
+    outcome.ordinary_breakage(allowance),
+    outcome.broken.tiles,
+  )
 
-  claim if outcome.broken.tiles > 0 {
-    is_share(
-      result.ordinary_breakage.units,
-      breakage,
-      outcome.ordinary_breakage(allowance),
-      outcome.broken.tiles,
-    )
+  claim if everything > 0 and outcome.broken.tiles == 0 and repainting_borne(outcome, basis) == 0 {
+    is_share(result.passed_on.units, cost.units, outcome.passed_on * 100, everything)
   }
 
   by = weights(outcome, basis)
@@ -117,15 +115,6 @@ pub fn share(cost: Euros, outcome: Outcome, basis: Basis, allowance: Allowance) 
   }
 }
 
-spec fn borne(batch: Batch, basis: Basis) -> Int {
-  if basis is :whole_tiles { batch.tiles * 100 } else { batch.work }
-}
-
-// Whether `cents` is less than a cent away from `part / whole` of `of`.
-spec fn is_share(cents: Int, of: Int, part: Int, whole: Int) -> Bool {
-  (cents - 1) * whole < of * part < (cents + 1) * whole
-}
-
 // Splits an amount in two, to the nearest cent. If neither part has any weight, it's the second's.
 fn split(amount: Euros, first: Size, second: Size) -> (Euros, Euros) {
   claim result.0 + result.1 == amount
@@ -137,4 +126,46 @@ fn split(amount: Euros, first: Size, second: Size) -> (Euros, Euros) {
   if first == 0 { return (0, amount) }
   part = amount.mul_div(first, first + second, :half_up) else never
   (part, amount - part)
+}
+
+// ## What the claims mean
+// Amounts are in cents, and equivalent tiles in hundredths.
+
+// Whether tiles that make up `weight` of `everything` bear that share of the cost, and whether it's
+// ordinary for `ordinary` of those `broken` tiles, and unusual loss for the rest.
+pub spec fn charges_breakage(
+  shares: Shares,
+  cost: Int,
+  weight: Int,
+  everything: Int,
+  ordinary: Int,
+  broken: Int,
+) -> Bool {
+  breakage = shares.ordinary_breakage.units + shares.unusual_loss.units
+  if weight == 0 { return breakage == 0 }
+  is_share(breakage, cost, weight, everything)
+    and is_share(shares.ordinary_breakage.units, breakage, ordinary, broken)
+}
+
+pub spec fn borne(batch: Batch, basis: Basis) -> Int {
+  if basis is :whole_tiles { batch.tiles * 100 } else { batch.work }
+}
+
+// Repainting is work, and not tiles. A stage's own is lost with its tiles if they all broke.
+spec fn repainting_borne(outcome: Outcome, basis: Basis) -> Int {
+  if basis is :whole_tiles { return 0 }
+  survived = outcome.passed_on + outcome.unfinished.tiles
+  outcome.repainted_for_next.work + if survived > 0 { outcome.repainted.work } else { 0 }
+}
+
+pub spec fn all_borne(outcome: Outcome, basis: Basis) -> Int {
+  outcome.passed_on * 100
+    + borne(outcome.unfinished, basis)
+    + borne(outcome.broken, basis)
+    + repainting_borne(outcome, basis)
+}
+
+// Whether `cents` is less than a cent away from `part / whole` of `of`.
+spec fn is_share(cents: Int, of: Int, part: Int, whole: Int) -> Bool {
+  (cents - 1) * whole < of * part < (cents + 1) * whole
 }
