@@ -74,6 +74,21 @@ pub fn next(route: [Step], last: Sheet, activity: [Activity]) -> Sheet {
   claim valuation.is_even(sums)
   claim sums.unfinished_work.units
     == result.stages.sum(stage => valuation.cents_unfinished(stage.costs))
+  claim sums.unusual_loss.units == result.stages.sum(stage => valuation.cents_lost(stage.costs))
+
+  // Each stage shows the tiles that were recorded, and splits their breakage at its own allowance.
+  // Each of its costs then follows the tiles that it shows.
+  claim result.stages.size == route.size
+  claim every at, stage in result.stages {
+    stage.stage == route[at].stage
+      and stage.allowance_percent == route[at].allowance_percent
+      and shows_tiles(stage.tiles, last.stages[at].tiles, activity, at)
+      and keeps_allowance(stage.tiles, stage.allowance_percent)
+  }
+
+  claim every at, stage in result.stages {
+    stage.costs.all(line => follows_tiles(line, stage, activity, at))
+  }
 
   stocks = List.filled_by(route.size, at => {
     received = activity[at].started + if at > 0 { activity[at - 1].passed_on } else { 0 }
@@ -158,4 +173,52 @@ fn tile_flow(stock: Stock, month: StageMonth, repainted: Size) -> TileFlow {
     unfinished_equivalent: EquivalentTiles.units(stock.piles.work),
     repainted,
   }
+}
+
+// ## What the claims mean
+
+// `at` is the stage's place in the route. No tile appears or vanishes there.
+spec fn shows_tiles(tiles: TileFlow, last: TileFlow, activity: [Activity], at: Int) -> Bool {
+  done = activity.get(at) else return false
+  tiles.opening == last.unfinished
+    and tiles.received == done.started + (activity.get(at - 1)?.passed_on else 0)
+    and tiles.passed_on == done.passed_on
+    and tiles.ordinary_breakage + tiles.unusual_loss == done.broken.tiles
+    and tiles.opening + tiles.received == tiles.passed_on + done.broken.tiles + tiles.unfinished
+}
+
+// Whether as many broken tiles are ordinary as the allowance covers, and no more.
+spec fn keeps_allowance(tiles: TileFlow, allowance: Allowance) -> Bool {
+  if tiles.passed_on + tiles.unfinished == 0 { return tiles.ordinary_breakage == 0 }
+  broken = tiles.ordinary_breakage + tiles.unusual_loss
+  allowed_millionths =
+    ((tiles.passed_on + broken) * 100 + tiles.unfinished_equivalent.units) * allowance.units
+  tiles.ordinary_breakage * 1_000_000 <= allowed_millionths
+    and (tiles.unusual_loss == 0 or (tiles.ordinary_breakage + 1) * 1_000_000 > allowed_millionths)
+}
+
+// Whether the broken tiles bear their share of the line's cost, and it's divided between ordinary
+// breakage and unusual loss as the stage's tiles are.
+spec fn follows_tiles(line: Line, stage: StageSheet, activity: [Activity], at: Int) -> Bool {
+  done = activity.get(at) else return false
+  tiles = stage.tiles
+  is_whole = valuation.counts_whole(line.source, stage.stage)
+  broken = if is_whole { done.broken.tiles * 100 } else { done.broken.work }
+  unfinished = if is_whole { tiles.unfinished * 100 } else { tiles.unfinished_equivalent.units }
+  repainted = if is_whole or stage.stage != :painting {
+    0
+  } else {
+    (if tiles.passed_on + tiles.unfinished > 0 { done.repainted.work } else { 0 })
+      + (activity.get(at + 1)?.repainted.work else 0)
+  }
+
+  line.equivalent_tiles.units == tiles.passed_on * 100 + unfinished + broken + repainted
+    and shares.charges_breakage(
+      line.shares,
+      line.opening.units + line.added.units,
+      broken,
+      line.equivalent_tiles.units,
+      tiles.ordinary_breakage,
+      tiles.ordinary_breakage + tiles.unusual_loss,
+    )
 }

@@ -71,6 +71,7 @@ pub fn value(route: [StageMonth]) -> Valuation {
   claim if result.lines.last() is some(last) { sums.finished_goods.units == cents_passed_on(last) }
 
   claim result.lines == carry(route)
+  claim every at, lines in result.lines { lines.all(line => is_fair(line, route[at])) }
 
   lines = carry(route)
   Valuation {
@@ -126,12 +127,14 @@ pub fn carried_forward(lines: [Line]) -> List<Cost> {
 fn value_stage(month: StageMonth, received: [Cost]) -> List<Line> {
   claim cents_passed_on(result) + cents_unfinished(result) + cents_lost(result)
     == cents(month.opening) + cents(received) + month.materials.units + month.wages.units
+  claim result.all(line => is_fair(line, month))
 
   pools = pool(month, received)
   var lines = List<Line>()
   for done, Pool { source, opening, added } in pools {
     invariant cents_passed_on(lines) + cents_unfinished(lines) + cents_lost(lines)
       == cents_pooled(pools[..done])
+    invariant lines.all(line => is_fair(line, month))
 
     basis = basis_of(source, month.step.stage)
     lines.push(Line {
@@ -187,6 +190,27 @@ pub spec fn is_even(sums: Balance) -> Bool {
   sums.opening + sums.new_costs == sums.finished_goods + sums.unfinished_work + sums.unusual_loss
 }
 
+// Whether the line's cost is shared among the stage's equivalent tiles, with breakage written off
+// just as far as it's beyond the stage's allowance.
+pub spec fn is_fair(line: Line, month: StageMonth) -> Bool {
+  outcome = month.outcome
+  basis: Basis = if counts_whole(line.source, month.step.stage) { :whole_tiles } else { :work_done }
+  line.equivalent_tiles.units == shares.all_borne(outcome, basis)
+    and shares.charges_breakage(
+      line.shares,
+      line.opening.units + line.added.units,
+      shares.borne(outcome.broken, basis),
+      line.equivalent_tiles.units,
+      outcome.ordinary_breakage(month.step.allowance_percent),
+      outcome.broken.tiles,
+    )
+}
+
+// However far along a tile is, it has had all of its clay, and all of the earlier stages' work.
+pub spec fn counts_whole(source: Source, stage: Stage) -> Bool {
+  source.spent_in != stage or (stage is :pressing and source.kind is :materials)
+}
+
 spec fn cents(costs: [Cost]) -> Int { costs.sum(cost => cost.amount.units) }
 
 spec fn cents_pooled(pools: [Pool]) -> Int {
@@ -199,7 +223,7 @@ pub spec fn cents_unfinished(lines: [Line]) -> Int {
   lines.sum(line => line.shares.unfinished.units)
 }
 
-spec fn cents_lost(lines: [Line]) -> Int { lines.sum(line => line.shares.unusual_loss.units) }
+pub spec fn cents_lost(lines: [Line]) -> Int { lines.sum(line => line.shares.unusual_loss.units) }
 
 spec fn cents_leaving(stages: [List<Line>]) -> Int {
   if stages.last() is some(last) { cents_passed_on(last) } else { 0 }
