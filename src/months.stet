@@ -145,6 +145,11 @@ fn find_sheets(
 
 // A month with no activity closes as it opened, so it's skipped unless it's the one that's wanted.
 fn roll_forward(design: Design, take opening: Sheet, recorded: Months, to: YearMonth) -> Sheet {
+  claim valuation.is_even(result.balance)
+  claim if sheets.costs_move_forward(old opening, design.stages) {
+    sheets.costs_move_forward(result, design.stages)
+  }
+
   var months = recorded.keys().sorted()
   months.push_unique(to)
 

@@ -3,7 +3,7 @@ import json { Json }
 import sql { Row }
 import time { Date }
 import ./shares { Euros }
-import ./stages { Allowance, Stage, Step }
+import ./stages { Allowance, Route, Stage, Step }
 import ./tiles { Batch, EquivalentTiles, Outcome }
 import ./valuation { Balance, Line, StageMonth }
 
@@ -53,6 +53,8 @@ pub fn Sheet.uncounted(self) -> List<Stage> {
 
 // Returns the sheet of a month in which the design had no tiles and no costs.
 pub fn blank(route: [Step]) -> Sheet {
+  claim costs_move_forward(result, route)
+
   Sheet {
     balance: Balance {},
     stages: route.map(step => StageSheet {
@@ -64,8 +66,11 @@ pub fn blank(route: [Step]) -> Sheet {
 
 // Returns the sheet for the month after `last`'s. The activity can't take more tiles from a stage
 // than it has, which stock.stet sees to.
-pub fn next(route: [Step], last: Sheet, activity: [Activity]) -> Sheet {
+pub fn next(route: Route, last: Sheet, activity: [Activity]) -> Sheet {
   require last.stages.size == route.size, activity.size == route.size
+
+  // No stage comes to hold a later one's cost.
+  claim if costs_move_forward(last, route) { costs_move_forward(result, route) }
 
   // A month opens with just what the last one left, and it balances.
   spec sums = result.balance
@@ -90,19 +95,9 @@ pub fn next(route: [Step], last: Sheet, activity: [Activity]) -> Sheet {
     stage.costs.all(line => follows_tiles(line, stage, activity, at))
   }
 
-  stocks = List.filled_by(route.size, at => {
-    received = activity[at].started + if at > 0 { activity[at - 1].passed_on } else { 0 }
-    take_stock(last.stages[at], activity[at], received)
-  })
-
-  months = List.filled_by(route.size, at => StageMonth {
-    step: route[at],
-    outcome: outcome(route[at].stage, activity[at..], stocks[at].piles),
-    opening: valuation.carried_forward(last.stages[at].costs),
-    materials: activity[at].materials,
-    wages: activity[at].wages,
-  })
-
+  stocks = take_stocks(last, activity)
+  months = stage_months(route, last, activity, stocks)
+  prove if costs_move_forward(last, route) { valuation.goes_forward(months) }
   valued = valuation.value(months)
   Sheet {
     balance: valued.balance,
@@ -116,7 +111,29 @@ pub fn next(route: [Step], last: Sheet, activity: [Activity]) -> Sheet {
   }
 }
 
+fn stage_months(
+  route: Route,
+  last: Sheet,
+  activity: [Activity],
+  stocks: [Stock],
+) -> List<StageMonth> {
+  List.filled_by(route.size, at => StageMonth {
+    step: route[at],
+    outcome: outcome(route[at].stage, activity[at..], stocks[at].piles),
+    opening: valuation.carried_forward(last.stages[at].costs),
+    materials: activity[at].materials,
+    wages: activity[at].wages,
+  })
+}
+
 data Stock { opening: Size, received: Size, piles: Batch, needs_count: Bool }
+
+fn take_stocks(last: Sheet, activity: [Activity]) -> List<Stock> {
+  List.filled_by(activity.size, at => {
+    received = activity[at].started + if at > 0 { activity[at - 1].passed_on } else { 0 }
+    take_stock(last.stages[at], activity[at], received)
+  })
+}
 
 // The entries say how many tiles are unfinished, and the latest count says how far along they are.
 fn take_stock(last: StageSheet, activity: Activity, received: Size) -> Stock {
@@ -177,6 +194,13 @@ fn tile_flow(stock: Stock, month: StageMonth, repainted: Size) -> TileFlow {
 
 // ## What the claims mean
 
+// Whether the sheet has the route's stages, and none of them holds a cost of a later one.
+pub spec fn costs_move_forward(sheet: Sheet, route: [Step]) -> Bool {
+  sheet.stages.size == route.size and every at, stage in sheet.stages {
+    stage.stage == route[at].stage and valuation.has_nothing_after(stage.costs, stage.stage)
+  }
+}
+
 // `at` is the stage's place in the route. No tile appears or vanishes there.
 spec fn shows_tiles(tiles: TileFlow, last: TileFlow, activity: [Activity], at: Int) -> Bool {
   done = activity.get(at) else return false
@@ -221,4 +245,32 @@ spec fn follows_tiles(line: Line, stage: StageSheet, activity: [Activity], at: I
       tiles.ordinary_breakage,
       tiles.ordinary_breakage + tiles.unusual_loss,
     )
+}
+
+// Nothing that's spent in later stages, in this month or before it, changes the sheets of the first
+// `reached`. Nor does anything that's done there, except for sending tiles to be repainted.
+pub proof fn later_costs_are_ignored(
+  route: Route,
+  last_a: Sheet,
+  last_b: Sheet,
+  a: [Activity],
+  b: [Activity],
+  reached: Size,
+) {
+  require last_a.stages.size == route.size, last_b.stages.size == route.size
+  require a.size == route.size, b.size == route.size, reached < route.size
+  require last_a.stages[..reached] == last_b.stages[..reached], a[..reached] == b[..reached]
+  require route[reached].stage != :second_firing or a[reached].repainted == b[reached].repainted
+  claim if next(route, last_a, a) returns of_a and next(route, last_b, b) returns of_b {
+    of_a.stages[..reached] == of_b.stages[..reached]
+  }
+
+  if next(route, last_a, a) returns _ and next(route, last_b, b) returns _ {
+    months_a = stage_months(route, last_a, a, take_stocks(last_a, a))
+    months_b = stage_months(route, last_b, b, take_stocks(last_b, b))
+    prove every at in 0..reached { a[at] == b[at] and last_a.stages[at] == last_b.stages[at] }
+    prove every at in 0..reached { take_stocks(last_a, a)[at] == take_stocks(last_b, b)[at] }
+    prove every at in 0..reached { months_a[at] == months_b[at] }
+    valuation.later_stages_are_ignored(months_a, months_b, reached)
+  }
 }

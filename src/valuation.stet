@@ -72,6 +72,9 @@ pub fn value(route: [StageMonth]) -> Valuation {
 
   claim result.lines == carry(route)
   claim every at, lines in result.lines { lines.all(line => is_fair(line, route[at])) }
+  claim if goes_forward(route) {
+    every at, lines in result.lines { has_nothing_after(lines, route[at].step.stage) }
+  }
 
   lines = carry(route)
   Valuation {
@@ -97,11 +100,17 @@ fn carry(route: [StageMonth]) -> List<List<Line>> {
   claim result.size == route.size
   claim every at in 0..route.size { result[at] == value_stage(route[at], leaving(result[..at])) }
   claim cents_in(route) == cents_out(result)
+  claim if goes_forward(route) {
+    every at, lines in result { has_nothing_after(lines, route[at].step.stage) }
+  }
 
   var lines = List<List<Line>>()
   for done, month in route {
     invariant lines.size == done and cents_in(route[..done]) == cents_out(lines)
     invariant every at in 0..done { lines[at] == value_stage(route[at], leaving(lines[..at])) }
+    invariant if goes_forward(route) {
+      every at in 0..done { has_nothing_after(lines[at], route[at].step.stage) }
+    }
 
     lines.push(value_stage(month, leaving(lines)))
   }
@@ -128,6 +137,10 @@ fn value_stage(month: StageMonth, received: [Cost]) -> List<Line> {
   claim cents_passed_on(result) + cents_unfinished(result) + cents_lost(result)
     == cents(month.opening) + cents(received) + month.materials.units + month.wages.units
   claim result.all(line => is_fair(line, month))
+  spec stage = month.step.stage
+  claim if were_spent_by(month.opening, stage) and were_spent_by(received, stage) {
+    has_nothing_after(result, stage)
+  }
 
   pools = pool(month, received)
   var lines = List<Line>()
@@ -135,6 +148,7 @@ fn value_stage(month: StageMonth, received: [Cost]) -> List<Line> {
     invariant cents_passed_on(lines) + cents_unfinished(lines) + cents_lost(lines)
       == cents_pooled(pools[..done])
     invariant lines.all(line => is_fair(line, month))
+    invariant lines.size == done and every at in 0..done { lines[at].source == pools[at].source }
 
     basis = basis_of(source, month.step.stage)
     lines.push(Line {
@@ -155,6 +169,10 @@ data Pool { source: Source, opening: Euros = 0, added: Euros = 0 }
 fn pool(month: StageMonth, received: [Cost]) -> List<Pool> {
   claim cents_pooled(result)
     == cents(month.opening) + cents(received) + month.materials.units + month.wages.units
+  spec stage = month.step.stage
+  claim if were_spent_by(month.opening, stage) and were_spent_by(received, stage) {
+    result.all(pool => Int(pool.source.spent_in) <= Int(stage))
+  }
 
   var pools = received.map(cost => Pool { source: cost.source, added: cost.amount })
   spent_in = month.step.stage
@@ -164,6 +182,9 @@ fn pool(month: StageMonth, received: [Cost]) -> List<Pool> {
   spec added = cents_pooled(pools)
   for done, cost in month.opening {
     invariant cents_pooled(pools) == added + cents(month.opening[..done])
+    invariant if were_spent_by(month.opening, stage) and were_spent_by(received, stage) {
+      pools.all(pool => Int(pool.source.spent_in) <= Int(stage))
+    }
 
     match pools.find_where(pool => pool.source == cost.source) {
       some(at) => pools[at].opening += cost.amount
@@ -209,6 +230,20 @@ pub spec fn is_fair(line: Line, month: StageMonth) -> Bool {
 // However far along a tile is, it has had all of its clay, and all of the earlier stages' work.
 pub spec fn counts_whole(source: Source, stage: Stage) -> Bool {
   source.spent_in != stage or (stage is :pressing and source.kind is :materials)
+}
+
+// Whether the stages are in order, and none opens with a later one's cost.
+pub spec fn goes_forward(route: [StageMonth]) -> Bool {
+  route.all(month => were_spent_by(month.opening, month.step.stage))
+    and every at in 1..route.size { Int(route[at - 1].step.stage) < Int(route[at].step.stage) }
+}
+
+spec fn were_spent_by(costs: [Cost], stage: Stage) -> Bool {
+  costs.all(cost => Int(cost.source.spent_in) <= Int(stage))
+}
+
+pub spec fn has_nothing_after(lines: [Line], stage: Stage) -> Bool {
+  lines.all(line => Int(line.source.spent_in) <= Int(stage))
 }
 
 spec fn cents(costs: [Cost]) -> Int { costs.sum(cost => cost.amount.units) }
