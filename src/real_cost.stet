@@ -88,6 +88,12 @@ fn show_real_cost(keeper: Bookkeeper, edit tx: Tx, id: Int, period: Period) -> R
 }
 
 fn per_tile(amount: Euros, tiles: Size) -> PerTile? {
+  // It's the nearest figure that has four places.
+  claim match result {
+    some(each) => (each.units * tiles - amount.units * 100).abs() * 2 <= tiles and tiles > 0
+    none => tiles == 0
+  }
+
   if tiles == 0 { return none }
   PerTile.from_ratio(amount.units, tiles * 100, :half_up)
     else panic("no design costs hundreds of trillions")

@@ -69,6 +69,8 @@ pub fn blank(route: [Step]) -> Sheet {
 pub fn next(route: Route, last: Sheet, activity: [Activity]) -> Sheet {
   require last.stages.size == route.size, activity.size == route.size
 
+  claim result.stages.size == route.size
+
   // No stage comes to hold a later one's cost.
   claim if costs_move_forward(last, route) { costs_move_forward(result, route) }
 
@@ -80,10 +82,11 @@ pub fn next(route: Route, last: Sheet, activity: [Activity]) -> Sheet {
   claim sums.unfinished_work.units
     == result.stages.sum(stage => valuation.cents_unfinished(stage.costs))
   claim sums.unusual_loss.units == result.stages.sum(stage => valuation.cents_lost(stage.costs))
+  claim sums.finished_goods.units == valuation.cents_passed_on(result.stages[route.size - 1].costs)
+  claim result.stages.all(stage => stage.costs.all(line => valuation.adds_up(line)))
 
   // Each stage shows the tiles that were recorded, and splits their breakage at its own allowance.
   // Each of its costs then follows the tiles that it shows.
-  claim result.stages.size == route.size
   claim every at, stage in result.stages {
     stage.stage == route[at].stage
       and stage.allowance_percent == route[at].allowance_percent

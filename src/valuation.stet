@@ -42,6 +42,11 @@ pub data Balance is Json, Row {
 
 pub fn add_up(balances: [Balance]) -> Balance {
   claim if balances.all(balance => is_even(balance)) { is_even(result) }
+  claim result.opening == balances.sum(balance => balance.opening)
+  claim result.new_costs == balances.sum(balance => balance.new_costs)
+  claim result.finished_goods == balances.sum(balance => balance.finished_goods)
+  claim result.unfinished_work == balances.sum(balance => balance.unfinished_work)
+  claim result.unusual_loss == balances.sum(balance => balance.unusual_loss)
 
   var sums = Balance {}
   for balance in balances {
@@ -211,12 +216,18 @@ pub spec fn is_even(sums: Balance) -> Bool {
   sums.opening + sums.new_costs == sums.finished_goods + sums.unfinished_work + sums.unusual_loss
 }
 
+pub spec fn adds_up(line: Line) -> Bool {
+  Shares { passed_on, unfinished, unusual_loss, .. } = line.shares
+  line.opening + line.added == passed_on + unfinished + unusual_loss
+}
+
 // Whether the line's cost is shared among the stage's equivalent tiles, with breakage written off
 // just as far as it's beyond the stage's allowance.
 pub spec fn is_fair(line: Line, month: StageMonth) -> Bool {
   outcome = month.outcome
   basis: Basis = if counts_whole(line.source, month.step.stage) { :whole_tiles } else { :work_done }
-  line.equivalent_tiles.units == shares.all_borne(outcome, basis)
+  adds_up(line)
+    and line.equivalent_tiles.units == shares.all_borne(outcome, basis)
     and shares.charges_breakage(
       line.shares,
       line.opening.units + line.added.units,
@@ -252,7 +263,7 @@ spec fn cents_pooled(pools: [Pool]) -> Int {
   pools.sum(pool => pool.opening.units + pool.added.units)
 }
 
-spec fn cents_passed_on(lines: [Line]) -> Int { lines.sum(line => line.shares.passed_on.units) }
+pub spec fn cents_passed_on(lines: [Line]) -> Int { lines.sum(line => line.shares.passed_on.units) }
 
 pub spec fn cents_unfinished(lines: [Line]) -> Int {
   lines.sum(line => line.shares.unfinished.units)
