@@ -155,5 +155,24 @@ pub Migrations is db.Schema {
           = (select coalesce(sum(amount), 0) from cost where month = new.month and voided_by is null)
         """,
     ),
+
+    // This is a plain trigger, because as one of db_rules it would make all entries take turns to
+    // commit. So it's only safe from a race with a close if the writer is serializable, as ours is.
+    db.step(
+      "month_is_open",
+      """
+        create function check_month_is_open() returns trigger language plpgsql as $$
+        begin
+          if exists (select 1 from closed_month where month >= least(old.month, new.month)) then
+            raise check_violation using constraint = 'month_is_open', message = 'that month is closed';
+          end if;
+          return null;
+        end $$;
+        create trigger month_is_open after insert or update or delete on entry
+          for each row execute function check_month_is_open();
+        create trigger month_is_open after insert or update or delete on cost
+          for each row execute function check_month_is_open()
+        """,
+    ),
   ]
 }

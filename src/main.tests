@@ -1,5 +1,4 @@
 // Tests of the whole server: its roles, its clock, and what it does when things go wrong.
-import sql
 import server/access_test { Customer }
 import server/request_search { Seed }
 import server/scenarios { day, kill, start, wait }
@@ -94,32 +93,5 @@ test "a month ends at midnight in Lisbon, which in summer is before UTC's" {
     expect close("2027-03").text_at("code") == "month_not_over"
     wait(15m)
     expect close("2027-03").status() == 200
-  })
-}
-
-// Returns the name of the constraint or the rule that refuses a statement.
-fn refusal(statement: sql.Statement) -> Text? {
-  with db.Pool = db.new_pool(), Db = test_db.of_scene() {
-    _ = db.execute(statement) catch e {
-      return if e.cause is :constraint(name) { name } else { "{e.log_tag()}" }
-    }
-  }
-
-  none
-}
-
-test "the database itself refuses books that don't add up" {
-  with_server(() => {
-    add_design().record_january()
-    expect refusal("insert into closed_month values ('2027-01-01', 1)") == "month_has_all_its_costs"
-    expect close("2027-01").status() == 200
-    expect refusal("insert into closed_month values ('2027-02-01', 1)")
-      == "month_opens_with_what_was_left"
-    expect refusal("update closed_design set unusual_loss = unusual_loss + 0.01")
-      == "design_balances"
-    expect refusal("update closed_stage set unfinished = unfinished + 1") == "tiles_balance"
-    expect refusal("update closed_line set unfinished = unfinished + 0.01") == "line_balances"
-    expect refusal("update closed_line set spent_in = 'painting' where stage = 'pressing'")
-      == "cost_only_moves_forward"
   })
 }

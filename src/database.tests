@@ -1,0 +1,78 @@
+// These send statements straight to the database, as a handler that forgot its checks would.
+import keys
+import sql
+import server/db { Db }
+import server/scenarios
+import server/test_db
+import ./workshop { add_design, close, owner, server_keys, with_server }
+
+with scenarios, Keys, keys.KeyChecks = server_keys()
+
+// Returns the name of the constraint or the rule that refuses a statement.
+fn refusal(statement: sql.Statement) -> Text? {
+  with db.Pool = db.new_pool(), Db = test_db.of_scene() {
+    _ = db.execute(statement) catch e {
+      return if e.cause is :constraint(name) { name } else { "{e.log_tag()}" }
+    }
+  }
+
+  none
+}
+
+test "the database itself refuses books that don't add up" {
+  with_server(() => {
+    add_design().record_january()
+    expect refusal("insert into closed_month values ('2027-01-01', 1)") == "month_has_all_its_costs"
+    expect close("2027-01").status() == 200
+    expect refusal("insert into closed_month values ('2027-02-01', 1)")
+      == "month_opens_with_what_was_left"
+    expect refusal("update closed_design set unusual_loss = unusual_loss + 0.01")
+      == "design_balances"
+    expect refusal("update closed_stage set unfinished = unfinished + 1") == "tiles_balance"
+    expect refusal("update closed_line set unfinished = unfinished + 0.01") == "line_balances"
+    expect refusal("update closed_line set spent_in = 'painting' where stage = 'pressing'")
+      == "cost_only_moves_forward"
+  })
+}
+
+fn start_on(day: Str) -> Text? {
+  refusal("""
+    insert into entry (design_id, kind, day, stage, tiles, recorded_by)
+    values (1, 'start', {day}::text::date, 'pressing', 1, 1)
+    """)
+}
+
+fn spend_on(day: Str) -> Text? {
+  refusal("""
+    insert into cost (design_id, day, stage, kind, amount, recorded_by)
+    values (1, {day}::text::date, 'pressing', 'wages', 1, 1)
+    """)
+}
+
+test "the database itself keeps entries and costs out of a closed month, until it's reopened" {
+  with_server(() => {
+    add_design().record_january()
+    expect close("2027-01").status() == 200
+    expect start_on("2027-02-01") is none and spend_on("2027-02-01") is none
+
+    for refused in [
+      start_on("2027-01-31"),
+      start_on("2026-06-01"),
+      refusal("update entry set voided_by = 1 where kind = 'count'"),
+      refusal("update entry set day = '2027-02-01' where kind = 'count'"),
+      refusal("update entry set day = '2027-01-31' where day = '2027-02-01'"),
+      refusal("delete from entry where kind = 'count'"),
+      spend_on("2027-01-31"),
+      spend_on("2026-06-01"),
+      refusal("update cost set voided_by = 1 where id = 1"),
+      refusal("update cost set day = '2027-02-01' where id = 1"),
+      refusal("update cost set day = '2027-01-31' where day = '2027-02-01'"),
+      refusal("delete from cost where id = 1"),
+    ] {
+      expect refused == "month_is_open"
+    }
+
+    expect owner().delete("/months/2027-01/close").status() == 204
+    expect start_on("2027-01-31") is none and spend_on("2027-01-31") is none
+  })
+}
