@@ -174,5 +174,38 @@ pub Migrations is db.Schema {
           for each row execute function check_month_is_open()
         """,
     ),
+
+    // A month's sheets are saved as it closes, and only go when it's reopened.
+    db_rules.on_insert(
+      "month_closes_in_order",
+      "closed_month",
+      """
+        coalesce(
+          (select max(month) from closed_month where month <> new.month)
+            = (new.month - interval '1 month')::date,
+          true)
+        """,
+    ),
+    db_rules.on_update("closed_month_stays", "closed_month", "false"),
+    db_rules.on_delete(
+      "last_month_reopens_first",
+      "closed_month",
+      "not exists (select 1 from closed_month where month > old.month)",
+    ),
+    db_rules.on_insert(
+      "design_is_added_at_close",
+      "closed_design",
+      "exists (select 1 from closed_month where month = new.month and closed_at = now())",
+    ),
+    db_rules.on_update("closed_design_stays", "closed_design", "false"),
+    db_rules.on_update("closed_stage_stays", "closed_stage", "false"),
+    db_rules.on_update("closed_line_stays", "closed_line", "false"),
+
+    // Every stored design and stage has lines, so this keeps their rows too.
+    db_rules.on_delete(
+      "line_goes_with_its_month",
+      "closed_line",
+      "not exists (select 1 from closed_month where month = old.month)",
+    ),
   ]
 }

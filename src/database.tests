@@ -2,7 +2,7 @@
 import keys
 import sql
 import server/db { Db }
-import server/scenarios
+import server/scenarios { wait }
 import server/test_db
 import ./workshop { add_design, close, owner, server_keys, with_server }
 
@@ -74,5 +74,38 @@ test "the database itself keeps entries and costs out of a closed month, until i
 
     expect owner().delete("/months/2027-01/close").status() == 204
     expect start_on("2027-01-31") is none and spend_on("2027-01-31") is none
+  })
+}
+
+test "the database itself keeps a closed month's sheets as they are" {
+  with_server(() => {
+    book = add_design()
+    book.record_january()
+    _ = add_design("Never made")
+    expect close("2027-01").status() == 200 and close("2027-02").status() == 200
+    before = book.get("/months/2027-01").body
+    wait(1s)
+
+    // Each of these would leave every row in balance.
+    expect refusal("update closed_design set unusual_loss = 0, finished_goods = unusual_loss")
+      == "closed_design_stays"
+    expect refusal("update closed_stage set allowance_percent = 50") == "closed_stage_stays"
+    expect refusal("update closed_line set ordinary_breakage = 0") == "closed_line_stays"
+    expect refusal("insert into closed_design values ('2027-01-01', 2, 0, 5, 5, 0, 0)")
+      == "design_is_added_at_close"
+    for refused in [
+      refusal("delete from closed_line where stage = 'painting'"),
+      refusal("delete from closed_stage where stage = 'painting'"),
+      refusal("delete from closed_design"),
+    ] {
+      expect refused == "line_goes_with_its_month"
+    }
+
+    expect refusal("update closed_month set closed_at = now()") == "closed_month_stays"
+    expect refusal("insert into closed_month values ('2026-12-01', 1)") == "month_closes_in_order"
+    expect refusal("insert into closed_month values ('2027-04-01', 1)") == "month_closes_in_order"
+    expect refusal("delete from closed_month where month = '2027-01-01'")
+      == "last_month_reopens_first"
+    expect book.get("/months/2027-01").body == before
   })
 }
