@@ -207,5 +207,34 @@ pub Migrations is db.Schema {
       "closed_line",
       "not exists (select 1 from closed_month where month = old.month)",
     ),
+
+    // Tiles that were repainted may have left on the same day. A handler asks stock.stet first, so
+    // that its refusal can name the stage and the day.
+    db_rules.always(
+      "stage_is_never_short",
+      "design",
+      """
+        not exists (
+          select 1 from (
+            select
+              sum(sum(move.arrived - move.gone)) over (partition by move.stage order by daily.day) as held,
+              sum(move.gone) as gone,
+              max(move.repainted) as repainted
+            from (
+              select day, stage, to_stage, kind, sum(tiles) as tiles, max(tiles) as most from entry
+              where design_id = design.id and voided_by is null group by day, stage, to_stage, kind
+            ) daily
+            cross join lateral (values
+              (daily.stage,
+                case when daily.kind = 'start' then daily.tiles else 0 end,
+                case when daily.kind in ('transfer', 'breakage') then daily.tiles else 0 end,
+                case when daily.kind = 'repainting' then daily.most else 0 end),
+              (daily.to_stage, daily.tiles, 0, 0)
+            ) move (stage, arrived, gone, repainted)
+            group by move.stage, daily.day
+          ) days
+          where days.held < 0 or days.repainted > days.held + days.gone)
+        """,
+    ),
   ]
 }

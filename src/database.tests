@@ -4,7 +4,8 @@ import sql
 import server/db { Db }
 import server/scenarios { wait }
 import server/test_db
-import ./workshop { add_design, close, owner, server_keys, with_server }
+import ./stages { Stage }
+import ./workshop { add_design, close, owner, saved, server_keys, with_server }
 
 with scenarios, Keys, keys.KeyChecks = server_keys()
 
@@ -107,5 +108,46 @@ test "the database itself keeps a closed month's sheets as they are" {
     expect refusal("delete from closed_month where month = '2027-01-01'")
       == "last_month_reopens_first"
     expect book.get("/months/2027-01").body == before
+  })
+}
+
+fn enter(kind: Str, day: Str, stage: Stage, tiles: Int) -> Text? {
+  refusal("""
+    insert into entry (design_id, kind, day, stage, tiles, percent_done, recorded_by)
+    values (1, {kind}, {day}::text::date, {stage}, {tiles}, 100, 1)
+    """)
+}
+
+test "the database itself refuses to leave a stage short on any day" {
+  with_server(() => {
+    book = add_design("Bisque bought in", [:painting, :second_firing])
+    _ = saved(book.start("2027-01-10", 100))
+    _ = saved(book.transfer("2027-01-20", :painting, 60))
+    _ = saved(add_design("Another", [:painting]).start("2027-01-01", 500))
+    expect owner().delete("/entries/{saved(book.start("2027-01-01", 500))}").status() == 204
+
+    for (kind, day, stage, most) in [
+      ("repainting", "2027-01-20", Stage.painting, 100),
+      ("repainting", "2027-01-20", :painting, 100),
+      ("repainting", "2027-01-21", :painting, 40),
+      ("transfer", "2027-01-20", :second_firing, 60),
+    ] {
+      expect enter(kind, day, stage, most + 1) == "stage_is_never_short"
+      expect enter(kind, day, stage, most) is none
+    }
+
+    for refused in [
+      enter("breakage", "2027-01-09", :painting, 1),
+      enter("breakage", "2027-01-15", :painting, 1),  // They're all repainted on the 20th.
+      enter("breakage", "2027-01-19", :second_firing, 1),
+      enter("breakage", "2027-01-22", :painting, 41),
+      refusal("update entry set voided_by = 1 where id = 1"),
+      refusal("update entry set day = '2027-01-21' where id = 2"),
+      refusal("delete from entry where id = 2"),
+    ] {
+      expect refused == "stage_is_never_short"
+    }
+
+    expect enter("breakage", "2027-01-22", :painting, 40) is none
   })
 }

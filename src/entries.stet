@@ -127,7 +127,7 @@ fn record(edit tx: Tx, worker: Worker, design: Design, new: NewEntry) -> Created
     returning *
     """))
 
-  stock.check_never_short(edit tx, entry.design_id)
+  if new.kind is not :start | :count { stock.check_never_short(edit tx, entry.design_id) }
   Created(entry)
 }
 
