@@ -1,0 +1,109 @@
+// Races between two requests. The database takes a `turn` over each message, and one request starts
+// a turn later in each run, so that it meets the other at every point.
+import keys
+import tasks
+import server/scenarios { Reply, set_peer, wait }
+import ./workshop { Book, add_design, close, owner, saved, server_keys, with_server }
+
+with scenarios, Keys, keys.KeyChecks = server_keys()
+
+const turn = 10ms
+
+// `second` starts `lag` turns after `first`, or before it if that's negative.
+fn race(
+  lag: Int,
+  first: concurrent fn() -> Reply,
+  second: concurrent fn() -> Reply,
+) -> (Reply, Reply) {
+  set_peer("sql", :slow(turn))
+  replies = tasks.map_index(2, who => {
+    wait(turn * max(if who == 0 { -lag } else { lag }, 0))
+    if who == 0 { first() } else { second() }
+  })
+
+  set_peer("sql", :ok)
+  (replies[0], replies[1])
+}
+
+// A write that starts this early always beats a close, and one that starts this late never does.
+const earliest = -12
+const latest = 40
+
+// Each of these either changes January's sheet, or stops the month from being closed.
+table Write    | blocks_close: Bool {
+  spend        | false
+  void_cost    | false
+  recount      | false
+  void_count   | false
+  break_tiles  | true
+  reopen_prior | true
+}
+
+fn Write.send(self, book: Book) -> Reply {
+  match self {
+    :spend => book.spend("2027-01-31", :pressing, :wages, 7)
+    :void_cost => owner().delete("/costs/2")
+    :recount => book.count("2027-01-31", :pressing, [(10, 90)])
+    :void_count => owner().delete("/entries/3")
+    :break_tiles => book.breakage("2027-01-31", :pressing, 1)
+    :reopen_prior => owner().delete("/months/2026-12/close")
+  }
+}
+
+fn january(book: Book) -> Text { book.get("/months/2027-01").json_at("stages") }
+
+test "wherever a write meets a close, the month closes with just what was saved" {
+  set_time_limit(5m)
+  (write, lag) = (each(Write.all), each(earliest..=latest))
+  with_server(() => {
+    book = add_design("Blanks", [:pressing])
+    _ = saved(book.spend("2026-12-01", :pressing, :materials, 3))
+    expect close("2026-12").status() == 200
+    _ = saved(book.start("2027-01-04", 10))
+    for percent in [20, 50] {
+      _ = saved(book.count("2027-01-04", :pressing, [(10, percent)]))
+    }
+
+    _ = saved(book.spend("2027-01-04", :pressing, :wages, 5))
+    before = january(book)
+
+    (closing, writing) = race(lag, () => close("2027-01"), () => write.send(book))
+    is_saved = writing.status() is 201 | 204
+    if lag == earliest { expect is_saved }
+    if lag == latest { expect not is_saved }
+    if not is_saved {
+      expect writing.text_at("code") is "month_closed" | "not_last_closed"
+    }
+
+    if is_saved and write.blocks_close {
+      expect closing.text_at("code") is "needs_count" | "earlier_month_open"
+      return
+    }
+
+    // Once it's reopened, the month is worked out again from the rows that are really there.
+    expect closing.status() == 200
+    closed = january(book)
+    expect (closed != before) == is_saved
+    expect owner().delete("/months/2027-01/close").status() == 204
+    expect january(book) == closed
+  })
+}
+
+test "tiles can't be passed on while their start is being voided" {
+  lag = each(-12..=12)
+  with_server(() => {
+    book = add_design()
+    start = saved(book.start("2027-01-04", 10))
+    (voiding, passing) = race(
+      lag,
+      () => owner().delete("/entries/{start}"),
+      () => book.transfer("2027-01-05", :pressing, 10),
+    )
+
+    is_voided = voiding.status() == 204
+    if lag.abs() == 12 { expect is_voided == (lag > 0) }
+    expect passing.status() == if is_voided { 409 } else { 201 }
+    expect (if is_voided { passing } else { voiding }).text_at("code") == "too_few_tiles"
+    expect book.get("/stock").int_at("stages.1.on_hand") == if is_voided { 0 } else { 10 }
+  })
+}
