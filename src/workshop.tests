@@ -87,6 +87,18 @@ pub fn saved(reply: Reply) -> Int {
 // firing 0.20, and painting 2.00. Of the 60 tiles that the kiln breaks, 30 are ordinary, so the 540
 // that survive cost 570.00.
 pub fn Book.record_january(self) {
+  @record_january_tiles()
+  for reply in [
+    @spend("2027-01-04", :pressing, :materials, 500),
+    @spend("2027-01-31", :pressing, :wages, 270),
+    @spend("2027-01-18", :first_firing, :materials, 120),
+    @spend("2027-01-31", :painting, :wages, 810),
+  ] {
+    _ = saved(reply)
+  }
+}
+
+pub fn Book.record_january_tiles(self) {
   for reply in [
     @start("2027-01-04", 1000),
     @transfer("2027-01-11", :pressing, 800),
@@ -97,10 +109,6 @@ pub fn Book.record_january(self) {
     @count("2027-01-31", :first_firing, [(200, 0)]),
     @count("2027-01-31", :painting, [(270, 50)]),
     @count("2027-01-31", :second_firing, [(270, 0)]),
-    @spend("2027-01-04", :pressing, :materials, 500),
-    @spend("2027-01-31", :pressing, :wages, 270),
-    @spend("2027-01-18", :first_firing, :materials, 120),
-    @spend("2027-01-31", :painting, :wages, 810),
   ] {
     _ = saved(reply)
   }
