@@ -31,14 +31,19 @@ SPEC.md is a brief, so each of these was decided here. The owner may want anothe
 - Only tiles in painting or the second firing can be repainted. They stay on that stage's books, so count them and record their breakage there.
 - It's work of the painting stage, and takes its share of that stage's materials and wages. For the second firing's tiles, that share is passed on to the second firing.
 
+**Rounding**
+- Each cost is shared in whole cents. The odd ones go to the shares that lost the most by rounding down, and in a tie to the tiles passed on, then the unfinished, then the broken.
+- The ordinary part of breakage is rounded to the nearest cent, with a half going up. So is the part of it, and of repainting, that goes on with the tiles.
+
 **Counts**
 - A month can't close until each stage that holds tiles has a count that agrees with its entries, dated no earlier than the last day in the month on which its tiles came, left or broke. Piles that didn't move keep their last count.
 - A count that disagrees is accepted, and blocks the close until the missing entry is made or the count is voided or redone. The latest count of a month is the one that's used.
-- Until then the report is an estimate: the piles are taken to be as far along as at the last count, or not begun if there was none.
+- Until then the report is an estimate: the piles are taken to be as far along as at that month's latest count, or else as they were when the month began. In a stage that was empty then, they haven't begun.
 
 **Days and months**
 - Days go by Lisbon's clock, and an entry can't be dated in the future. The order of entries within a day doesn't matter.
 - Months close in order, for the whole workshop, once they've ended. The first close may be of any month that has nothing before it, and closes the earlier ones too.
+- A design that had no tiles or costs in a closed month has a blank sheet there, with no lines, which shows today's allowances.
 - Work that was in progress before the service was first used is entered as the entries and costs of an earlier month.
 - A voided entry or cost stays in its list, with who voided it. Any foreman may void any entry.
 

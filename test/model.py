@@ -1,52 +1,24 @@
 #!/usr/bin/env python3
-"""Keeps a year of random books in the built program, and in a plain model with exact fractions.
-
-The model pools all earlier stages' costs, as a textbook does, and never rounds. So the program's
-amounts may differ from the model's by a few cents.
-"""
-import math
+"""Keeps a year of random books in the built program and in plain_books.py, and compares the two."""
 import random
 from fractions import Fraction
 
 from client import STAGES, add_design, call, ok, server
+from plain_books import KINDS, MONTHS, Books, is_blank
 
 rng = random.Random(2027)
-MONTHS = [f"2025-{month:02}" for month in range(1, 13)]
+ALLOWANCES = [0, 2.5, 10, 100]
 
-# Each of up to eight costs is rounded in each stage, and later months inherit that.
+# A sheet has to match to the cent. But the textbook's totals aren't rounded at all, while each of up
+# to eight costs is rounded in each stage, and later months inherit that.
 ROUNDING = Fraction(10, 100)
 
 
-class Design:
+class Design(Books):
     def __init__(self, name):
-        self.stages = STAGES if rng.random() < 0.5 else [s for s in STAGES if rng.random() < 0.6]
-        self.stages = self.stages or ["painting"]
-        self.allowances = {stage: rng.choice([0, 2.5, 10, 100]) for stage in self.stages}
+        stages = STAGES if rng.random() < 0.5 else [s for s in STAGES if rng.random() < 0.6]
+        super().__init__(name, {stage: rng.choice(ALLOWANCES) for stage in stages or ["painting"]})
         self.path = add_design(name, self.allowances)
-        self.entries = {}
-        self.opening = {stage: dict(earlier=0, materials=0, wages=0) for stage in self.stages}
-
-    def total(self, route, stage, month, by=lambda entry: entry["tiles"]):
-        return sum(
-            by(entry)
-            for entry in self.entries.values()
-            if (entry["route"], entry["stage"], entry["day"][:7]) == (route, stage, month)
-        )
-
-    def replay(self, entries):
-        """Returns each stage's tiles after these entries, or None if they're impossible."""
-        held = dict.fromkeys(self.stages, 0)
-        order = ["starts", "repaintings", "breakages", "transfers"]
-        moves = [entry for entry in entries.values() if entry["route"] in order]
-        moves.sort(key=lambda e: (e["day"], STAGES.index(e["stage"]), order.index(e["route"])))
-        for entry in moves:
-            route, stage, tiles = entry["route"], entry["stage"], entry["tiles"]
-            if route != "starts" and tiles > held[stage]:
-                return None
-            held[stage] += {"starts": tiles, "repaintings": 0}.get(route, -tiles)
-            if route == "transfers" and stage != self.stages[-1]:
-                held[self.stages[self.stages.index(stage) + 1]] += tiles
-        return held
 
     def record(self, route, stage, **body):
         entry = dict(body, route=route, stage=stage)
@@ -65,12 +37,18 @@ class Design:
         if is_possible:
             self.entries = rest
 
+    def count(self, stage, day, tiles):
+        sizes = [size for size in (tiles // 3, tiles - tiles // 3) if size]
+        piles = [dict(tiles=size, percent_done=rng.choice([0, 45, 100])) for size in sizes]
+        self.record("counts", stage, day=day, piles=piles)
+
     def do_something(self, month):
-        day, stage = f"{month}-{rng.randint(1, 28):02}", rng.choice(self.stages)
-        held = self.replay(self.entries)[stage]
+        # There are few days, so that a count and a move often have the same one.
+        day, stage = f"{month}-{rng.choice([1, 2, 9, 15, 27, 28]):02}", rng.choice(self.stages)
+        held = self.held(stage, month)
         tiles = max(1, rng.choice([held, held + 1, held // 2, held // 10]))
         percent = rng.choice([0, 35, 100])
-        action = rng.choice(["start", "pass", "pass", "break", "repaint", "cost", "cost", "void"])
+        action = rng.choice(["start", "pass", "pass", "break", "repaint", "count", "cost", "cost", "void"])
         voidable = [path for path, entry in self.entries.items() if entry["day"] >= month]
         if action == "start":
             self.record("starts", self.stages[0], day=day, tiles=rng.randint(1, 3000))
@@ -80,92 +58,79 @@ class Design:
             self.record("breakages", stage, day=day, tiles=tiles, percent_done=percent)
         elif action == "repaint" and "painting" in self.stages and stage in STAGES[2:]:
             self.record("repaintings", stage, day=day, tiles=tiles, percent_done=percent)
+        elif action == "count":
+            self.count(stage, day, rng.choice([held, held, tiles, 0]))
         elif action == "cost":
-            kind, amount = rng.choice(["materials", "wages"]), rng.randint(1, 500_000) / 100
-            self.record("costs", stage, day=day, kind=kind, amount=amount)
+            self.record("costs", stage, day=day, kind=rng.choice(KINDS), amount=rng.randint(1, 500_000) / 100)
         elif action == "void" and voidable:
             self.void(rng.choice(voidable))
 
-    def count_piles(self, month):
-        self.piles = {}
-        for stage, held in self.replay(self.entries).items():
-            sizes = [size for size in (held // 3, held - held // 3) if size]
-            piles = [dict(tiles=size, percent_done=rng.choice([0, 45, 100])) for size in sizes]
-            ok("POST", f"{self.path}/counts", dict(day=f"{month}-28", stage=stage, piles=piles))
-            self.piles[stage] = (held, sum(map(equivalent, piles)))
+    def uncounted(self, month):
+        return [stage for stage in self.stages if self.needs_count(stage, month)]
 
-    def close(self, month):
-        """Returns the month's finished goods, unfinished work and unusual loss."""
-        carried = lost = 0
-        for stage in self.stages:
-            carried, lost_here = self.close_stage(month, stage, carried)
-            lost += lost_here
-        unfinished = sum(sum(pools.values()) for pools in self.opening.values())
-        return dict(finished_goods=carried, unfinished_work=unfinished, unusual_loss=lost)
+    def check_sheet(self, month):
+        shown, expected = ok("GET", f"{self.path}/months/{month}"), self.sheet(month)
+        where = (self.path, month)
+        assert shown["is_closed"] == (month in self.closed), where
+        assert shown["balance"] == expected["balance"], (where, shown["balance"], expected["balance"])
+        assert len(shown["stages"]) == len(self.stages), where
+        for stage, expected_stage in zip(shown["stages"], expected["stages"]):
+            if month in self.closed and is_blank(expected):  # It isn't stored.
+                allowance = self.allowances[stage["stage"]]
+                expected_stage = {**expected_stage, "allowance_percent": allowance, "costs": []}
+            assert stage == expected_stage, (where, stage, expected_stage)
 
-    def close_stage(self, month, stage, received):
-        held, held_work = self.piles[stage]
-        passed = self.total("transfers", stage, month)
-        broken = self.total("breakages", stage, month)
-        broken_work = self.total("breakages", stage, month, equivalent)
-        repainted = sent_back = ordinary = 0
-        if stage == "painting":
-            sent_back = self.total("repaintings", "second_firing", month, equivalent)
-        if passed or held:
-            allowed = (passed + broken + held_work) * Fraction(self.allowances[stage]) / 100
-            ordinary = min(broken, math.floor(allowed))
-            if stage == "painting":
-                repainted = self.total("repaintings", stage, month, equivalent)
-
-        added = {"earlier": received}
-        for kind in ("materials", "wages"):
-            added[kind] = self.total("costs", stage, month, lambda cost: amount_of(cost, kind))
-
-        carried = lost = 0
-        for kind in added:
-            pool = self.opening[stage][kind] + added[kind]
-            if kind == "earlier" or (stage, kind) == ("pressing", "materials"):
-                leaving, staying, spoiled, redone = passed, held, broken, 0
-            else:
-                leaving, staying, spoiled, redone = passed + sent_back, held_work, broken_work, repainted
-            bearers = leaving + staying + spoiled + redone
-            rate = Fraction(pool, bearers) if bearers else 0
-            unusual = rate * spoiled * Fraction(broken - ordinary, broken or 1)
-            absorbed = rate * (spoiled + redone) - unusual
-            passed_on = rate * leaving + (absorbed * Fraction(passed, passed + held_work) if passed else 0)
-            self.opening[stage][kind] = pool - passed_on - unusual
-            carried, lost = carried + passed_on, lost + unusual
-        return carried, lost
+        for name, exact in self.textbook(month)[0].items():
+            assert abs(shown["balance"][name] - exact) <= ROUNDING, (where, name, float(exact))
 
 
-def equivalent(entry):
-    return Fraction(entry["tiles"] * entry["percent_done"], 100)
+def check_month(designs, month):
+    """Checks the workshop's report and each design's sheet, and returns the report."""
+    report = ok("GET", f"/months/{month}")
+    sheets = [(design, design.sheet(month)) for design in designs]
+    assert [(each["name"], each["balance"], each["needs_count"]) for each in report["designs"]] == [
+        (design.name, sheet["balance"], design.uncounted(month))
+        for design, sheet in sheets
+        if not is_blank(sheet)
+    ], month
+
+    sums = report["balance"]
+    for name, amount in sums.items():
+        assert amount == sum(sheet["balance"][name] for _, sheet in sheets), (month, name)
+    accounted_for = sums["finished_goods"] + sums["unfinished_work"] + sums["unusual_loss"]
+    assert sums["opening"] + sums["new_costs"] == accounted_for
+    if month != MONTHS[0]:
+        before = ok("GET", f"/months/{MONTHS[MONTHS.index(month) - 1]}")
+        assert sums["opening"] == before["balance"]["unfinished_work"]
+
+    for design in designs:
+        design.check_sheet(month)
+    return report
 
 
-def amount_of(cost, kind):
-    return Fraction(str(cost["amount"])) if cost["kind"] == kind else 0
+def close(designs, month):
+    """Counts just the piles that need it. The close has to be refused until the last is counted."""
+    check_month(designs, month)
+    for design in designs:
+        for stage in design.uncounted(month):
+            assert call("POST", f"/months/{month}/close")[1]["code"] == "needs_count"
+            design.count(stage, f"{month}-28", design.held(stage, month))
+
+    preview = ok("GET", f"/months/{month}")
+    closed = ok("POST", f"/months/{month}/close")
+    for design in designs:
+        design.closed[month] = design.sheet(month)
+    assert closed == {**preview, "is_closed": True} == check_month(designs, month)
+
+
+def keep_a_year():
+    designs = [Design(f"Design {number}") for number in range(12)]
+    for month in MONTHS:
+        for design in designs:
+            for _ in range(rng.choice([0, 3, 35])):
+                design.do_something(month)
+        close(designs, month)
 
 
 with server():
-    designs = [Design(f"Design {number}") for number in range(12)]
-    left = 0
-    for month in MONTHS:
-        for design in designs:
-            for _ in range(rng.choice([0, 3, 30])):
-                design.do_something(month)
-            design.count_piles(month)
-
-        preview = ok("GET", f"/months/{month}")
-        closed = ok("POST", f"/months/{month}/close")
-        assert closed == {**preview, "is_closed": True} == ok("GET", f"/months/{month}")
-
-        sums = closed["balance"]
-        assert sums["opening"] == left
-        accounted_for = sums["finished_goods"] + sums["unfinished_work"] + sums["unusual_loss"]
-        assert left + sums["new_costs"] == accounted_for
-        left = sums["unfinished_work"]
-
-        for design in designs:
-            sums = ok("GET", f"{design.path}/months/{month}")["balance"]
-            for name, exact in design.close(month).items():
-                assert abs(sums[name] - exact) <= ROUNDING, (design.path, month, name, sums, float(exact))
+    keep_a_year()

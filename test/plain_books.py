@@ -1,0 +1,213 @@
+"""One design's books, worked out plainly from the rules in README.md and NOTES.md."""
+import math
+from fractions import Fraction
+
+from client import STAGES
+
+MONTHS = [f"2025-{month:02}" for month in range(1, 13)]
+KINDS = ["materials", "wages"]
+SHARES = ["passed_on", "unfinished", "unusual_loss", "ordinary_breakage", "repainting"]
+CENT = Fraction(1, 100)
+
+
+class Books:
+    def __init__(self, name, allowances):
+        self.name = name
+        self.stages = list(allowances)
+        self.allowances = allowances
+        self.entries = {}  # the entries and costs that aren't void, oldest first, by their paths
+        self.closed = {}  # each closed month's sheet
+
+    def replay(self, entries):
+        """Returns each stage's tiles after these entries, or None if they're impossible."""
+        held = dict.fromkeys(self.stages, 0)
+        order = ["starts", "repaintings", "breakages", "transfers"]
+        moves = [entry for entry in entries.values() if entry["route"] in order]
+        moves.sort(key=lambda e: (e["day"], STAGES.index(e["stage"]), order.index(e["route"])))
+        for entry in moves:
+            route, stage, tiles = entry["route"], entry["stage"], entry["tiles"]
+            if route != "starts" and tiles > held[stage]:
+                return None
+            held[stage] += {"starts": tiles, "repaintings": 0}.get(route, -tiles)
+            if route == "transfers" and stage != self.stages[-1]:
+                held[self.stages[self.stages.index(stage) + 1]] += tiles
+        return held
+
+    def held(self, stage, month):
+        """Returns the stage's tiles at the end of the month."""
+        so_far = {path: entry for path, entry in self.entries.items() if entry["day"][:7] <= month}
+        return self.replay(so_far)[stage]
+
+    def find(self, route, stage, month=""):
+        return [
+            entry
+            for entry in self.entries.values()
+            if (entry["route"], entry["stage"]) == (route, stage) and entry["day"].startswith(month)
+        ]
+
+    def total(self, route, stage, month="", by=lambda entry: entry["tiles"]):
+        return sum(map(by, self.find(route, stage, month)))
+
+    def spent(self, stage, month, kind):
+        costs = [cost for cost in self.find("costs", stage, month) if cost["kind"] == kind]
+        return sum(Fraction(str(cost["amount"])) for cost in costs)
+
+    def arrivals(self, stage, month=""):
+        at = self.stages.index(stage)
+        return self.find("transfers", self.stages[at - 1], month) if at else self.find("starts", stage, month)
+
+    def last_count(self, stage, month):
+        """Returns the latest count up to the end of the month, or None."""
+        counts = [count for count in self.find("counts", stage) if count["day"][:7] <= month]
+        return max(reversed(counts), key=lambda count: count["day"], default=None)
+
+    def needs_count(self, stage, month):
+        count, held = self.last_count(stage, month), self.held(stage, month)
+        moves = self.arrivals(stage) + self.find("transfers", stage) + self.find("breakages", stage)
+        if count is None or any(count["day"] < move["day"] < f"{month}-99" for move in moves):
+            return held > 0
+        return sum(pile["tiles"] for pile in count["piles"]) != held
+
+    def sheet(self, month):
+        """Returns the month's `balance` and `stages`, as the program should show them."""
+        if month in self.closed:
+            return self.closed[month]
+        at = MONTHS.index(month)
+        before = self.sheet(MONTHS[at - 1])["stages"] if at else [None] * len(self.stages)
+
+        stages, received = [], []
+        for stage, last in zip(self.stages, before):
+            tiles = self.tile_flow(stage, month, last)
+            added = received + [(stage, kind, self.spent(stage, month, kind)) for kind in KINDS]
+            costs = []
+            for place, (spent_in, kind, amount) in enumerate(added):
+                opening = last["costs"][place]["shares"]["unfinished"] if last else 0
+                weights = self.weights(stage, month, tiles, spent_in, kind)
+                costs.append(dict(
+                    source=dict(spent_in=spent_in, kind=kind),
+                    equivalent_tiles=sum(weights),
+                    opening=opening,
+                    added=amount,
+                    shares=share(opening + amount, weights, tiles),
+                ))
+            received = [(*line["source"].values(), line["shares"]["passed_on"]) for line in costs]
+            stages.append(dict(
+                stage=stage,
+                allowance_percent=self.allowances[stage],
+                needs_count=self.needs_count(stage, month),
+                tiles=tiles,
+                costs=costs,
+            ))
+
+        lines = [line for stage in stages for line in stage["costs"]]
+        return dict(stages=stages, balance=dict(
+            opening=sum(line["opening"] for line in lines),
+            new_costs=sum(self.spent(stage, month, kind) for stage in self.stages for kind in KINDS),
+            finished_goods=sum(amount for _, _, amount in received),
+            unfinished_work=sum(line["shares"]["unfinished"] for line in lines),
+            unusual_loss=sum(line["shares"]["unusual_loss"] for line in lines),
+        ))
+
+    def tile_flow(self, stage, month, last):
+        opening = last["tiles"]["unfinished"] if last else 0
+        held, count = self.held(stage, month), self.last_count(stage, month)
+        seen, seen_work = opening, last["tiles"]["unfinished_equivalent"] if last else 0
+        if count and count["day"].startswith(month):
+            seen = sum(pile["tiles"] for pile in count["piles"])
+            seen_work = sum(map(equivalent, count["piles"]))
+        held_work = round_down(Fraction(seen_work * held, seen or 1))
+
+        passed, broken = self.total("transfers", stage, month), self.total("breakages", stage, month)
+        allowed = (passed + broken + held_work) * Fraction(self.allowances[stage]) / 100
+        ordinary = min(broken, math.floor(allowed)) if passed or held else 0
+        return dict(
+            opening=opening,
+            received=sum(entry["tiles"] for entry in self.arrivals(stage, month)),
+            passed_on=passed,
+            ordinary_breakage=ordinary,
+            unusual_loss=broken - ordinary,
+            unfinished=held,
+            unfinished_equivalent=held_work,
+            repainted=self.total("repaintings", stage, month),
+        )
+
+    def weights(self, stage, month, tiles, spent_in, kind):
+        """Returns the equivalent tiles passed on, unfinished, broken, repainted, and repainted for the kiln."""
+        passed, held = tiles["passed_on"], tiles["unfinished"]
+        if spent_in != stage or (stage, kind) == ("pressing", "materials"):
+            return [passed, held, self.total("breakages", stage, month), 0, 0]
+        repainted = sent_back = 0
+        if stage == "painting":
+            repainted = self.total("repaintings", stage, month, equivalent) if passed or held else 0
+            sent_back = self.total("repaintings", "second_firing", month, equivalent)
+        broken = self.total("breakages", stage, month, equivalent)
+        return [passed, tiles["unfinished_equivalent"], broken, repainted, sent_back]
+
+    def textbook(self, month):
+        """Returns three of the month's totals, and what's left in each stage.
+
+        This pools all earlier stages' costs, as a textbook does, and never rounds.
+        """
+        at = MONTHS.index(month)
+        left = self.textbook(MONTHS[at - 1])[1] if at else {}
+        carried = lost = 0
+        for shown in self.sheet(month)["stages"]:
+            stage, tiles = shown["stage"], shown["tiles"]
+            added = {"earlier": carried, **{kind: self.spent(stage, month, kind) for kind in KINDS}}
+            carried = 0
+            for kind, amount in added.items():
+                pool = left.get((stage, kind), 0) + amount
+                weights = self.weights(stage, month, tiles, None if kind == "earlier" else stage, kind)
+                passed, _, spoiled, redone, sent_back = weights
+                rate = Fraction(pool, sum(weights)) if any(weights) else 0
+                unusual = rate * spoiled * ratio(tiles["unusual_loss"], tiles["ordinary_breakage"])
+                absorbed = rate * (spoiled + redone) - unusual
+                passed_on = rate * (passed + sent_back) + absorbed * ratio(passed, tiles["unfinished_equivalent"])
+                left[stage, kind] = pool - passed_on - unusual
+                carried, lost = carried + passed_on, lost + unusual
+        return dict(finished_goods=carried, unfinished_work=sum(left.values()), unusual_loss=lost), left
+
+
+def share(cost, weights, tiles):
+    if not any(weights):
+        return {**dict.fromkeys(SHARES, 0), "unfinished": cost}
+
+    # The odd cents go to the shares that lose the most by rounding down.
+    exact = [Fraction(cost * weight, sum(weights)) for weight in weights]
+    parts = [round_down(part) for part in exact]
+    for at in sorted(range(len(parts)), key=lambda at: parts[at] - exact[at]):
+        if sum(parts) < cost:
+            parts[at] += CENT
+    passed, unfinished, broken, repainted, sent_back = parts
+
+    ordinary = nearest(broken * ratio(tiles["ordinary_breakage"], tiles["unusual_loss"]))
+    absorbed = ordinary + repainted
+    leaving = nearest(absorbed * ratio(tiles["passed_on"], tiles["unfinished_equivalent"]))
+    return dict(
+        passed_on=passed + sent_back + leaving,
+        unfinished=unfinished + absorbed - leaving,
+        unusual_loss=broken - ordinary,
+        ordinary_breakage=ordinary,
+        repainting=repainted + sent_back,
+    )
+
+
+def is_blank(sheet):
+    has_tiles = any(stage["needs_count"] or any(stage["tiles"].values()) for stage in sheet["stages"])
+    return not has_tiles and not any(sheet["balance"].values())
+
+
+def equivalent(entry):
+    return Fraction(entry["tiles"] * entry["percent_done"], 100)
+
+
+def ratio(part, rest):
+    return Fraction(part, part + rest) if part else 0
+
+
+def round_down(amount):
+    return amount // CENT * CENT
+
+
+def nearest(amount, unit=CENT):
+    return (amount + unit / 2) // unit * unit
