@@ -25,6 +25,9 @@ class Design(Books):
         if route != "starts":
             body["stage"] = stage
         status, reply = call("POST", f"{self.path}/{route}", body)
+        if body["day"][:7] in self.closed:
+            assert (status, reply["code"]) == (409, "month_closed"), (entry, reply)
+            return
         is_possible = self.replay({**self.entries, "new": entry}) is not None
         assert status == (201 if is_possible else 409), (entry, reply)
         if is_possible:
@@ -32,7 +35,7 @@ class Design(Books):
 
     def void(self, path):
         rest = {other: entry for other, entry in self.entries.items() if other != path}
-        is_possible = self.replay(rest) is not None
+        is_possible = self.replay(rest) is not None and self.entries[path]["day"][:7] not in self.closed
         assert call("DELETE", path)[0] == (204 if is_possible else 409), path
         if is_possible:
             self.entries = rest
@@ -48,7 +51,7 @@ class Design(Books):
         held = self.held(stage, month)
         tiles = max(1, rng.choice([held, held + 1, held // 2, held // 10]))
         percent = rng.choice([0, 35, 100])
-        action = rng.choice(["start", "pass", "pass", "break", "repaint", "count", "cost", "cost", "void"])
+        action = rng.choice(["start", "pass", "pass", "break", "repaint", "count", "cost", "cost", "void", "allow"])
         voidable = [path for path, entry in self.entries.items() if entry["day"] >= month]
         if action == "start":
             self.record("starts", self.stages[0], day=day, tiles=rng.randint(1, 3000))
@@ -64,6 +67,9 @@ class Design(Books):
             self.record("costs", stage, day=day, kind=rng.choice(KINDS), amount=rng.randint(1, 500_000) / 100)
         elif action == "void" and voidable:
             self.void(rng.choice(voidable))
+        elif action == "allow":
+            self.allowances[stage] = rng.choice(ALLOWANCES)
+            ok("PUT", f"{self.path}/stages/{stage}", dict(allowance_percent=self.allowances[stage]))
 
     def uncounted(self, month):
         return [stage for stage in self.stages if self.needs_count(stage, month)]
@@ -123,13 +129,37 @@ def close(designs, month):
     assert closed == {**preview, "is_closed": True} == check_month(designs, month)
 
 
+def reopen(designs, month):
+    ok("DELETE", f"/months/{month}/close")
+    for design in designs:
+        del design.closed[month]
+    check_month(designs, month)
+
+
 def keep_a_year():
     designs = [Design(f"Design {number}") for number in range(12)]
-    for month in MONTHS:
+    closed = 0  # how many months are
+    for now, month in enumerate(MONTHS):
+        # The owner reopens one month in every third, and two in every sixth.
+        for _ in range(min(closed, (now % 3 == 2) + (now % 6 == 5))):
+            closed -= 1
+            reopen(designs, MONTHS[closed])
+
         for design in designs:
-            for _ in range(rng.choice([0, 3, 35])):
-                design.do_something(month)
-        close(designs, month)
+            for _ in range(rng.choice([0, 3, 45])):
+                is_backdated = rng.random() < 0.25
+                design.do_something(rng.choice(MONTHS[max(closed - 1, 0) : now + 1]) if is_backdated else month)
+
+        # This may rest on several open months, some with nothing in them.
+        check_month(designs, MONTHS[min(now + 1, 11)])
+
+        # The bookkeeper falls behind now and then.
+        while closed <= now and now % 4 != 0:
+            close(designs, MONTHS[closed])
+            closed += 1
+
+    for month in MONTHS:
+        check_month(designs, month)
 
 
 with server():
