@@ -1,12 +1,16 @@
 #!/usr/bin/env python3
-"""Keeps a year of random books in the built program and in plain_books.py, and compares the two."""
+"""Keeps a year of random books in the built program and in plain_books.py, and compares the two.
+
+Set SEED to try other books.
+"""
+import os
 import random
 from fractions import Fraction
 
 from client import STAGES, add_design, call, ok, server
 from plain_books import KINDS, MONTHS, Books, is_blank
 
-rng = random.Random(2027)
+rng = random.Random(int(os.environ.get("SEED", 2027)))
 ALLOWANCES = [0, 2.5, 10, 100]
 
 # A sheet has to match to the cent. But the textbook's totals aren't rounded at all, while each of up
@@ -89,6 +93,32 @@ class Design(Books):
         for name, exact in self.textbook(month)[0].items():
             assert abs(shown["balance"][name] - exact) <= ROUNDING, (where, name, float(exact))
 
+    def check_stock(self):
+        shown = {stage["stage"]: stage["on_hand"] for stage in ok("GET", f"{self.path}/stock")["stages"]}
+        assert shown == self.replay(self.entries), self.path
+
+    def check_blanks(self, order):
+        status, plan = call("GET", f"{self.path}/blanks?tiles={order}")
+        if self.survivors(2**63, self.stages) == 0:
+            assert (status, plan["code"]) == (409, "no_survivors"), (self.path, plan)
+            return
+        assert status == 200 and plan["blanks"] == plan["stages"][0]["needs"], (self.path, plan)
+        assert [stage["stage"] for stage in plan["stages"]] == self.stages
+        for at, stage in enumerate(plan["stages"]):
+            needs, rest = stage["needs"], self.stages[at:]
+            assert self.survivors(needs, rest) >= order > self.survivors(needs - 1, rest), (self.path, plan)
+
+    def check_real_cost(self):
+        first, last = sorted(rng.choices(MONTHS, k=2))
+        for query, period in [
+            ("", (MONTHS[0], MONTHS[-1])),
+            (f"?from={first}", (first, MONTHS[-1])),
+            (f"?to={last}", (MONTHS[0], last)),
+            (f"?from={first}&to={last}", (first, last)),
+        ]:
+            shown = ok("GET", f"{self.path}/real-cost{query}")
+            assert shown == self.real_cost(*period), (self.path, query, shown)
+
 
 def check_month(designs, month):
     """Checks the workshop's report and each design's sheet, and returns the report."""
@@ -157,6 +187,11 @@ def keep_a_year():
         while closed <= now and now % 4 != 0:
             close(designs, MONTHS[closed])
             closed += 1
+
+        for design in designs:
+            design.check_stock()
+            design.check_blanks(rng.choice([1, 500, rng.randint(1, 100_000_000)]))
+            design.check_real_cost()
 
     for month in MONTHS:
         check_month(designs, month)

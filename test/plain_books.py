@@ -167,6 +167,39 @@ class Books:
                 carried, lost = carried + passed_on, lost + unusual
         return dict(finished_goods=carried, unfinished_work=sum(left.values()), unusual_loss=lost), left
 
+    def survivors(self, tiles, stages):
+        """Returns how many of these tiles get through, if each stage loses what it has been losing."""
+        for stage in stages:
+            passed, broken = self.total("transfers", stage), self.total("breakages", stage)
+            rate = ratio(passed, broken) if passed or broken else 1 - Fraction(self.allowances[stage]) / 100
+            tiles = math.floor(tiles * rate)
+        return tiles
+
+    def real_cost(self, first, last):
+        sheets = [sheet for month, sheet in self.closed.items() if first <= month <= last]
+        ends = [sheet["stages"][-1] for sheet in sheets if not is_blank(sheet)]
+        tiles = sum(end["tiles"]["passed_on"] for end in ends)
+        finished = sum(sheet["balance"]["finished_goods"] for sheet in sheets)
+        lost = sum(sheet["balance"]["unusual_loss"] for sheet in sheets)
+
+        def per_tile(amount):
+            return nearest(Fraction(amount, tiles), CENT / 100) if tiles else None
+
+        parts = []
+        for lines in zip(*(end["costs"] for end in ends)):
+            amount = sum(line["shares"]["passed_on"] for line in lines)
+            parts.append(dict(source=lines[0]["source"], amount=amount, per_tile=per_tile(amount)))
+        return dict(
+            name=self.name,
+            closed_through=max(self.closed, default=None),
+            finished_tiles=tiles,
+            finished_goods=finished,
+            unusual_loss=lost,
+            per_tile=per_tile(finished),
+            per_tile_with_unusual_loss=per_tile(finished + lost),
+            parts=parts,
+        )
+
 
 def share(cost, weights, tiles):
     if not any(weights):
