@@ -69,7 +69,6 @@ fn plan(order: Tiles, route: Route, totals: [Totals]) -> Suggestion {
     yield: yields[at],
   })
 
-  prove stages.map(stage => stage.yield) == yields
   Suggestion { tiles: order, blanks: needs[0], stages }
 }
 

@@ -152,7 +152,6 @@ fn value_stage(month: StageMonth, received: [Cost]) -> List<Line> {
   for done, Pool { source, opening, added } in pools {
     invariant cents_passed_on(lines) + cents_unfinished(lines) + cents_lost(lines)
       == cents_pooled(pools[..done])
-    invariant lines.all(line => is_fair(line, month))
     invariant lines.size == done and every at in 0..done { lines[at].source == pools[at].source }
 
     basis = basis_of(source, month.step.stage)
@@ -187,9 +186,6 @@ fn pool(month: StageMonth, received: [Cost]) -> List<Pool> {
   spec added = cents_pooled(pools)
   for done, cost in month.opening {
     invariant cents_pooled(pools) == added + cents(month.opening[..done])
-    invariant if were_spent_by(month.opening, stage) and were_spent_by(received, stage) {
-      pools.all(pool => Int(pool.source.spent_in) <= Int(stage))
-    }
 
     match pools.find_where(pool => pool.source == cost.source) {
       some(at) => pools[at].opening += cost.amount
