@@ -153,6 +153,31 @@ test "months close in order, once they've ended and their piles are counted" {
   })
 }
 
+test "painting's piles have to be counted again once they share its costs with the kiln's tiles" {
+  with_server(() => {
+    book = add_design("Bisque bought in", [:painting, :second_firing])
+    _ = saved(book.start("2027-01-05", 1100))
+    _ = saved(book.transfer("2027-01-20", :painting, 100))
+    _ = saved(book.count("2027-01-31", :painting, [(1000, 0)]))
+    _ = saved(book.count("2027-01-31", :second_firing, [(100, 0)]))
+    expect close("2027-01").status() == 200
+
+    // No tile enters or leaves painting, where the piles are brought to 90%. That's 1.00 a tile.
+    _ = saved(book.repaint("2027-02-10", :second_firing, 10))
+    _ = saved(book.transfer("2027-02-20", :second_firing, 100))
+    _ = saved(book.spend("2027-02-28", :painting, :wages, 910))
+    expect owner().get("/months/2027-02").json_at("designs.0.needs_count") == `["painting"]`
+    expect close("2027-02").text_at("code") == "needs_count"
+
+    _ = saved(book.count("2027-02-09", :painting, [(1000, 20)]))
+    expect close("2027-02").text_at("code") == "needs_count"
+
+    _ = saved(book.count("2027-02-10", :painting, [(1000, 90)]))
+    expect balance(close("2027-02"))
+      == Balance { new_costs: 910, finished_goods: 10, unfinished_work: 900 }
+  })
+}
+
 test "a write that races a close is either in the month or refused" {
   with_server(() => {
     book = add_design()
