@@ -21,12 +21,13 @@ pub fn load(edit tx: Tx, keeper: Bookkeeper, scope: Scope) -> Map<Int, Months> {
   var designs = Map<Int, Months>()
 
   for moved in load_moves(edit tx, scope) {
-    edit activity = at(edit designs, moved.place)
-    activity.started = moved.started
-    activity.passed_on = moved.passed_on
-    activity.broken = Batch { tiles: moved.broken, work: moved.broken_work }
-    activity.repainted = Batch { tiles: moved.repainted, work: moved.repainted_work }
-    activity.last_moved = moved.last_moved
+    at(edit designs, moved.place) = Activity {
+      started: moved.started,
+      passed_on: moved.passed_on,
+      broken: Batch { tiles: moved.broken, work: moved.broken_work },
+      repainted: Batch { tiles: moved.repainted, work: moved.repainted_work },
+      last_moved: moved.last_moved,
+    }
   }
 
   for Counted { place, day, piles } in load_last_counts(edit tx, scope) {

@@ -17,7 +17,7 @@ pub data Activity {
   last_count: Count? = none,
   materials: Euros = 0,
   wages: Euros = 0,
-}
+} where last_moved is not none or passed_on + broken.tiles == 0
 
 pub data Count { day: Date, piles: Batch }
 
@@ -96,6 +96,12 @@ pub fn next(route: Route, last: Sheet, activity: [Activity]) -> Sheet {
 
   claim every at, stage in result.stages {
     stage.costs.all(line => follows_tiles(line, stage, activity, at))
+  }
+
+  // Piles never give up value on the strength of an earlier month's count, unless the sheet says
+  // that it's an estimate.
+  claim every at, stage in result.stages {
+    stage.needs_count or is_counted(stage.tiles, activity[at]) or keeps_its_costs(stage)
   }
 
   stocks = take_stocks(last, activity)
@@ -212,6 +218,18 @@ spec fn shows_tiles(tiles: TileFlow, last: TileFlow, activity: [Activity], at: I
     and tiles.passed_on == done.passed_on
     and tiles.ordinary_breakage + tiles.unusual_loss == done.broken.tiles
     and tiles.opening + tiles.received == tiles.passed_on + done.broken.tiles + tiles.unfinished
+}
+
+// Whether the stage is empty, or its piles are just as this month's count found them.
+spec fn is_counted(tiles: TileFlow, done: Activity) -> Bool {
+  tiles.unfinished == 0
+    or (done.last_count is some(count)
+      and count.piles.tiles == tiles.unfinished
+      and count.piles.work == tiles.unfinished_equivalent.units)
+}
+
+spec fn keeps_its_costs(stage: StageSheet) -> Bool {
+  stage.costs.all(line => line.shares.passed_on == 0 and line.shares.unusual_loss == 0)
 }
 
 // Whether as many broken tiles are ordinary as the allowance covers, and no more.

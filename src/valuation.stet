@@ -218,12 +218,13 @@ pub spec fn adds_up(line: Line) -> Bool {
 }
 
 // Whether the line's cost is shared among the stage's equivalent tiles, with breakage written off
-// just as far as it's beyond the stage's allowance.
+// just as far as it's beyond the stage's allowance, and is only passed on with tiles.
 pub spec fn is_fair(line: Line, month: StageMonth) -> Bool {
   outcome = month.outcome
   basis: Basis = if counts_whole(line.source, month.step.stage) { :whole_tiles } else { :work_done }
   adds_up(line)
     and line.equivalent_tiles.units == shares.all_borne(outcome, basis)
+    and (line.shares.passed_on == 0 or outcome.passed_on > 0 or outcome.repainted_for_next.work > 0)
     and shares.charges_breakage(
       line.shares,
       line.opening.units + line.added.units,
