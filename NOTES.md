@@ -36,7 +36,7 @@ SPEC.md is a brief, so each of these was decided here. The owner may want anothe
 - The ordinary part of breakage is rounded to the nearest cent, with a half going up. So is the part of it, and of repainting, that goes on with the tiles.
 
 **Counts**
-- A month can't close until each stage that holds tiles has a count that agrees with its entries, dated no earlier than the last day in the month on which its tiles came, left or broke. Piles that didn't move keep their last count.
+- A month can't close until each stage that holds tiles has a count that agrees with its entries, dated no earlier than the last day in the month on which its tiles came, left or broke. Painting's can't be earlier than the last repainting either, whichever stage held those tiles. Otherwise piles keep their last count.
 - A count that disagrees is accepted, and blocks the close until the missing entry is made or the count is voided or redone. The latest count of a month is the one that's used.
 - Until then the report is an estimate: the piles are taken to be as far along as at that month's latest count, or else as they were when the month began. In a stage that was empty then, they haven't begun.
 

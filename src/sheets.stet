@@ -14,10 +14,13 @@ pub data Activity {
   broken: Batch = Batch {},
   repainted: Batch = Batch {},
   last_moved: Date? = none,  // the last day on which tiles came, left or broke
+  last_repainted: Date? = none,
   last_count: Count? = none,
   materials: Euros = 0,
   wages: Euros = 0,
-} where last_moved is not none or passed_on + broken.tiles == 0
+}
+  where last_moved is not none or passed_on + broken.tiles == 0,
+    last_repainted is not none or repainted.tiles == 0
 
 pub data Count { day: Date, piles: Batch }
 
@@ -104,7 +107,7 @@ pub fn next(route: Route, last: Sheet, activity: [Activity]) -> Sheet {
     stage.needs_count or is_counted(stage.tiles, activity[at]) or keeps_its_costs(stage)
   }
 
-  stocks = take_stocks(last, activity)
+  stocks = take_stocks(route, last, activity)
   months = stage_months(route, last, activity, stocks)
   prove if costs_move_forward(last, route) { valuation.goes_forward(months) }
   valued = valuation.value(months)
@@ -137,15 +140,16 @@ fn stage_months(
 
 data Stock { opening: Size, received: Size, piles: Batch, needs_count: Bool }
 
-fn take_stocks(last: Sheet, activity: [Activity]) -> List<Stock> {
+fn take_stocks(route: [Step], last: Sheet, activity: [Activity]) -> List<Stock> {
   List.filled_by(activity.size, at => {
     received = activity[at].started + if at > 0 { activity[at - 1].passed_on } else { 0 }
-    take_stock(last.stages[at], activity[at], received)
+    is_outdated = route[at].stage is :painting and has_repainted_since_count(activity[at..])
+    take_stock(last.stages[at], activity[at], received, is_outdated)
   })
 }
 
 // The entries say how many tiles are unfinished, and the latest count says how far along they are.
-fn take_stock(last: StageSheet, activity: Activity, received: Size) -> Stock {
+fn take_stock(last: StageSheet, activity: Activity, received: Size, is_outdated: Bool) -> Stock {
   opening = last.tiles.unfinished
   on_hand: Size = opening + received - activity.passed_on - activity.broken.tiles
   seen = activity.last_count?.piles
@@ -160,7 +164,8 @@ fn take_stock(last: StageSheet, activity: Activity, received: Size) -> Stock {
     opening,
     received,
     piles: Batch { tiles: on_hand, work },
-    needs_count: needs_count(activity, on_hand, needed_before: last.needs_count),
+    needs_count: needs_count(activity, on_hand, needed_before: last.needs_count)
+      or (is_outdated and on_hand > 0),
   }
 }
 
@@ -172,6 +177,16 @@ fn needs_count(activity: Activity, on_hand: Size, needed_before: Bool) -> Bool {
     (none, some(_)) => on_hand > 0
     (none, none) => needed_before
   }
+}
+
+// Repainting shares painting's costs with its piles, even if none of their tiles moved. `activity`
+// is painting's, and then the second firing's if there is one.
+fn has_repainted_since_count(activity: [Activity]) -> Bool {
+  activity.any(done => match (activity[0].last_count, done.last_repainted) {
+    (_, none) => false
+    (none, some(_)) => true
+    (some(count), some(repainted)) => count.day < repainted
+  })
 }
 
 // `activity` is this stage's, and then the later ones'. All repainting is the painting stage's
@@ -281,16 +296,21 @@ pub proof fn later_costs_are_ignored(
   require last_a.stages.size == route.size, last_b.stages.size == route.size
   require a.size == route.size, b.size == route.size, reached < route.size
   require last_a.stages[..reached] == last_b.stages[..reached], a[..reached] == b[..reached]
-  require route[reached].stage != :second_firing or a[reached].repainted == b[reached].repainted
+  require route[reached].stage != :second_firing
+    or (a[reached].repainted == b[reached].repainted
+      and a[reached].last_repainted == b[reached].last_repainted)
   claim if next(route, last_a, a) returns of_a and next(route, last_b, b) returns of_b {
     of_a.stages[..reached] == of_b.stages[..reached]
   }
 
   if next(route, last_a, a) returns _ and next(route, last_b, b) returns _ {
-    months_a = stage_months(route, last_a, a, take_stocks(last_a, a))
-    months_b = stage_months(route, last_b, b, take_stocks(last_b, b))
+    months_a = stage_months(route, last_a, a, take_stocks(route, last_a, a))
+    months_b = stage_months(route, last_b, b, take_stocks(route, last_b, b))
     prove every at in 0..reached { a[at] == b[at] and last_a.stages[at] == last_b.stages[at] }
-    prove every at in 0..reached { take_stocks(last_a, a)[at] == take_stocks(last_b, b)[at] }
+    prove every at in 0..reached {
+      take_stocks(route, last_a, a)[at] == take_stocks(route, last_b, b)[at]
+    }
+
     prove every at in 0..reached { months_a[at] == months_b[at] }
     valuation.later_stages_are_ignored(months_a, months_b, reached)
   }

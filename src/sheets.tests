@@ -52,7 +52,13 @@ test "a count has to agree with the entries, and be no older than the last move"
 }
 
 test "tiles that come back from the kiln take their repainting with them" {
-  fired = Activity { passed_on: 600, repainted: batch(50, 100), last_moved: on(9) }
+  fired = Activity {
+    passed_on: 600,
+    repainted: batch(50, 100),
+    last_moved: on(9),
+    last_repainted: on(2),
+  }
+
   sheet = next(route, first_month(), [Activity { wages: 100 }, fired])
   expect sheet.stages[0].costs[1].shares.repainting == 100
   expect sheet.balance

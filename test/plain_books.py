@@ -66,6 +66,10 @@ class Books:
         moves = self.arrivals(stage) + self.find("transfers", stage) + self.find("breakages", stage)
         if count is None or any(count["day"] < move["day"] < f"{month}-99" for move in moves):
             return held > 0
+        if stage == "painting" and held > 0:
+            repaintings = self.find("repaintings", "painting") + self.find("repaintings", "second_firing")
+            if any(count["day"] < repainting["day"] < f"{month}-99" for repainting in repaintings):
+                return True
         return sum(pile["tiles"] for pile in count["piles"]) != held
 
     def sheet(self, month):
