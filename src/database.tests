@@ -111,6 +111,36 @@ test "the database itself keeps a closed month's sheets as they are" {
   })
 }
 
+fn with_a_closed_cost(scene: fn()) {
+  with_server(() => {
+    _ = saved(add_design("Bisque bought in", [:painting]).spend("2027-01-04", :painting, :wages, 7))
+    expect close("2027-01").status() == 200
+    wait(1s)
+    scene()
+  })
+}
+
+test "the database itself refuses to add a line or a stage to a closed sheet" {
+  with_a_closed_cost(() => {
+    line = refusal("""
+      insert into closed_line
+      values ('2027-01-01', 1, 'painting', 'pressing', 'wages', 0, 0, 5, 0, 5, 0, 0, 0)
+      """)
+    stage = refusal(
+      "insert into closed_stage values ('2027-01-01', 1, 'pressing', 0, 0, 5, 5, 0, 0, 0, 0, 0)"
+    )
+
+    expect line == "line_is_added_at_close" and stage == "stage_is_added_at_close"
+  })
+}
+
+test "the database itself refuses to empty the costs of a closed month" {
+  with_a_closed_cost(() => {
+    expect refusal("truncate cost") is not none
+    expect owner().get("/designs/1/costs").int_at("items.size") == 1
+  })
+}
+
 fn enter(kind: Str, day: Str, stage: Stage, tiles: Int) -> Text? {
   refusal("""
     insert into entry (design_id, kind, day, stage, tiles, percent_done, recorded_by)
