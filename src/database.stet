@@ -236,5 +236,22 @@ pub Migrations is db.Schema {
           where days.held < 0 or days.repainted > days.held + days.gone)
         """,
     ),
+    db_rules.on_insert(
+      "stage_is_added_at_close",
+      "closed_stage",
+      "exists (select 1 from closed_month where month = new.month and closed_at = now())",
+    ),
+    db_rules.on_insert(
+      "line_is_added_at_close",
+      "closed_line",
+      "exists (select 1 from closed_month where month = new.month and closed_at = now())",
+    ),
+
+    // TRUNCATE skips the trigger month_is_open, but it's refused on a table that has this rule.
+    db_rules.on_delete(
+      "closed_cost_stays",
+      "cost",
+      "not exists (select 1 from closed_month where month >= old.month)",
+    ),
   ]
 }
