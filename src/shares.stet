@@ -89,6 +89,15 @@ pub fn share(cost: Euros, outcome: Outcome, basis: Basis, allowance: Allowance) 
     is_share(result.passed_on.units, cost.units, outcome.passed_on * 100, everything)
   }
 
+  // Whatever breaks or is repainted, the sound tiles keep their own shares.
+  claim charges_sound_tiles(
+    result,
+    cost.units,
+    outcome.passed_on * 100,
+    borne(outcome.unfinished, basis),
+    everything,
+  )
+
   by = weights(outcome, basis)
   if by.total() == 0 { return Shares { unfinished: cost } }
   [passed_on, unfinished, broken, repainted, repainted_for_next] = cost.split_by_weights([
@@ -145,6 +154,20 @@ pub spec fn charges_breakage(
   if weight == 0 { return breakage == 0 }
   is_share(breakage, cost, weight, everything)
     and is_share(shares.ordinary_breakage.units, breakage, ordinary, broken)
+}
+
+// Whether the tiles passed on and the unfinished ones each bear at least their share of the cost,
+// to within a cent. That leaves only ordinary breakage and repainting to go to either.
+pub spec fn charges_sound_tiles(
+  shares: Shares,
+  cost: Int,
+  passed_on: Int,
+  unfinished: Int,
+  everything: Int,
+) -> Bool {
+  if everything == 0 { return shares.unfinished.units == cost }
+  cost * passed_on < (shares.passed_on.units + 1) * everything
+    and cost * unfinished < (shares.unfinished.units + 1) * everything
 }
 
 pub spec fn borne(batch: Batch, basis: Basis) -> Int {

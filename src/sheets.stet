@@ -257,8 +257,8 @@ spec fn keeps_allowance(tiles: TileFlow, allowance: Allowance) -> Bool {
     and (tiles.unusual_loss == 0 or (tiles.ordinary_breakage + 1) * 1_000_000 > allowed_millionths)
 }
 
-// Whether the broken tiles bear their share of the line's cost, and it's divided between ordinary
-// breakage and unusual loss as the stage's tiles are.
+// Whether the sound and the broken tiles bear their shares of the line's cost, and the broken ones'
+// is divided between ordinary breakage and unusual loss as the stage's tiles are.
 spec fn follows_tiles(line: Line, stage: StageSheet, activity: [Activity], at: Int) -> Bool {
   done = activity.get(at) else return false
   tiles = stage.tiles
@@ -273,6 +273,13 @@ spec fn follows_tiles(line: Line, stage: StageSheet, activity: [Activity], at: I
   }
 
   line.equivalent_tiles.units == tiles.passed_on * 100 + unfinished + broken + repainted
+    and shares.charges_sound_tiles(
+      line.shares,
+      line.opening.units + line.added.units,
+      tiles.passed_on * 100,
+      unfinished,
+      line.equivalent_tiles.units,
+    )
     and shares.charges_breakage(
       line.shares,
       line.opening.units + line.added.units,

@@ -225,6 +225,13 @@ pub spec fn is_fair(line: Line, month: StageMonth) -> Bool {
   adds_up(line)
     and line.equivalent_tiles.units == shares.all_borne(outcome, basis)
     and (line.shares.passed_on == 0 or outcome.passed_on > 0 or outcome.repainted_for_next.work > 0)
+    and shares.charges_sound_tiles(
+      line.shares,
+      line.opening.units + line.added.units,
+      outcome.passed_on * 100,
+      shares.borne(outcome.unfinished, basis),
+      line.equivalent_tiles.units,
+    )
     and shares.charges_breakage(
       line.shares,
       line.opening.units + line.added.units,
