@@ -3,11 +3,16 @@
 ## Open questions
 SPEC.md is a brief, so each of these was decided here. The owner may want another answer.
 
+- **Must piles be counted on the month's last day?** No, only on or after the last day that their tiles moved. So if 10 tiles leave painting on the 5th, and the other 990 are counted that day at 0% and not again, the 10 bear the whole month's wages and the month closes. Asking for a count dated the last day would stop that, but every stage that moved tiles would need one.
+- **Are materials entered when they're bought, or when they're used?** They're taken to be used, since there's no store of materials. Once any tile has begun a stage, all of the stage's costs are shared out. So if 2,000 euros of paint is entered for 1,000 waiting tiles, and the only one begun that month breaks, all of it is unusual loss. Bought-in bisque isn't told apart from paint either, so a tile that breaks before it's painted bears none of its price.
 - **Weighted average or FIFO?** Weighted average: last month's unfinished value is pooled with this month's costs.
 - **Where does ordinary breakage end?** At a percentage that the owner sets for each stage of a design. Whatever breaks beyond it in a month is unusual loss.
+- **Does a pile that stays put earn a new allowance each month?** It does. At 5%, 1,000 pressed tiles that wait two months can lose 50 and then 47 with no unusual loss.
+- **Can repainting be written off?** Painting's own is paid for by its sound tiles, however few are left. The second firing's joins the painting cost of all that stage's tiles, so if half of them are an unusual loss that month, so is half of the repainting, even if they broke before it.
 - **Who splits a bill that covers several designs?** The bookkeeper. Each cost names one design and one stage, since a split by tile count would charge a plain design for an intricate one's painting.
-- **What about a cost that no tile can bear yet,** such as paint bought before any tile reaches painting? It waits in that stage's unfinished work. It's never written off, so a bill that comes after a design's last tile stays there, outside the real cost, unless it's dated in the month that used it.
+- **What about a cost that no tile can bear yet,** such as paint bought before any tile reaches painting? It waits in that stage's unfinished work, for the next tiles that are worked on. So a bill that comes after a design's last tile stays there, outside the real cost, unless it's dated in the month that used it.
 - **Should unusual loss raise the suggested blanks?** It does, since SPEC.md says "observed loss". So one kiln disaster weighs on a design's suggestions until later work outnumbers it.
+- **How much work does a yield need behind it?** Any. Unfinished tiles don't count, so if 20 of a new design's 1,000 have broken and only 10 have been passed on, that stage's yield is a third, and the suggestion triples.
 - **Can a cost be negative, as for a supplier's credit note?** No. The bookkeeper voids the cost and enters the net amount, after the owner has reopened the month if it's closed.
 
 ## Rules that must always hold
@@ -37,7 +42,7 @@ SPEC.md is a brief, so each of these was decided here. The owner may want anothe
 
 **Counts**
 - A month can't close until each stage that holds tiles has a count that agrees with its entries, dated no earlier than the last day in the month on which its tiles came, left or broke. Painting's can't be earlier than the last repainting either, whichever stage held those tiles. Otherwise piles keep their last count.
-- A count that disagrees is accepted, and blocks the close until the missing entry is made or the count is voided or redone. The latest count of a month is the one that's used.
+- A count that disagrees is accepted, and blocks the close until the missing entry is made or the count is voided or redone. It's also set aside if the stage's last tiles leave on a later day. The latest count of a month is the one that's used.
 - Until then the report is an estimate: the piles are taken to be as far along as at that month's latest count, or else as they were when the month began. In a stage that was empty then, they haven't begun.
 
 **Days and months**
@@ -54,4 +59,4 @@ SPEC.md is a brief, so each of these was decided here. The owner may want anothe
 
 **Limits**
 - An entry or a pile has up to 100 million tiles, a cost is up to 100 million euros, a name has up to 100 characters, a note 500, and a request 64 KiB.
-- A design's name and its list of stages can't be changed.
+- A design's name and its list of stages can't be changed. Names that differ only in capitals, spaces or how an accent is typed are different designs.

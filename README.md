@@ -53,27 +53,32 @@ The roles are `foreman`, `bookkeeper` and `owner`, and each may do all that the 
 | | `POST /accounts/:id/token`, `DELETE /accounts/:id/token` | Gives out a new token, or revokes it |
 
 ## How a month is valued
-A stage pools its opening value with the month's costs, and shares them among equivalent finished tiles. A tile counts as a whole one for earlier stages' costs and for pressing's materials, and by its `percent_done` for the rest. Breakage is ordinary up to the stage's allowance, and the sound tiles pay for it, as they do for repainting. The rest is unusual loss. NOTES.md has the finer rules.
+A stage pools its opening value with the month's costs, and shares them among equivalent finished tiles. A tile counts as a whole one for earlier stages' costs and for pressing's materials, and by its `percent_done` for the rest. Breakage is ordinary up to the stage's allowance, and the sound tiles pay for it. The rest is unusual loss. Repainting takes a share of painting's costs, and stays with the stage that holds the tiles.
+
+So enter materials as they're used, and count the piles at the month's end. NOTES.md has the finer rules.
 
 ## What's proved, checked and tested
 **Proved,** for every calculation that returns. The proofs of a sheet start from the sheet before it and the month's totals for each stage, and those of a suggestion from each stage's totals. They end before the result is stored or sent, and can't see what any SQL does.
 - On a design's sheet, opening value plus new costs equals finished goods, unfinished work and unusual loss, to the cent. Each line balances too, and the sheet opens with the unfinished value of the one before. The workshop's figures are the sums of the balances that it lists.
-- Nothing that a later stage spends, or has spent, changes an earlier stage's part of the sheet, so a tile that broke there bears none of it. Nor does anything done to later tiles, except that sending some back to be repainted takes a share of painting's costs.
+- Nothing that a later stage spends, or has spent, changes an earlier stage's part of the sheet, so a tile that broke there bears none of it. Nor does anything done to later tiles, except that sending some back to be repainted takes a share of painting's costs and calls for a count there.
 - In an open month, no stage holds a cost of a later one, as long as none did in the last closed month.
 - Each stage shows the tiles that its totals say it received, passed on and broke, and none appears or vanishes. Broken tiles are ordinary up to that stage's allowance and no further, unless no tile survived.
 - On each line, the broken tiles bear their equivalent tiles' share to within a cent, with or without repainting. That's divided between ordinary breakage and unusual loss as the tiles are, to within a cent, so nothing is written off when all breakage is ordinary.
+- The tiles passed on and the unfinished ones each bear at least their equivalent tiles' share, to within a cent.
+- If a stage holds piles and any of its cost is passed on or written off, either the piles are as that month's count found them, or the sheet says that they need a count.
 - If every stage loses the share that it has been losing, a suggested number of blanks fills the order, and one fewer wouldn't. The same goes for the tiles that each stage needs.
 - A real cost for one tile is its amount over its tiles, to the nearest of four places.
 
 **Checked by the database,** whichever route or program writes:
 - No stage is left short of tiles on any day.
-- No entry or cost in a closed month is added, changed or deleted. Another program that writes at the very moment of a close has to use a serializable transaction, as this one does.
-- A closed month's stored sheets aren't changed or deleted unless it's reopened, and no design is added to them. Months close in order, and reopen from the last.
-- At each close, every design, stage and line balances, no stage holds a later one's cost, the month opens with what the last one left, and it has all the costs that were entered.
+- No entry or cost in a closed month is added, changed or deleted. Another program that writes at the very moment of a close has to use a serializable transaction, as this one does, or what it writes can land in the month and be missing from its sheets.
+- A closed month's stored sheets aren't added to, changed or deleted unless it's reopened. Months close in order, and reopen from the last.
+- At each close, every design, stage and line balances, and no stage holds a later one's cost. In total, the month opens with what the last one left, and has all the costs that were entered.
 
 **Only tested:**
-- Adding up the entries and costs, which line a cost goes on, how far along the piles are, when a count is needed, how the sound tiles share repainting and ordinary breakage, the real cost's totals, and storing and showing the sheets. test/model.py keeps a year of random books, with reopened months and changed allowances, and compares each sheet with a plain model's to the cent. It checks the stock, the blanks and the real cost too.
+- Adding up the entries and costs, which line a cost goes on, how far along uncounted piles are, how late in the month a count has to be, that a close waits for it, how the sound tiles share repainting and ordinary breakage, the real cost's totals, and storing and showing the sheets. test/model.py keeps a year of random books, with reopened months and changed allowances, and compares each sheet with a plain model's to the cent. It checks the stock, the blanks and the real cost too.
 - That a valid request is accepted, and an order gets a suggestion.
 - That a write which races a close is either in the month or refused. src/races.tests starts each of six kinds of write at every point of a close.
 - The roles, and that a foreman learns nothing about money. src/privacy.tests plays the same scene with large costs and with none, and a foreman's replies and refusals have to be the same. It doesn't compare how long they take.
+- That the database's rules leave no way to change a closed month. test/closed.py, which needs psql, tries each kind of statement on every table that has a month.
 - Size. test/large.py, which needs psql, runs the largest entries and 2,000 designs, whose month closes in under two seconds.
