@@ -10,7 +10,7 @@ import ./database
 import ./entries { Pile }
 import ./main
 import ./shares { Euros }
-import ./stages { Stage, Step }
+import ./stages { Allowance, Stage, Step }
 import ./valuation { Balance, Kind }
 
 const owner_token: Str = "the owner's token for tests"
@@ -37,9 +37,13 @@ pub fn hire(name: Str, role: Role) -> TestClient {
 // One design's routes, and who calls them.
 pub data Book { path: Text, client: TestClient }
 
-// Adds a design that allows 5% breakage at each of its stages.
-pub fn add_design(name: Str = "Albarrada", route: [Stage] = Stage.all) -> Book {
-  steps = route.map(stage => Step { stage, allowance_percent: 5 })
+// Adds a design that allows the same breakage at each of its stages.
+pub fn add_design(
+  name: Str = "Albarrada",
+  route: [Stage] = Stage.all,
+  allowance: Allowance = 5,
+) -> Book {
+  steps = route.map(stage => Step { stage, allowance_percent: allowance })
   body = json.object().put("name", name).put("stages", steps).finish()
   Book { path: "/designs/{owner().post("/designs", body).int_at("id")}", client: owner() }
 }
