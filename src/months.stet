@@ -156,7 +156,7 @@ fn roll_forward(design: Design, take opening: Sheet, recorded: Months, to: YearM
   var sheet = opening
   for month in months {
     done = design.stages.map(step => recorded.get(month)?.get(step.stage) else Activity {})
-    sheet = sheets.next(design.stages, sheet, done)
+    sheet = sheets.next(design.stages, month, sheet, done)
   }
 
   sheet

@@ -1,7 +1,7 @@
 // A design's cost sheet for one month: where its tiles went, and where its costs went.
 import json { Json }
 import sql { Row }
-import time { Date }
+import time { Date, YearMonth }
 import ./shares { Euros }
 import ./stages { Allowance, Route, Stage, Step }
 import ./tiles { Batch, EquivalentTiles, Outcome }
@@ -67,9 +67,9 @@ pub fn blank(route: [Step]) -> Sheet {
   }
 }
 
-// Returns the sheet for the month after `last`'s. The activity can't take more tiles from a stage
+// Returns the month's sheet, given the one before. The activity can't take more tiles from a stage
 // than it has, which stock.stet sees to.
-pub fn next(route: Route, last: Sheet, activity: [Activity]) -> Sheet {
+pub fn next(route: Route, month: YearMonth, last: Sheet, activity: [Activity]) -> Sheet {
   require last.stages.size == route.size, activity.size == route.size
 
   claim result.stages.size == route.size
@@ -101,10 +101,20 @@ pub fn next(route: Route, last: Sheet, activity: [Activity]) -> Sheet {
     stage.costs.all(line => follows_tiles(line, stage, activity, at))
   }
 
-  // Piles never give up value on the strength of an earlier month's count, unless the sheet says
+  // Piles never give up value unless they were counted on the month's last day, or the sheet says
   // that it's an estimate.
   claim every at, stage in result.stages {
-    stage.needs_count or is_counted(stage.tiles, activity[at]) or keeps_its_costs(stage)
+    stage.needs_count
+      or stage.tiles.unfinished == 0
+      or is_counted(stage.tiles, activity[at], month)
+      or keeps_its_costs(stage)
+  }
+
+  // A stage that holds tiles, and had moves or repainting, needs a count until it has that one.
+  claim every at, stage in result.stages {
+    if stage.tiles.unfinished > 0 and had_moves_or_repainting(stage, activity, at) {
+      stage.needs_count == not is_counted(stage.tiles, activity[at], month)
+    }
   }
 
   stocks = take_stocks(route, last, activity)
@@ -235,12 +245,20 @@ spec fn shows_tiles(tiles: TileFlow, last: TileFlow, activity: [Activity], at: I
     and tiles.opening + tiles.received == tiles.passed_on + done.broken.tiles + tiles.unfinished
 }
 
-// Whether the stage is empty, or its piles are just as this month's count found them.
-spec fn is_counted(tiles: TileFlow, done: Activity) -> Bool {
-  tiles.unfinished == 0
-    or (done.last_count is some(count)
-      and count.piles.tiles == tiles.unfinished
-      and count.piles.work == tiles.unfinished_equivalent.units)
+// Whether the stage's piles are just as a count on the month's last day found them.
+spec fn is_counted(tiles: TileFlow, done: Activity, month: YearMonth) -> Bool {
+  done.last_count is some(count)
+    and count.day == month.last_day()
+    and count.piles.tiles == tiles.unfinished
+    and count.piles.work == tiles.unfinished_equivalent.units
+}
+
+// Whether tiles came, left or broke, or this is painting and any were repainted, here or later.
+spec fn had_moves_or_repainting(stage: StageSheet, activity: [Activity], at: Int) -> Bool {
+  TileFlow { received, passed_on, ordinary_breakage, unusual_loss, repainted, .. } = stage.tiles
+  sent_back = activity.get(at + 1)?.repainted.tiles else 0
+  received + passed_on + ordinary_breakage + unusual_loss > 0
+    or (stage.stage is :painting and repainted + sent_back > 0)
 }
 
 spec fn keeps_its_costs(stage: StageSheet) -> Bool {
@@ -294,6 +312,7 @@ spec fn follows_tiles(line: Line, stage: StageSheet, activity: [Activity], at: I
 // `reached`. Nor does anything that's done there, except for sending tiles to be repainted.
 pub proof fn later_costs_are_ignored(
   route: Route,
+  month: YearMonth,
   last_a: Sheet,
   last_b: Sheet,
   a: [Activity],
@@ -306,11 +325,12 @@ pub proof fn later_costs_are_ignored(
   require route[reached].stage != :second_firing
     or (a[reached].repainted == b[reached].repainted
       and a[reached].last_repainted == b[reached].last_repainted)
-  claim if next(route, last_a, a) returns of_a and next(route, last_b, b) returns of_b {
+  claim if next(route, month, last_a, a) returns of_a
+      and next(route, month, last_b, b) returns of_b {
     of_a.stages[..reached] == of_b.stages[..reached]
   }
 
-  if next(route, last_a, a) returns _ and next(route, last_b, b) returns _ {
+  if next(route, month, last_a, a) returns _ and next(route, month, last_b, b) returns _ {
     months_a = stage_months(route, last_a, a, take_stocks(route, last_a, a))
     months_b = stage_months(route, last_b, b, take_stocks(route, last_b, b))
     prove every at in 0..reached { a[at] == b[at] and last_a.stages[at] == last_b.stages[at] }

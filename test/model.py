@@ -8,7 +8,7 @@ import random
 from fractions import Fraction
 
 from client import STAGES, add_design, call, ok, server
-from plain_books import KINDS, MONTHS, Books, is_blank
+from plain_books import KINDS, MONTHS, Books, is_blank, last_day
 
 rng = random.Random(int(os.environ.get("SEED", 2027)))
 ALLOWANCES = [0, 2.5, 10, 100]
@@ -51,7 +51,8 @@ class Design(Books):
 
     def do_something(self, month):
         # There are few days, so that a count and a move often have the same one.
-        day, stage = f"{month}-{rng.choice([1, 2, 9, 15, 27, 28]):02}", rng.choice(self.stages)
+        days = [f"{month}-{day:02}" for day in (1, 2, 9, 15, 27, 28)] + [last_day(month)]
+        day, stage = rng.choice(days), rng.choice(self.stages)
         held = self.held(stage, month)
         tiles = max(1, rng.choice([held, held + 1, held // 2, held // 10]))
         percent = rng.choice([0, 35, 100])
@@ -92,6 +93,13 @@ class Design(Books):
 
         for name, exact in self.textbook(month)[0].items():
             assert abs(shown["balance"][name] - exact) <= ROUNDING, (where, name, float(exact))
+
+    def check_piles_were_counted(self, month):
+        """In a closed month, no stage that holds tiles gave up any cost without a count on the last day."""
+        for stage in ok("GET", f"{self.path}/months/{month}")["stages"]:
+            given_up = sum(line["shares"]["passed_on"] + line["shares"]["unusual_loss"] for line in stage["costs"])
+            if given_up and self.held(stage["stage"], month):
+                assert self.find("counts", stage["stage"], last_day(month)), (self.path, month, stage)
 
     def check_stock(self):
         shown = {stage["stage"]: stage["on_hand"] for stage in ok("GET", f"{self.path}/stock")["stages"]}
@@ -150,12 +158,13 @@ def close(designs, month):
     for design in designs:
         for stage in design.uncounted(month):
             assert call("POST", f"/months/{month}/close")[1]["code"] == "needs_count"
-            design.count(stage, f"{month}-28", design.held(stage, month))
+            design.count(stage, last_day(month), design.held(stage, month))
 
     preview = ok("GET", f"/months/{month}")
     closed = ok("POST", f"/months/{month}/close")
     for design in designs:
         design.closed[month] = design.sheet(month)
+        design.check_piles_were_counted(month)
     assert closed == {**preview, "is_closed": True} == check_month(designs, month)
 
 

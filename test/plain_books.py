@@ -1,4 +1,5 @@
 """One design's books, worked out plainly from the rules in README.md and NOTES.md."""
+import calendar
 import math
 from fractions import Fraction
 
@@ -64,12 +65,15 @@ class Books:
     def needs_count(self, stage, month):
         count, held = self.last_count(stage, month), self.held(stage, month)
         moves = self.arrivals(stage) + self.find("transfers", stage) + self.find("breakages", stage)
-        if count is None or any(count["day"] < move["day"] < f"{month}-99" for move in moves):
-            return held > 0
         if stage == "painting" and held > 0:
-            repaintings = self.find("repaintings", "painting") + self.find("repaintings", "second_firing")
-            if any(count["day"] < repainting["day"] < f"{month}-99" for repainting in repaintings):
-                return True
+            moves += self.find("repaintings", "painting") + self.find("repaintings", "second_firing")
+        moved = max((move["day"] for move in moves if move["day"] <= last_day(month)), default="")
+        if count is None or count["day"] < moved:
+            return held > 0
+
+        # Piles are counted on the last day of the month in which they last moved, or failing that, later.
+        if held > 0 and count["day"] < last_day(moved[:7]):
+            return True
         return sum(pile["tiles"] for pile in count["piles"]) != held
 
     def sheet(self, month):
@@ -227,6 +231,11 @@ def share(cost, weights, tiles):
         ordinary_breakage=ordinary,
         repainting=repainted + sent_back,
     )
+
+
+def last_day(month):
+    year, number = map(int, month.split("-"))
+    return f"{month}-{calendar.monthrange(year, number)[1]}"
 
 
 def is_blank(sheet):
