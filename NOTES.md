@@ -3,7 +3,6 @@
 ## Open questions
 SPEC.md is a brief, so each of these was decided here. The owner may want another answer.
 
-- **Must piles be counted on the month's last day?** No, only on or after the last day that their tiles moved. So if 10 tiles leave painting on the 5th, and the other 990 are counted that day at 0% and not again, the 10 bear the whole month's wages and the month closes. Asking for a count dated the last day would stop that, but every stage that moved tiles would need one.
 - **Are materials entered when they're bought, or when they're used?** They're taken to be used, since there's no store of materials. Once any tile has begun a stage, all of the stage's costs are shared out. So if 2,000 euros of paint is entered for 1,000 waiting tiles, and the only one begun that month breaks, all of it is unusual loss. Bought-in bisque isn't told apart from paint either, so a tile that breaks before it's painted bears none of its price.
 - **Weighted average or FIFO?** Weighted average: last month's unfinished value is pooled with this month's costs.
 - **Where does ordinary breakage end?** At a percentage that the owner sets for each stage of a design. Whatever breaks beyond it in a month is unusual loss.
@@ -23,6 +22,7 @@ SPEC.md is a brief, so each of these was decided here. The owner may want anothe
 5. No stage passes on, breaks or repaints tiles that it didn't have.
 6. A closed month's figures stay as they are, unless the owner reopens it.
 7. A foreman never sees or enters money.
+8. When a month closes, no cost has been passed on or written off from a stage that still holds tiles, unless its piles were counted on that month's last day.
 
 ## Other rules
 **Breakage**
@@ -41,9 +41,10 @@ SPEC.md is a brief, so each of these was decided here. The owner may want anothe
 - The ordinary part of breakage is rounded to the nearest cent, with a half going up. So is the part of it, and of repainting, that goes on with the tiles.
 
 **Counts**
-- A month can't close until each stage that holds tiles has a count that agrees with its entries, dated no earlier than the last day in the month on which its tiles came, left or broke. Painting's can't be earlier than the last repainting either, whichever stage held those tiles. Otherwise piles keep their last count.
+- If a stage holds tiles when the month ends, and any came, left or broke there that month, the month can't close until it has a count that's dated the last day and agrees with the entries. The same goes for painting, if it holds tiles then and any were repainted that month, in either stage. Other piles keep their last count, and may be counted on any day.
+- A stage that still needs a count in one open month shows that in the next too, unless it's counted or emptied there. A reopened month needs its counts like any other, even if it once closed without them.
 - A count that disagrees is accepted, and blocks the close until the missing entry is made or the count is voided or redone. It's also set aside if the stage's last tiles leave on a later day. The latest count of a month is the one that's used.
-- Until then the report is an estimate: the piles are taken to be as far along as at that month's latest count, or else as they were when the month began. In a stage that was empty then, they haven't begun.
+- While a stage needs a count, the report is an estimate: the piles are taken to be as far along as at that month's latest count, or else as they were when the month began. In a stage that was empty then, they haven't begun.
 
 **Days and months**
 - Days go by Lisbon's clock, and an entry can't be dated in the future. The order of entries within a day doesn't matter.

@@ -55,7 +55,7 @@ The roles are `foreman`, `bookkeeper` and `owner`, and each may do all that the 
 ## How a month is valued
 A stage pools its opening value with the month's costs, and shares them among equivalent finished tiles. A tile counts as a whole one for earlier stages' costs and for pressing's materials, and by its `percent_done` for the rest. Breakage is ordinary up to the stage's allowance, and the sound tiles pay for it. The rest is unusual loss. Repainting takes a share of painting's costs, and stays with the stage that holds the tiles.
 
-So enter materials as they're used, and count the piles at the month's end. NOTES.md has the finer rules.
+So enter materials as they're used, and count the piles at the month's end. A stage that still holds tiles needs a count dated the month's last day if any came, left or broke there that month, and so does painting if any were repainted. Until it has one that agrees with its entries, its figures are an estimate and the month can't close. A count taken after the last working day is dated the month's last day, and is entered once that day has come. NOTES.md has the finer rules.
 
 ## What's proved, checked and tested
 **Proved,** for every calculation that returns. The proofs of a sheet start from the sheet before it and the month's totals for each stage, and those of a suggestion from each stage's totals. They end before the result is stored or sent, and can't see what any SQL does.
@@ -65,7 +65,8 @@ So enter materials as they're used, and count the piles at the month's end. NOTE
 - Each stage shows the tiles that its totals say it received, passed on and broke, and none appears or vanishes. Broken tiles are ordinary up to that stage's allowance and no further, unless no tile survived.
 - On each line, the broken tiles bear their equivalent tiles' share to within a cent, with or without repainting. That's divided between ordinary breakage and unusual loss as the tiles are, to within a cent, so nothing is written off when all breakage is ordinary.
 - The tiles passed on and the unfinished ones each bear at least their equivalent tiles' share, to within a cent.
-- If a stage holds piles and any of its cost is passed on or written off, either the piles are as that month's count found them, or the sheet says that they need a count.
+- If a stage holds piles and any of its cost is passed on or written off, either the piles are as a count on that month's last day found them, or the sheet says that they need a count.
+- A stage that holds piles, and where tiles came, left or broke that month, needs a count just as long as its latest isn't dated the last day or disagrees with the totals. So does painting after a repainting.
 - If every stage loses the share that it has been losing, a suggested number of blanks fills the order, and one fewer wouldn't. The same goes for the tiles that each stage needs.
 - A real cost for one tile is its amount over its tiles, to the nearest of four places.
 
@@ -76,7 +77,7 @@ So enter materials as they're used, and count the piles at the month's end. NOTE
 - At each close, every design, stage and line balances, and no stage holds a later one's cost. In total, the month opens with what the last one left, and has all the costs that were entered.
 
 **Only tested:**
-- Adding up the entries and costs, which line a cost goes on, how far along uncounted piles are, how late in the month a count has to be, that a close waits for it, how the sound tiles share repainting and ordinary breakage, the real cost's totals, and storing and showing the sheets. test/model.py keeps a year of random books, with reopened months and changed allowances, and compares each sheet with a plain model's to the cent. It checks the stock, the blanks and the real cost too.
+- Adding up the entries and costs, which line a cost goes on, how far along uncounted piles are, which count is a month's latest, when an idle or empty stage needs one, that a close waits for it, how the sound tiles share repainting and ordinary breakage, the real cost's totals, and storing and showing the sheets. test/model.py keeps a year of random books, with reopened months and changed allowances, and compares each sheet with a plain model's to the cent. It checks the stock, the blanks and the real cost too.
 - That a valid request is accepted, and an order gets a suggestion.
 - That a write which races a close is either in the month or refused. src/races.tests starts each of six kinds of write at every point of a close.
 - The roles, and that a foreman learns nothing about money. src/privacy.tests plays the same scene with large costs and with none, and a foreman's replies and refusals have to be the same. It doesn't compare how long they take.

@@ -27,7 +27,6 @@ pub fn load(edit tx: Tx, keeper: Bookkeeper, scope: Scope) -> Map<Int, Months> {
       broken: Batch { tiles: moved.broken, work: moved.broken_work },
       repainted: Batch { tiles: moved.repainted, work: moved.repainted_work },
       last_moved: moved.last_moved,
-      last_repainted: moved.last_repainted,
     }
   }
 
@@ -75,7 +74,6 @@ data Moved is Row {
   repainted: Size,
   repainted_work: Size,
   last_moved: Date?,
-  last_repainted: Date?,
 }
 
 fn load_moves(edit tx: Tx, scope: Scope) -> List<Moved> {
@@ -87,8 +85,7 @@ fn load_moves(edit tx: Tx, scope: Scope) -> List<Moved> {
       coalesce(sum(tiles * percent_done) filter (where kind = 'breakage'), 0) as broken_work,
       coalesce(sum(tiles) filter (where kind = 'repainting'), 0) as repainted,
       coalesce(sum(tiles * percent_done) filter (where kind = 'repainting'), 0) as repainted_work,
-      max(day) filter (where kind in ('start', 'arrival', 'transfer', 'breakage')) as last_moved,
-      max(day) filter (where kind = 'repainting') as last_repainted
+      max(day) filter (where kind in ('start', 'arrival', 'transfer', 'breakage')) as last_moved
     from (
       select design_id, month, stage, day, kind, tiles, percent_done from {access.standing_entries()}
       union all

@@ -73,9 +73,10 @@ test "a close is saved whole or not at all, whatever fails" {
   with_server(() => {
     book = add_design("Blanks", [:pressing])
     _ = saved(book.start("2027-01-04", 10))
-    _ = saved(book.count("2027-01-04", :pressing, [(10, 50)]))
+    _ = saved(book.count("2027-01-31", :pressing, [(10, 50)]))
     _ = saved(book.spend("2027-01-04", :pressing, :wages, 7))
     before = book.get("/months/2027-01").json_at("stages")
+    expect owner().get("/months/2027-01").json_at("designs.0.needs_count") == "[]"
 
     reply = simulate(() => close("2027-01"))
     after = book.get("/months/2027-01")

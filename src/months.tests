@@ -230,7 +230,10 @@ test "painting's piles have to be counted again once they share its costs with t
     _ = saved(book.count("2027-02-09", :painting, [(1000, 20)]))
     expect close("2027-02").text_at("code") == "needs_count"
 
-    _ = saved(book.count("2027-02-10", :painting, [(1000, 90)]))
+    _ = saved(book.count("2027-02-10", :painting, [(1000, 30)]))
+    expect close("2027-02").text_at("code") == "needs_count"
+
+    _ = saved(book.count("2027-02-28", :painting, [(1000, 90)]))
     expect balance(close("2027-02"))
       == Balance { new_costs: 910, finished_goods: 10, unfinished_work: 900 }
   })

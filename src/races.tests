@@ -61,7 +61,7 @@ test "wherever a write meets a close, the month closes with just what was saved"
     expect close("2026-12").status() == 200
     _ = saved(book.start("2027-01-04", 10))
     for percent in [20, 50] {
-      _ = saved(book.count("2027-01-04", :pressing, [(10, percent)]))
+      _ = saved(book.count("2027-01-31", :pressing, [(10, percent)]))
     }
 
     _ = saved(book.spend("2027-01-04", :pressing, :wages, 5))

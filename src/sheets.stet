@@ -14,13 +14,10 @@ pub data Activity {
   broken: Batch = Batch {},
   repainted: Batch = Batch {},
   last_moved: Date? = none,  // the last day on which tiles came, left or broke
-  last_repainted: Date? = none,
   last_count: Count? = none,
   materials: Euros = 0,
   wages: Euros = 0,
-}
-  where last_moved is not none or passed_on + broken.tiles == 0,
-    last_repainted is not none or repainted.tiles == 0
+} where last_moved is not none or passed_on + broken.tiles == 0
 
 pub data Count { day: Date, piles: Batch }
 
@@ -117,7 +114,7 @@ pub fn next(route: Route, month: YearMonth, last: Sheet, activity: [Activity]) -
     }
   }
 
-  stocks = take_stocks(route, last, activity)
+  stocks = take_stocks(route, month, last, activity)
   months = stage_months(route, last, activity, stocks)
   prove if costs_move_forward(last, route) { valuation.goes_forward(months) }
   valued = valuation.value(months)
@@ -150,16 +147,32 @@ fn stage_months(
 
 data Stock { opening: Size, received: Size, piles: Batch, needs_count: Bool }
 
-fn take_stocks(route: [Step], last: Sheet, activity: [Activity]) -> List<Stock> {
+fn take_stocks(route: [Step], month: YearMonth, last: Sheet, activity: [Activity]) -> List<Stock> {
   List.filled_by(activity.size, at => {
     received = activity[at].started + if at > 0 { activity[at - 1].passed_on } else { 0 }
-    is_outdated = route[at].stage is :painting and has_repainted_since_count(activity[at..])
-    take_stock(last.stages[at], activity[at], received, is_outdated)
+    has_moved = received > 0 or activity[at].passed_on > 0 or activity[at].broken.tiles > 0
+
+    // Repainting shares painting's costs with its piles, even if none of their tiles moved.
+    has_repainted =
+      route[at].stage is :painting and activity[at..].any(done => done.repainted.tiles > 0)
+    take_stock(
+      month,
+      last.stages[at],
+      activity[at],
+      received,
+      is_active: has_moved or has_repainted,
+    )
   })
 }
 
 // The entries say how many tiles are unfinished, and the latest count says how far along they are.
-fn take_stock(last: StageSheet, activity: Activity, received: Size, is_outdated: Bool) -> Stock {
+fn take_stock(
+  month: YearMonth,
+  last: StageSheet,
+  activity: Activity,
+  received: Size,
+  is_active: Bool,
+) -> Stock {
   opening = last.tiles.unfinished
   on_hand: Size = opening + received - activity.passed_on - activity.broken.tiles
   seen = activity.last_count?.piles
@@ -174,29 +187,31 @@ fn take_stock(last: StageSheet, activity: Activity, received: Size, is_outdated:
     opening,
     received,
     piles: Batch { tiles: on_hand, work },
-    needs_count: needs_count(activity, on_hand, needed_before: last.needs_count)
-      or (is_outdated and on_hand > 0),
+    needs_count: needs_count(month, activity, on_hand, is_active, needed_before: last.needs_count),
   }
 }
 
-// A count stands until the day after it on which tiles move, and has to agree with the entries.
-fn needs_count(activity: Activity, on_hand: Size, needed_before: Bool) -> Bool {
+// Work goes on after the last tiles move, so only a count on the month's last day can say what
+// share of an active stage's costs is its piles'.
+fn needs_count(
+  month: YearMonth,
+  activity: Activity,
+  on_hand: Size,
+  is_active: Bool,
+  needed_before: Bool,
+) -> Bool {
+  if is_active and on_hand > 0 {
+    count = activity.last_count else return true
+    return count.day != month.last_day() or count.piles.tiles != on_hand
+  }
+
+  // An idle or empty stage's count only has to agree, and is set aside if tiles moved after it.
   match (activity.last_count, activity.last_moved) {
-    (some(count), some(moved)) if count.day < moved => on_hand > 0
+    (some(count), some(moved)) if count.day < moved => false
     (some(count), _) => count.piles.tiles != on_hand
-    (none, some(_)) => on_hand > 0
+    (none, some(_)) => false
     (none, none) => needed_before
   }
-}
-
-// Repainting shares painting's costs with its piles, even if none of their tiles moved. `activity`
-// is painting's, and then the second firing's if there is one.
-fn has_repainted_since_count(activity: [Activity]) -> Bool {
-  activity.any(done => match (activity[0].last_count, done.last_repainted) {
-    (_, none) => false
-    (none, some(_)) => true
-    (some(count), some(repainted)) => count.day < repainted
-  })
 }
 
 // `activity` is this stage's, and then the later ones'. All repainting is the painting stage's
@@ -322,20 +337,18 @@ pub proof fn later_costs_are_ignored(
   require last_a.stages.size == route.size, last_b.stages.size == route.size
   require a.size == route.size, b.size == route.size, reached < route.size
   require last_a.stages[..reached] == last_b.stages[..reached], a[..reached] == b[..reached]
-  require route[reached].stage != :second_firing
-    or (a[reached].repainted == b[reached].repainted
-      and a[reached].last_repainted == b[reached].last_repainted)
+  require route[reached].stage != :second_firing or a[reached].repainted == b[reached].repainted
   claim if next(route, month, last_a, a) returns of_a
       and next(route, month, last_b, b) returns of_b {
     of_a.stages[..reached] == of_b.stages[..reached]
   }
 
   if next(route, month, last_a, a) returns _ and next(route, month, last_b, b) returns _ {
-    months_a = stage_months(route, last_a, a, take_stocks(route, last_a, a))
-    months_b = stage_months(route, last_b, b, take_stocks(route, last_b, b))
+    months_a = stage_months(route, last_a, a, take_stocks(route, month, last_a, a))
+    months_b = stage_months(route, last_b, b, take_stocks(route, month, last_b, b))
     prove every at in 0..reached { a[at] == b[at] and last_a.stages[at] == last_b.stages[at] }
     prove every at in 0..reached {
-      take_stocks(route, last_a, a)[at] == take_stocks(route, last_b, b)[at]
+      take_stocks(route, month, last_a, a)[at] == take_stocks(route, month, last_b, b)[at]
     }
 
     prove every at in 0..reached { months_a[at] == months_b[at] }

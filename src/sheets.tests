@@ -21,7 +21,7 @@ fn first_month() -> Sheet {
       last_count: count(31, batch(400, 50)),
       wages: 1600,
     },
-    Activity { last_moved: on(20), last_count: count(20, batch(600, 0)) },
+    Activity { last_moved: on(20), last_count: count(31, batch(600, 0)) },
   ])
 }
 
@@ -43,26 +43,43 @@ test "until piles are counted again, they're taken to be as far along as they we
     .all(stage => stage.needs_count)
 }
 
-test "a count has to agree with the entries, and be no older than the last move" {
+test "a count has to agree with the entries, and be on the month's last day if tiles are left" {
   for (day, counted, on_hand, is_needed) in [
-    (20, 7, 7, false),
+    (31, 7, 7, false),
+    (30, 7, 7, true),
+    (20, 7, 7, true),
     (19, 7, 7, true),
     (31, 6, 7, true),
     (31, 7, 0, true),
+    (20, 7, 0, true),
+    (20, 0, 0, false),
     (19, 7, 0, false),
   ] {
     activity = Activity { last_moved: on(20), last_count: count(day, batch(counted, 0)) }
-    expect needs_count(activity, on_hand, needed_before: false) == is_needed
+    expect needs_count(january, activity, on_hand, is_active: true, needed_before: false)
+      == is_needed
   }
 }
 
+test "an idle stage's count may be on any day, but has to agree with the entries" {
+  (day, counted, needed_before) = (each(1, 31), each(6, 7), each(false, true))
+  activity = Activity { last_count: count(day, batch(counted, 0)) }
+  expect needs_count(january, activity, 7, is_active: false, needed_before) == (counted != 7)
+}
+
+test "a repainting in the kiln doesn't settle a wrong count of an empty painting stage" {
+  miscounted = next(route, january, blank(route), [
+    Activity { started: 9, passed_on: 9, last_moved: on(20), last_count: count(31, batch(1, 0)) },
+    Activity { last_moved: on(20), last_count: count(31, batch(9, 0)) },
+  ])
+
+  repainted =
+    next(route, february, miscounted, [Activity {}, Activity { repainted: batch(9, 100) }])
+  expect miscounted.uncounted() == [:painting] and repainted.uncounted() == [:painting]
+}
+
 test "tiles that come back from the kiln take their repainting with them" {
-  fired = Activity {
-    passed_on: 600,
-    repainted: batch(50, 100),
-    last_moved: on(9),
-    last_repainted: on(2),
-  }
+  fired = Activity { passed_on: 600, repainted: batch(50, 100), last_moved: on(9) }
 
   sheet = next(route, february, first_month(), [Activity { wages: 100 }, fired])
   expect sheet.stages[0].costs[1].shares.repainting == 100

@@ -26,7 +26,7 @@ def psql(statement):
 def close_two_months():
     design = add_design("Bisque bought in", {"painting": 5, "second_firing": 5})
     add_design("Never made", {"painting": 5})
-    here = {"day": "2025-01-15", "stage": "painting"}
+    here = {"day": "2025-01-31", "stage": "painting"}
     ok("POST", f"{design}/starts", {"day": here["day"], "tiles": 10})
     ok("POST", f"{design}/counts", {**here, "piles": [{"tiles": 10, "percent_done": 50}]})
     ok("POST", f"{design}/costs", {**here, "kind": "wages", "amount": 7})

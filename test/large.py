@@ -22,7 +22,7 @@ def timed(method, path, body=None):
 def record_largest():
     """Each stage breaks one full entry's tiles, and pressing is left with 1,500 full piles."""
     design = add_design("Largest", dict.fromkeys(STAGES, 100))
-    day = {"day": "2025-01-01"}
+    day = {"day": "2025-01-31"}
     for _ in range(1505):
         ok("POST", f"{design}/starts", {**day, "tiles": MOST})
     for stage in STAGES:
