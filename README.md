@@ -58,7 +58,7 @@ A stage pools its opening value with the month's costs, and shares them among eq
 So enter materials as they're used, and count the piles at the month's end. A stage that still holds tiles needs a count dated the month's last day if any came, left or broke there that month, and so does painting if any were repainted. Until it has one that agrees with its entries, its figures are an estimate and the month can't close. A count taken after the last working day is dated the month's last day, and is entered once that day has come. NOTES.md has the finer rules.
 
 ## What's proved, checked and tested
-**Proved,** for every calculation that returns. The proofs of a sheet start from the sheet before it and the month's totals for each stage, and those of a suggestion from each stage's totals. They end before the result is stored or sent, and can't see what any SQL does.
+**Proved,** for every calculation that returns. The proofs of a sheet start from the sheet before it and the month's totals for each stage, and those of a suggestion from each stage's totals. They end where the result is handed over to be stored or sent, and can't see what any SQL does.
 - On a design's sheet, opening value plus new costs equals finished goods, unfinished work and unusual loss, to the cent. Each line balances too, and the sheet opens with the unfinished value of the one before. The workshop's figures are the sums of the balances that it lists.
 - Nothing that a later stage spends, or has spent, changes an earlier stage's part of the sheet, so a tile that broke there bears none of it. Nor does anything done to later tiles, except that sending some back to be repainted takes a share of painting's costs and calls for a count there.
 - In an open month, no stage holds a cost of a later one, as long as none did in the last closed month.
@@ -67,6 +67,7 @@ So enter materials as they're used, and count the piles at the month's end. A st
 - The tiles passed on and the unfinished ones each bear at least their equivalent tiles' share, to within a cent.
 - If a stage holds piles and any of its cost is passed on or written off, either the piles are as a count on that month's last day found them, or the sheet says that they need a count.
 - A stage that holds piles, and where tiles came, left or broke that month, needs a count just as long as its latest isn't dated the last day or disagrees with the totals. So does painting after a repainting.
+- A close stores no sheet that needs a count. With the two rules above, a month can't close with cost taken from piles that weren't counted on its last day.
 - If every stage loses the share that it has been losing, a suggested number of blanks fills the order, and one fewer wouldn't. The same goes for the tiles that each stage needs.
 - A real cost for one tile is its amount over its tiles, to the nearest of four places.
 
@@ -77,7 +78,7 @@ So enter materials as they're used, and count the piles at the month's end. A st
 - At each close, every design, stage and line balances, and no stage holds a later one's cost. In total, the month opens with what the last one left, and has all the costs that were entered.
 
 **Only tested:**
-- Adding up the entries and costs, which line a cost goes on, how far along uncounted piles are, which count is a month's latest, when an idle or empty stage needs one, that a close waits for it, how the sound tiles share repainting and ordinary breakage, the real cost's totals, and storing and showing the sheets. test/model.py keeps a year of random books, with reopened months and changed allowances, and compares each sheet with a plain model's to the cent. It checks the stock, the blanks and the real cost too.
+- Adding up the entries and costs, which line a cost goes on, how far along uncounted piles are, which count is a month's latest, when an idle or empty stage needs one, how the sound tiles share repainting and ordinary breakage, the real cost's totals, and storing and showing the sheets. test/model.py keeps a year of random books, with reopened months and changed allowances, and compares each sheet with a plain model's to the cent. It checks the stock, the blanks and the real cost too.
 - That a valid request is accepted, and an order gets a suggestion.
 - That a write which races a close is either in the month or refused. src/races.tests starts each of six kinds of write at every point of a close.
 - The roles, and that a foreman learns nothing about money. src/privacy.tests plays the same scene with large costs and with none, and a foreman's replies and refusals have to be the same. It doesn't compare how long they take.

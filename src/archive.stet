@@ -16,6 +16,9 @@ data LineRow is Row { key: Key, stage: Stage, line: Line }
 
 // `closing` has a sheet for each design. The blank ones aren't stored.
 pub fn save(edit tx: Tx, keeper: Bookkeeper, month: YearMonth, all: [Design], closing: [Sheet]) {
+  // An estimate is never stored as a closed month's figures.
+  proved require closing.all(sheet => sheet.stages.all(stage => not stage.needs_count))
+
   var balances = List<BalanceRow>(), stages = List<StageRow>(), lines = List<LineRow>()
   for at, sheet in closing {
     if sheet.is_blank() { continue }

@@ -5,7 +5,8 @@ import server/db { Db }
 import server/scenarios { wait }
 import server/test_db
 import ./stages { Stage }
-import ./workshop { add_design, close, owner, saved, server_keys, with_server }
+import ./valuation { Balance }
+import ./workshop { add_design, balance, close, owner, saved, server_keys, with_server }
 
 with scenarios, Keys, keys.KeyChecks = server_keys()
 
@@ -108,6 +109,38 @@ test "the database itself keeps a closed month's sheets as they are" {
     expect refusal("delete from closed_month where month = '2027-01-01'")
       == "last_month_reopens_first"
     expect book.get("/months/2027-01").body == before
+  })
+}
+
+test "a month that once closed on an early count keeps its figures, until it's reopened" {
+  with_server(() => {
+    book = add_design("Painted", [:painting], allowance: 0)
+    _ = saved(book.start("2024-02-01", 1000))
+    _ = saved(book.transfer("2024-02-05", :painting, 10))
+    _ = saved(book.count("2024-02-05", :painting, [(990, 0)]))
+    _ = saved(book.spend("2024-02-29", :painting, :wages, 901))
+
+    // These are the rows that such a close left.
+    closing = refusal("""
+      with month as (insert into closed_month values ('2024-02-01', 1)),
+        design as (insert into closed_design values ('2024-02-01', 1, 0, 901, 901, 0, 0)),
+        stage as (insert into closed_stage values ('2024-02-01', 1, 'painting', 0, 0, 1000, 10, 0, 0, 990, 0, 0))
+      insert into closed_line values
+        ('2024-02-01', 1, 'painting', 'painting', 'materials', 10, 0, 0, 0, 0, 0, 0, 0),
+        ('2024-02-01', 1, 'painting', 'painting', 'wages', 10, 0, 901, 901, 0, 0, 0, 0)
+      """)
+    expect closing is none
+
+    kept = owner().get("/months/2024-02")
+    expect balance(kept) == Balance { new_costs: 901, finished_goods: 901 }
+    expect kept.json_at("is_closed") == "true" and kept.json_at("designs.0.needs_count") == "[]"
+    expect owner().get("/months/2024-03").json_at("designs.0.needs_count") == "[]"
+
+    expect owner().delete("/months/2024-02/close").status() == 204
+    expect close("2024-02").text_at("code") == "needs_count"
+    _ = saved(book.count("2024-02-29", :painting, [(990, 90)]))
+    expect balance(close("2024-02"))
+      == Balance { new_costs: 901, finished_goods: 10, unfinished_work: 891 }
   })
 }
 
