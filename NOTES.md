@@ -1,17 +1,10 @@
 # Notes
 
 ## Open questions
-SPEC.md is a brief, so each of these was decided here. The owner may want another answer.
+SPEC.md is a brief, so each of these was decided here. The owner has left them as they are for now.
 
-- **Are materials entered when they're bought, or when they're used?** They're taken to be used, since there's no store of materials. Once any tile has begun a stage, all of the stage's costs are shared out. So if 2,000 euros of paint is entered for 1,000 waiting tiles, and the only one begun that month breaks, all of it is unusual loss. Bought-in bisque isn't told apart from paint either, so a tile that breaks before it's painted bears none of its price.
-- **Weighted average or FIFO?** Weighted average: last month's unfinished value is pooled with this month's costs.
-- **Where does ordinary breakage end?** At a percentage that the owner sets for each stage of a design. Whatever breaks beyond it in a month is unusual loss.
-- **Does a pile that stays put earn a new allowance each month?** It does. At 5%, 1,000 pressed tiles that wait two months can lose 50 and then 47 with no unusual loss.
-- **Can repainting be written off?** Painting's own is paid for by its sound tiles, however few are left. The second firing's joins the painting cost of all that stage's tiles, so if half of them are an unusual loss that month, so is half of the repainting, even if they broke before it.
 - **Who splits a bill that covers several designs?** The bookkeeper. Each cost names one design and one stage, since a split by tile count would charge a plain design for an intricate one's painting.
 - **What about a cost that no tile can bear yet,** such as paint bought before any tile reaches painting? It waits in that stage's unfinished work, for the next tiles that are worked on. So a bill that comes after a design's last tile stays there, outside the real cost, unless it's dated in the month that used it.
-- **Should unusual loss raise the suggested blanks?** It does, since SPEC.md says "observed loss". So one kiln disaster weighs on a design's suggestions until later work outnumbers it.
-- **How much work does a yield need behind it?** Any. Unfinished tiles don't count, so if 20 of a new design's 1,000 have broken and only 10 have been passed on, that stage's yield is a third, and the suggestion triples.
 - **Can a cost be negative, as for a supplier's credit note?** No. The bookkeeper voids the cost and enters the net amount, after the owner has reopened the month if it's closed.
 
 ## Rules that must always hold
@@ -23,9 +16,17 @@ SPEC.md is a brief, so each of these was decided here. The owner may want anothe
 6. A closed month's figures stay as they are, unless the owner reopens it.
 7. A foreman never sees or enters money.
 8. When a month closes, no cost has been passed on or written off from a stage that still holds tiles, unless its piles were counted on that month's last day.
+9. A suggestion is marked provisional whenever any of its yields is.
 
 ## Other rules
+**Costs**
+- Costs go by weighted average: last month's unfinished value is pooled with this month's costs.
+- Materials are entered when they're used, since there's no store of them. Once any tile has begun a stage, all of the stage's costs are shared out.
+- Bought-in bisque is entered as pressing's materials, in a design that begins with pressing.
+
 **Breakage**
+- The owner sets an allowance for each stage of a design. Whatever breaks beyond it in a month is unusual loss.
+- It applies afresh each month, even to a pile that stays put. At 5%, 1,000 pressed tiles that wait two months can lose 50 and then 47 with no unusual loss.
 - The allowance is a percentage of the tiles that a stage passed on or broke that month, plus its piles as equivalent finished tiles, rounded down to whole tiles.
 - If a stage has no sound tile that month, all of its breakage is unusual.
 - Sound tiles pay for ordinary breakage by how far through the stage they are, so a pile that's waiting pays nothing unless no sound tile has begun.
@@ -35,6 +36,7 @@ SPEC.md is a brief, so each of these was decided here. The owner may want anothe
 **Repainting**
 - Only tiles in painting or the second firing can be repainted. They stay on that stage's books, so count them and record their breakage there.
 - It's work of the painting stage, and takes its share of that stage's materials and wages. For the second firing's tiles, that share is passed on to the second firing.
+- Painting's own is paid for by its sound tiles, however few are left. The second firing's joins the painting cost of all that stage's tiles, so it may be partly written off with that stage's unusual loss, even if those tiles broke before it.
 
 **Rounding**
 - Each cost is shared in whole cents. The odd ones go to the shares that lost the most by rounding down, and in a tie to the tiles passed on, then the unfinished, then the broken.
@@ -49,12 +51,15 @@ SPEC.md is a brief, so each of these was decided here. The owner may want anothe
 **Days and months**
 - Days go by Lisbon's clock, and an entry can't be dated in the future. The order of entries within a day doesn't matter.
 - Months close in order, for the whole workshop, once they've ended. The first close may be of any month that has nothing before it, and closes the earlier ones too.
-- A design that had no tiles or costs in a closed month has a blank sheet there, with no lines, which shows today's allowances.
+- A design that had no tiles or costs in a closed month has a blank sheet there, with no lines, which shows today's allowances. The owner accepts that.
+- If another program writes at the very moment of a close, outside a serializable transaction, what it writes can land in the month and be missing from its sheets. The owner accepts that too.
 - Work that was in progress before the service was first used is entered as the entries and costs of an earlier month.
 - A voided entry or cost stays in its list, with who voided it. Any foreman may void any entry.
 
 **Blanks and real cost**
 - A stage's yield is the tiles that it has passed on, out of those plus the ones that it has broken, over all of the design's entries. With neither, its allowance stands in.
+- Unusual loss counts as broken, so it raises the suggested blanks until later work outnumbers it.
+- A stage's yield is provisional if the stage has passed on no tile, or holds more tiles than it has passed on, over all of the design's entries that aren't voided. That's only a warning, and changes no number or refusal.
 - There's no suggestion while a stage's yield is zero.
 - The real cost is finished goods over finished tiles, to four places. The figure with unusual loss adds all of the period's, even from batches that aren't finished.
 

@@ -40,7 +40,7 @@ The roles are `foreman`, `bookkeeper` and `owner`, and each may do all that the 
 | | `GET /designs/:id/entries`, `DELETE /entries/:id` | Lists those five kinds of entry, or voids one |
 | | `GET /designs/:id/stock` | The tiles that each stage should hold |
 | | `GET /designs/:id/blanks?tiles=N` | The blanks to start for an order, and each stage's yield |
-| bookkeeper | `POST /designs/:id/costs` | `day`, `stage`, `kind` (`materials` or `wages`), `amount` |
+| bookkeeper | `POST /designs/:id/costs` | `day`, `stage`, `kind` (`materials` or `wages`), `amount`. Materials are entered when they're used, and bought-in bisque as pressing's (see below) |
 | | `GET /designs/:id/costs`, `DELETE /costs/:id` | Lists costs, or voids one |
 | | `GET /months/:month` | The workshop's balance, each design's, and the stages that need a count |
 | | `GET /designs/:id/months/:month` | The cost sheet: each stage's tiles, equivalent tiles and costs |
@@ -55,7 +55,9 @@ The roles are `foreman`, `bookkeeper` and `owner`, and each may do all that the 
 ## How a month is valued
 A stage pools its opening value with the month's costs, and shares them among equivalent finished tiles. A tile counts as a whole one for earlier stages' costs and for pressing's materials, and by its `percent_done` for the rest. Breakage is ordinary up to the stage's allowance, and the sound tiles pay for it. The rest is unusual loss. Repainting takes a share of painting's costs, and stays with the stage that holds the tiles.
 
-So enter materials as they're used, and count the piles at the month's end. A stage that still holds tiles needs a count dated the month's last day if any came, left or broke there that month, and so does painting if any were repainted. Until it has one that agrees with its entries, its figures are an estimate and the month can't close. A count taken after the last working day is dated the month's last day, and is entered once that day has come. NOTES.md has the finer rules.
+So enter materials when they're used, and not when they're bought. Enter bought-in bisque as pressing's materials, in a design that begins with pressing, so that each tile bears its price from the start.
+
+Count the piles at the month's end. A stage that still holds tiles needs a count dated the month's last day if any came, left or broke there that month, and so does painting if any were repainted. Until it has one that agrees with its entries, its figures are an estimate and the month can't close. A count taken after the last working day is dated the month's last day, and is entered once that day has come. NOTES.md has the finer rules.
 
 ## What's proved, checked and tested
 **Proved,** for every calculation that returns. The proofs of a sheet start from the sheet before it and the month's totals for each stage, and those of a suggestion from each stage's totals. They end where the result is handed over to be stored or sent, and can't see what any SQL does.
