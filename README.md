@@ -39,7 +39,7 @@ The roles are `foreman`, `bookkeeper` and `owner`, and each may do all that the 
 | | `POST /designs/:id/counts` | `day`, `stage`, and all of its `piles`, each with `tiles` and `percent_done` |
 | | `GET /designs/:id/entries`, `DELETE /entries/:id` | Lists those five kinds of entry, or voids one |
 | | `GET /designs/:id/stock` | The tiles that each stage should hold |
-| | `GET /designs/:id/blanks?tiles=N` | The blanks to start for an order, and each stage's yield |
+| | `GET /designs/:id/blanks?tiles=N` | The blanks to start for an order, each stage's yield, and whether they're `provisional` |
 | bookkeeper | `POST /designs/:id/costs` | `day`, `stage`, `kind` (`materials` or `wages`), `amount`. Materials are entered when they're used, and bought-in bisque as pressing's (see below) |
 | | `GET /designs/:id/costs`, `DELETE /costs/:id` | Lists costs, or voids one |
 | | `GET /months/:month` | The workshop's balance, each design's, and the stages that need a count |
@@ -59,6 +59,9 @@ So enter materials when they're used, and not when they're bought. Enter bought-
 
 Count the piles at the month's end. A stage that still holds tiles needs a count dated the month's last day if any came, left or broke there that month, and so does painting if any were repainted. Until it has one that agrees with its entries, its figures are an estimate and the month can't close. A count taken after the last working day is dated the month's last day, and is entered once that day has come. NOTES.md has the finer rules.
 
+## When a suggestion is provisional
+Nobody can know how unfinished tiles will fare, so a yield leaves them out. A stage is marked `provisional` if it has passed on no tile, or holds more tiles than it has passed on, over all of the design's entries that aren't voided. The suggestion is marked too if any of its stages is, and may then be far too high or too low. If 20 of a new design's 1,000 tiles have broken and only 10 have gone on, an order of 500 gets 1,500 blanks. Once the rest have followed, it gets 511.
+
 ## What's proved, checked and tested
 **Proved,** for every calculation that returns. The proofs of a sheet start from the sheet before it and the month's totals for each stage, and those of a suggestion from each stage's totals. They end where the result is handed over to be stored or sent, and can't see what any SQL does.
 - On a design's sheet, opening value plus new costs equals finished goods, unfinished work and unusual loss, to the cent. Each line balances too, and the sheet opens with the unfinished value of the one before. The workshop's figures are the sums of the balances that it lists.
@@ -71,6 +74,7 @@ Count the piles at the month's end. A stage that still holds tiles needs a count
 - A stage that holds piles, and where tiles came, left or broke that month, needs a count just as long as its latest isn't dated the last day or disagrees with the totals. So does painting after a repainting.
 - A close stores no sheet that needs a count. With the two rules above, a month can't close with cost taken from piles that weren't counted on its last day.
 - If every stage loses the share that it has been losing, a suggested number of blanks fills the order, and one fewer wouldn't. The same goes for the tiles that each stage needs.
+- A stage is provisional just when its totals say that it has passed on no tile or holds more than it has passed on, and a suggestion just when one of its stages is. So one that isn't marked rests on no allowance, and the tiles in a stage's hands couldn't more than halve its yield.
 - A real cost for one tile is its amount over its tiles, to the nearest of four places.
 
 **Checked by the database,** whichever route or program writes:

@@ -21,8 +21,10 @@ type Basis = observed | allowance
 // A stage passes on `survive` of every `out_of` tiles.
 data Yield { basis: Basis, survive: Size, out_of: Size } where survive <= out_of, out_of > 0
 
-data Suggestion is Json { tiles: Int, blanks: Int, stages: List<StagePlan> }
-data StagePlan { stage: Stage, needs: Int, yield: Yield }
+data Suggestion is Json { tiles: Int, blanks: Int, stages: List<StagePlan>, provisional: Bool }
+
+// It's `provisional` while too few of the stage's tiles have come through to trust its yield.
+data StagePlan { stage: Stage, needs: Int, yield: Yield, provisional: Bool }
 
 fn suggest(_: Worker, edit tx: Tx, id: Int, order: Order) -> Suggestion {
   design = designs.find(edit tx, id)
@@ -53,6 +55,25 @@ fn plan(order: Tiles, route: Route, totals: [Totals]) -> Suggestion {
     }
   }
 
+  // A stage is firm once it has passed on a tile, and at least as many as it holds. A suggestion is
+  // firm just when all of its stages are.
+  claim if succeeds {
+    every at, stage in result.stages {
+      stage.provisional == (totals[at].passed_on < max(totals[at].on_hand, 1))
+    }
+  }
+
+  claim if succeeds {
+    result.provisional == result.stages.any(stage => stage.provisional)
+  }
+
+  // There's a warning whenever a yield is a guess, or the tiles in hand could more than halve it.
+  claim if succeeds and not result.provisional {
+    every at, stage in result.stages {
+      stage.yield.basis is :observed and totals[at].on_hand <= stage.yield.out_of
+    }
+  }
+
   yields = List.filled_by(route.size, at => yield_of(totals[at], route[at].allowance_percent))
   if yields.find_where(yield => yield.survive == 0) is some(at) {
     fail error.conflict("No tile has survived {route[at].stage} yet.", code: "no_survivors")
@@ -67,9 +88,11 @@ fn plan(order: Tiles, route: Route, totals: [Totals]) -> Suggestion {
     stage: route[at].stage,
     needs: needs[at],
     yield: yields[at],
+    provisional: totals[at].passed_on == 0 or totals[at].on_hand > totals[at].passed_on,
   })
 
-  Suggestion { tiles: order, blanks: needs[0], stages }
+  provisional = stages.any(stage => stage.provisional)
+  Suggestion { tiles: order, blanks: needs[0], stages, provisional }
 }
 
 // Unfinished tiles aren't counted, since they may yet break. Unusual loss is.

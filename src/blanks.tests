@@ -1,6 +1,7 @@
+import json
 import keys
 import server/scenarios
-import ./workshop { add_design, owner, saved, server_keys, with_server }
+import ./workshop { Book, add_design, owner, saved, server_keys, with_server }
 
 fn observed(survive: Size, out_of: Size) -> Yield { Yield { basis: :observed, survive, out_of } }
 
@@ -44,9 +45,9 @@ test "a suggestion allows for all observed loss, or for the allowance where ther
     suggested = book.get("/blanks?tiles=500")
     expect suggested.int_at("blanks") == 586
     expect suggested.json_at("stages.1")
-      == `{"stage":"first_firing","needs":586,"yield":{"basis":"observed","survive":540,"out_of":600}}`
+      == `{"stage":"first_firing","needs":586,"yield":{"basis":"observed","survive":540,"out_of":600},"provisional":false}`
     expect suggested.json_at("stages.3")
-      == `{"stage":"second_firing","needs":527,"yield":{"basis":"allowance","survive":9500,"out_of":10000}}`
+      == `{"stage":"second_firing","needs":527,"yield":{"basis":"allowance","survive":9500,"out_of":10000},"provisional":true}`
 
     // It then passes 243 of 270, so it needs 556.
     book.record_february()
@@ -64,5 +65,53 @@ test "there's no suggestion while a stage has only broken tiles"
     expect book.get("/blanks?tiles=95").text_at("code") == "no_survivors"
     expect owner().delete("/entries/{breakage}").status() == 204
     expect book.get("/blanks?tiles=95").int_at("blanks") == 100
+  })
+}
+
+// Returns the blanks for an order of 500, and whether that's provisional.
+fn Book.suggested(self) -> (Int, Bool) {
+  reply = @get("/blanks?tiles=500")
+  (reply.int_at("blanks"), json.decode<Bool>(reply.json_at("provisional")))
+}
+
+test "a suggestion is provisional until the stage has passed on as many tiles as it holds"
+    with scenarios, Keys, keys.KeyChecks = server_keys() {
+  with_server(() => {
+    book = add_design("Blanks", [:pressing], allowance: 2)
+    expect book.suggested() == (511, true)
+    _ = saved(book.start("2027-01-04", 1000))
+    _ = saved(book.breakage("2027-01-05", :pressing, 20))
+    expect book.get("/blanks?tiles=500").text_at("code") == "no_survivors"
+
+    _ = saved(book.transfer("2027-01-06", :pressing, 10))
+    expect book.suggested() == (1500, true)
+    _ = saved(book.transfer("2027-01-07", :pressing, 479))
+    expect book.suggested() == (521, true)
+
+    // That makes 490 passed on and 490 held, unless it's voided.
+    mistaken = saved(book.transfer("2027-02-01", :pressing, 1))
+    expect book.suggested() == (521, false)
+    expect owner().delete("/entries/{mistaken}").status() == 204
+    expect book.suggested() == (521, true)
+
+    _ = saved(book.transfer("2027-02-02", :pressing, 491))
+    expect book.suggested() == (511, false)
+  })
+}
+
+test "one provisional stage makes the suggestion provisional"
+    with scenarios, Keys, keys.KeyChecks = server_keys() {
+  with_server(() => {
+    book = add_design("Terracotta", [:pressing, :first_firing])
+    expect owner().put("{book.path}/stages/pressing", `{"allowance_percent":2}`).status() == 200
+    _ = saved(book.start("2027-01-04", 1000))
+    _ = saved(book.breakage("2027-01-05", :pressing, 20))
+    _ = saved(book.transfer("2027-01-06", :pressing, 980))
+    _ = saved(book.transfer("2027-01-07", :first_firing, 10))
+
+    expect book.suggested() == (511, true)
+    reply = book.get("/blanks?tiles=500")
+    expect reply.json_at("stages.0.provisional") == "false"
+    expect reply.json_at("stages.1.provisional") == "true"
   })
 }

@@ -112,6 +112,9 @@ class Design(Books):
             return
         assert status == 200 and plan["blanks"] == plan["stages"][0]["needs"], (self.path, plan)
         assert [stage["stage"] for stage in plan["stages"]] == self.stages
+        provisional = [self.is_provisional(stage) for stage in self.stages]
+        assert [stage["provisional"] for stage in plan["stages"]] == provisional, (self.path, plan)
+        assert plan["provisional"] == any(provisional), (self.path, plan)
         for at, stage in enumerate(plan["stages"]):
             needs, rest = stage["needs"], self.stages[at:]
             assert self.survivors(needs, rest) >= order > self.survivors(needs - 1, rest), (self.path, plan)

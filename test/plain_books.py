@@ -183,6 +183,10 @@ class Books:
             tiles = math.floor(tiles * rate)
         return tiles
 
+    def is_provisional(self, stage):
+        passed = self.total("transfers", stage)
+        return passed == 0 or self.replay(self.entries)[stage] > passed
+
     def real_cost(self, first, last):
         sheets = [sheet for month, sheet in self.closed.items() if first <= month <= last]
         ends = [sheet["stages"][-1] for sheet in sheets if not is_blank(sheet)]
