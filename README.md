@@ -60,7 +60,7 @@ So enter materials when they're used, and not when they're bought. Enter bought-
 Count the piles at the month's end. A stage that still holds tiles needs a count dated the month's last day if any came, left or broke there that month, and so does painting if any were repainted. Until it has one that agrees with its entries, its figures are an estimate and the month can't close. A count taken after the last working day is dated the month's last day, and is entered once that day has come. NOTES.md has the finer rules.
 
 ## When a suggestion is provisional
-Nobody can know how unfinished tiles will fare, so a yield leaves them out. A stage is marked `provisional` if it has passed on no tile, or holds more tiles than it has passed on, over all of the design's entries that aren't voided. The suggestion is marked too if any of its stages is, and may then be far too high or too low. If 20 of a new design's 1,000 tiles have broken and only 10 have gone on, an order of 500 gets 1,500 blanks. Once the rest have followed, it gets 511.
+Nobody can know how unfinished tiles will fare, so a yield leaves them out. A stage is marked `provisional` if it has passed on no tile, or holds more tiles than it has passed on, over all of the design's entries that aren't voided. The suggestion is marked too if any of its stages is, and may then be far too high or too low. If 20 of a new design's 1,000 tiles have broken and only 10 have gone on, an order of 500 gets 1,500 blanks. Once the rest have followed, it gets 511. The mark is about unfinished work, so a small batch that has all been finished doesn't get it.
 
 ## What's proved, checked and tested
 **Proved,** for every calculation that returns. The proofs of a sheet start from the sheet before it and the month's totals for each stage, and those of a suggestion from each stage's totals. They end where the result is handed over to be stored or sent, and can't see what any SQL does.
@@ -84,7 +84,7 @@ Nobody can know how unfinished tiles will fare, so a yield leaves them out. A st
 - At each close, every design, stage and line balances, and no stage holds a later one's cost. In total, the month opens with what the last one left, and has all the costs that were entered.
 
 **Only tested:**
-- Adding up the entries and costs, which line a cost goes on, how far along uncounted piles are, which count is a month's latest, when an idle or empty stage needs one, how the sound tiles share repainting and ordinary breakage, the real cost's totals, and storing and showing the sheets. test/model.py keeps a year of random books, with reopened months and changed allowances, and compares each sheet with a plain model's to the cent. It checks the stock, the blanks and the real cost too.
+- Adding up the entries and costs and giving each sheet its own month's, which line a cost goes on, how far along uncounted piles are, which count is a month's latest, when an idle or empty stage needs one, how the sound tiles share repainting and ordinary breakage, the real cost's totals, and storing and showing the sheets. test/model.py keeps a year of random books, with reopened months and changed allowances, and compares each sheet with a plain model's to the cent. It checks the stock, the blanks and the real cost too.
 - That a valid request is accepted, and an order gets a suggestion.
 - That a write which races a close is either in the month or refused. src/races.tests starts each of six kinds of write at every point of a close.
 - The roles, and that a foreman learns nothing about money. src/privacy.tests plays the same scene with large costs and with none, and a foreman's replies and refusals have to be the same. It doesn't compare how long they take.
