@@ -47,8 +47,8 @@ The roles are `foreman`, `bookkeeper` and `owner`, and each may do all that the 
 | | `POST /months/:month/close` | Closes the month |
 | | `GET /designs/:id/real-cost?from=&to=` | A finished tile's cost over the closed months, by stage and kind |
 | owner | `DELETE /months/:month/close` | Reopens the last closed month |
-| | `POST /designs` | `name`, and `stages`: any of `pressing`, `first_firing`, `painting` and `second_firing`, in that order |
-| | `PUT /designs/:id/stages/:stage` | `allowance_percent` |
+| | `POST /designs` | `name`, and `stages`: any of `pressing`, `first_firing`, `painting` and `second_firing`, in that order. Each has an `allowance_percent`, and may have a `weight` |
+| | `PUT /designs/:id/stages/:stage` | `allowance_percent`, `weight` or both |
 | | `POST /accounts`, `GET /accounts` | `name`, `role` |
 | | `POST /accounts/:id/token`, `DELETE /accounts/:id/token` | Gives out a new token, or revokes it |
 

@@ -1,17 +1,17 @@
 // The sheets of closed months. They're stored, and not worked out again, so that they outlast a
-// change to an allowance or to the code.
+// change to an allowance, to a weight or to the code.
 import sql { Row }
 import time { Date, YearMonth }
 import server/db { Tx }
 import ./access { Bookkeeper, Owner }
 import ./designs { Design }
 import ./sheets { Sheet, StageSheet, TileFlow }
-import ./stages { Allowance, Stage }
+import ./stages { Stage, Step }
 import ./valuation { Balance, Line }
 
 data Key is Row { month: Date, design_id: Int }
 data BalanceRow is Row { key: Key, balance: Balance }
-data StageRow is Row { key: Key, stage: Stage, allowance_percent: Allowance, tiles: TileFlow }
+data StageRow is Row { key: Key, step: Step, tiles: TileFlow }
 data LineRow is Row { key: Key, stage: Stage, line: Line }
 
 // `closing` has a sheet for each design. The blank ones aren't stored.
@@ -24,8 +24,8 @@ pub fn save(edit tx: Tx, keeper: Bookkeeper, month: YearMonth, all: [Design], cl
     if sheet.is_blank() { continue }
     key = Key { month: month.first_day(), design_id: all[at].id.value }
     balances.push(BalanceRow { key, balance: sheet.balance })
-    for StageSheet { stage, allowance_percent, tiles, costs, .. } in sheet.stages {
-      stages.push(StageRow { key, stage, allowance_percent, tiles })
+    for StageSheet { stage, allowance_percent, weight, tiles, costs, .. } in sheet.stages {
+      stages.push(StageRow { key, step: Step { stage, allowance_percent, weight }, tiles })
       for line in costs { lines.push(LineRow { key, stage, line }) }
     }
   }
@@ -56,11 +56,12 @@ pub fn load(edit tx: Tx, keeper: Bookkeeper, month: YearMonth, wanted: [Design])
     stored[row.key.design_id] = Sheet { balance: row.balance, stages: [] }
   }
 
-  for StageRow { key, stage, allowance_percent, tiles } in tx.all<StageRow>(
+  for StageRow { key, step, tiles } in tx.all<StageRow>(
     "select * from {access.closed_stages(keeper)} where {is_wanted} order by stage"
   ) {
     edit sheet = stored.get(key.design_id) else panic("a stage's row refers to its design's")
-    sheet.stages.push(StageSheet { stage, allowance_percent, tiles })
+    Step { stage, allowance_percent, weight } = step
+    sheet.stages.push(StageSheet { stage, allowance_percent, weight, tiles })
   }
 
   for row in tx.all<LineRow>(

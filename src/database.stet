@@ -253,5 +253,16 @@ pub Migrations is db.Schema {
       "cost",
       "not exists (select 1 from closed_month where month >= old.month)",
     ),
+    db.step(
+      "add_weight",
+      """
+        alter table design_stage
+          add column weight numeric(6, 2) not null default 1 check (weight between 0.01 and 1000)
+        """,
+    ),
+    db.step(
+      "add_closed_weight",
+      "alter table closed_stage add column weight numeric(6, 2) not null default 1",
+    ),
   ]
 }

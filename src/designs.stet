@@ -8,13 +8,13 @@ import server/owned
 import server/row_ids { Id }
 import server/verbs { Verbs }
 import ./access { Designs, Owner, Worker }
-import ./stages { Allowance, Route, Stage, Step }
+import ./stages { Allowance, Route, Stage, Step, Weight }
 
 pub fn add_routes(edit router: http.Router<Text>) {
   router.change("POST /designs", add_design)
   router.query("GET /designs", list_designs)
   router.query("GET /designs/:id", show_design)
-  router.change("PUT /designs/:id/stages/:stage", set_allowance)
+  router.change("PUT /designs/:id/stages/:stage", change_step)
 }
 
 pub data Design is Json { id: Id<Designs>, name: Text, stages: Route }
@@ -83,11 +83,18 @@ fn list_designs(_: Worker, edit tx: Tx, paging: owned.Wanted<100>) -> Page<Desig
 
 fn show_design(_: Worker, edit tx: Tx, id: Int) -> Design { find(edit tx, id) }
 
-data NewAllowance is Json { allowance_percent: Allowance }
+data StepChange { allowance_percent: Allowance?, weight: Weight? }
+StepChange is Json { null_is_none = false }
 
-fn set_allowance(owner: Owner, edit tx: Tx, id: Int, stage: Stage, new: NewAllowance) -> Design {
+fn change_step(owner: Owner, edit tx: Tx, id: Int, stage: Stage, new: StepChange) -> Design {
+  if new.allowance_percent is none and new.weight is none {
+    fail error.bad_request("Give an allowance_percent, a weight or both.")
+  }
+
   tx.must_change("""
-    update {access.design_stages_to_change(owner)} set allowance_percent = {new.allowance_percent}
+    update {access.design_stages_to_change(owner)}
+    set allowance_percent = coalesce({new.allowance_percent}, allowance_percent),
+      weight = coalesce({new.weight}, weight)
     where design_id = {id} and stage = {stage}
     """)
   find(edit tx, id)

@@ -12,7 +12,7 @@ test "each design keeps its own stages, in order" {
     rui = hire("Rui", :foreman)
     expect rui.get(painted).text_at("stages.3.stage") == "second_firing"
     expect rui.get("/designs").json_at("items.1.stages")
-      == `[{"stage":"pressing","allowance_percent":5.00},{"stage":"first_firing","allowance_percent":5.00}]`
+      == `[{"stage":"pressing","allowance_percent":5.00,"weight":1.00},{"stage":"first_firing","allowance_percent":5.00,"weight":1.00}]`
     expect rui.get("/designs/3").status() == 404
   })
 }
@@ -45,5 +45,32 @@ test "only an owner adds a design or changes an allowance" {
     expect owner().put("{design}/stages/painting", body).status() == 404
     expect owner().put("{design}/stages/pressing", body).json_at("stages.0.allowance_percent")
       == "2.50"
+  })
+}
+
+test "only an owner sets a weight, with the allowance or without it" {
+  with_server(() => {
+    new = `{"name":"Ornate","stages":[{"stage":"painting","allowance_percent":2,"weight":3}]}`
+    expect owner().post("/designs", new).json_at("stages.0.weight") == "3.00"
+
+    path = "/designs/1/stages/painting"
+    expect hire("Inês", :bookkeeper).put(path, `{"weight":2}`).status() == 403
+    for (body, allowance, weight) in [
+      (`{"allowance_percent":4}`, "4.00", "3.00"),
+      (`{"weight":0.01}`, "4.00", "0.01"),
+      (`{"allowance_percent":0,"weight":1000}`, "0.00", "1000.00"),
+    ] {
+      changed = owner().put(path, body)
+      expect changed.json_at("stages.0.allowance_percent") == allowance
+      expect changed.json_at("stages.0.weight") == weight
+    }
+
+    for weight in ["0", "-1", "1000.01", "1.005", "null"] {
+      expect owner().put(path, `{"weight":X}`.replace("X", weight)).text_at("field") == "weight"
+      expect owner().post("/designs", new.replace("3", weight)).status() == 400
+    }
+
+    expect owner().put(path, `{}`).status() == 400
+    expect owner().put(path, `{"allowance_percent":null,"weight":2}`).status() == 400
   })
 }

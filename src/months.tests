@@ -100,14 +100,15 @@ test "a closed month keeps its figures, and the next one opens with what it left
     expect balance(close("2027-01")) == january
     expect balance(book.get("/months/2027-02")) == february
 
-    expect owner().put("{book.path}/stages/first_firing", `{"allowance_percent":50}`).status()
-      == 200
+    change = `{"allowance_percent":50,"weight":2}`
+    expect owner().put("{book.path}/stages/first_firing", change).status() == 200
     kill()
     start([])
     after = book.get("/months/2027-01")
     expect after.json_at("is_closed") == "true" and before.json_at("is_closed") == "false"
     expect after.json_at("stages") == before.json_at("stages")
     expect balance(close("2027-02")) == february
+    expect book.get("/months/2027-02").json_at("stages.1.weight") == "2.00"
     expect balance(owner().get("/months/2027-01")) == january
   })
 }

@@ -3,7 +3,7 @@ import json { Json }
 import sql { Row }
 import time { Date, YearMonth }
 import ./shares { Euros }
-import ./stages { Allowance, Route, Stage, Step }
+import ./stages { Allowance, Route, Stage, Step, Weight }
 import ./tiles { Batch, EquivalentTiles, Outcome }
 import ./valuation { Balance, Line, StageMonth }
 
@@ -35,6 +35,7 @@ pub data TileFlow is Json, Row {
 pub data StageSheet is Json {
   stage: Stage,
   allowance_percent: Allowance,
+  weight: Weight,
   needs_count: Bool = false,  // If it does, how far along its piles are is an estimate.
   tiles: TileFlow = TileFlow {},
   costs: List<Line> = [],
@@ -60,6 +61,7 @@ pub fn blank(route: [Step]) -> Sheet {
     stages: route.map(step => StageSheet {
       stage: step.stage,
       allowance_percent: step.allowance_percent,
+      weight: step.weight,
     }),
   }
 }
@@ -90,6 +92,7 @@ pub fn next(route: Route, month: YearMonth, last: Sheet, activity: [Activity]) -
   claim every at, stage in result.stages {
     stage.stage == route[at].stage
       and stage.allowance_percent == route[at].allowance_percent
+      and stage.weight == route[at].weight
       and shows_tiles(stage.tiles, last.stages[at].tiles, activity, at)
       and keeps_allowance(stage.tiles, stage.allowance_percent)
   }
@@ -123,6 +126,7 @@ pub fn next(route: Route, month: YearMonth, last: Sheet, activity: [Activity]) -
     stages: List.filled_by(route.size, at => StageSheet {
       stage: route[at].stage,
       allowance_percent: route[at].allowance_percent,
+      weight: route[at].weight,
       needs_count: stocks[at].needs_count,
       tiles: tile_flow(stocks[at], months[at], activity[at].repainted.tiles),
       costs: valued.lines[at],

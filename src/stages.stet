@@ -17,7 +17,10 @@ pub Stage is Row
 // The share of a stage's tiles that may break and still count as ordinary breakage.
 pub type Allowance = Decimal(2) where 0 <= it <= 100
 
-pub data Step is Json, Row { stage: Stage, allowance_percent: Allowance }
+// How much a tile's work in the stage counts for, when a bill is shared.
+pub type Weight = Decimal(2) where 0.01 <= it <= 1000
+
+pub data Step is Json, Row { stage: Stage, allowance_percent: Allowance, weight: Weight = 1 }
 
 // A design may leave stages out, as a plain tile does painting.
 pub type Route = List<Step>

@@ -12,6 +12,7 @@ from plain_books import KINDS, MONTHS, Books, is_blank, last_day
 
 rng = random.Random(int(os.environ.get("SEED", 2027)))
 ALLOWANCES = [0, 2.5, 10, 100]
+WEIGHTS = [0.01, 1, 1, 2.75, 1000]
 
 # A sheet has to match to the cent. But the textbook's totals aren't rounded at all, while each of up
 # to eight costs is rounded in each stage, and later months inherit that.
@@ -56,7 +57,7 @@ class Design(Books):
         held = self.held(stage, month)
         tiles = max(1, rng.choice([held, held + 1, held // 2, held // 10]))
         percent = rng.choice([0, 35, 100])
-        action = rng.choice(["start", "pass", "pass", "break", "repaint", "count", "cost", "cost", "void", "allow"])
+        action = rng.choice("start pass pass break repaint count cost cost void allow weigh".split())
         voidable = [path for path, entry in self.entries.items() if entry["day"] >= month]
         if action == "start":
             self.record("starts", self.stages[0], day=day, tiles=rng.randint(1, 3000))
@@ -75,6 +76,10 @@ class Design(Books):
         elif action == "allow":
             self.allowances[stage] = rng.choice(ALLOWANCES)
             ok("PUT", f"{self.path}/stages/{stage}", dict(allowance_percent=self.allowances[stage]))
+        elif action == "weigh":
+            weight = rng.choice(WEIGHTS)
+            self.stage_weights[stage] = Fraction(str(weight))
+            ok("PUT", f"{self.path}/stages/{stage}", dict(weight=weight))
 
     def uncounted(self, month):
         return [stage for stage in self.stages if self.needs_count(stage, month)]
@@ -87,8 +92,8 @@ class Design(Books):
         assert len(shown["stages"]) == len(self.stages), where
         for stage, expected_stage in zip(shown["stages"], expected["stages"]):
             if month in self.closed and is_blank(expected):  # It isn't stored.
-                allowance = self.allowances[stage["stage"]]
-                expected_stage = {**expected_stage, "allowance_percent": allowance, "costs": []}
+                allowance, weight = self.allowances[stage["stage"]], self.stage_weights[stage["stage"]]
+                expected_stage = {**expected_stage, "allowance_percent": allowance, "weight": weight, "costs": []}
             assert stage == expected_stage, (where, stage, expected_stage)
 
         for name, exact in self.textbook(month)[0].items():

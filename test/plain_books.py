@@ -16,6 +16,7 @@ class Books:
         self.name = name
         self.stages = list(allowances)
         self.allowances = allowances
+        self.stage_weights = dict.fromkeys(allowances, 1)
         self.entries = {}  # the entries and costs that aren't void, oldest first, by their paths
         self.closed = {}  # each closed month's sheet
 
@@ -102,6 +103,7 @@ class Books:
             stages.append(dict(
                 stage=stage,
                 allowance_percent=self.allowances[stage],
+                weight=self.stage_weights[stage],
                 needs_count=self.needs_count(stage, month),
                 tiles=tiles,
                 costs=costs,
