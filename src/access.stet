@@ -114,6 +114,16 @@ pub Costs is row_ids.Table {
 
 pub fn costs(_: Bookkeeper) -> sql.Writable<Costs, sql.Everyone> { Costs.rows() }
 
+pub type Bills {}
+Bills is tables.Shared { name = "bill" }
+
+pub Bills is row_ids.Table {
+  Key = Int
+  fn column() -> row_ids.Column { Bills.whole().ids_in("id") }
+}
+
+pub fn bills(_: Bookkeeper) -> sql.Writable<Bills, sql.Everyone> { Bills.rows() }
+
 pub type ClosedDesigns {}
 ClosedDesigns is tables.Shared { name = "closed_design" }
 

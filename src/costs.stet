@@ -23,7 +23,7 @@ pub fn add_routes(edit router: http.Router<Text>) {
   router.change("DELETE /costs/:id", void_cost)
 }
 
-type Amount = Euros where 0.01 <= it <= 100_000_000
+pub type Amount = Euros where 0.01 <= it <= 100_000_000
 
 data NewCost is Json { day: Day, stage: Stage, kind: Kind, amount: Amount, note: Note? }
 

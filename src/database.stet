@@ -264,5 +264,31 @@ pub Migrations is db.Schema {
       "add_closed_weight",
       "alter table closed_stage add column weight numeric(6, 2) not null default 1",
     ),
+
+    // An older build would leave bills out of its figures, so it must not start.
+    db.step(
+      "create_bill",
+      """
+        create table bill (
+          id bigserial primary key,
+          day date not null,
+          stages stage[] not null check (cardinality(stages) > 0),
+          designs bigint[] check (cardinality(designs) > 0),
+          kind text not null,
+          amount numeric(19, 2) not null check (amount > 0),
+          note text,
+          recorded_by bigint not null references account,
+          voided_by bigint references account,
+          month date not null generated always as (date_trunc('month', day::timestamp)::date) stored,
+          unique (month, id));
+        create trigger month_is_open after insert or update or delete on bill
+          for each row execute function check_month_is_open()
+        """,
+    ).block_rollback(),
+    db_rules.on_delete(
+      "closed_bill_stays",
+      "bill",
+      "not exists (select 1 from closed_month where month >= old.month)",
+    ),
   ]
 }

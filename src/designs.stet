@@ -40,6 +40,12 @@ pub fn all(edit tx: Tx) -> List<Design> {
   with_routes(edit tx, named)
 }
 
+// Leaves out the ids that no design has.
+pub fn with_ids(edit tx: Tx, ids: [Int]) -> List<Design> {
+  named = tx.all<Named>("select * from {access.designs()} where id = any({ids}) order by id")
+  with_routes(edit tx, named)
+}
+
 data Named is Row { id: Id<Designs>, name: Text }
 data StoredStep is Row { design_id: Int, step: Step }
 

@@ -10,6 +10,7 @@ import server/db { Db }
 import server/http
 import ./access { Role }
 import ./accounts
+import ./bills
 import ./blanks
 import ./costs
 import ./database
@@ -25,6 +26,7 @@ fn add_routes(edit router: http.Router<Text>) {
   entries.add_routes(edit router)
   stock.add_routes(edit router)
   costs.add_routes(edit router)
+  bills.add_routes(edit router)
   months.add_routes(edit router)
   real_cost.add_routes(edit router)
   blanks.add_routes(edit router)

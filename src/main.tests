@@ -5,7 +5,7 @@ import server/scenarios { day, kill, start, wait }
 import server/test_db
 import ./stages { Stage }
 import ./valuation { Balance }
-import ./workshop { add_design, balance, close, hire, owner, saved, server_keys, with_server }
+import ./workshop { add_design, balance, bill, close, hire, owner, saved, server_keys, with_server }
 
 with scenarios, Keys, keys.KeyChecks = server_keys()
 
@@ -29,6 +29,7 @@ fn set_up(name: Str) -> Customer {
   }
 
   _ = book.spend("2027-02-03", :painting, :wages, 98765.43)
+  _ = bill("2027-02-03", [:painting, :second_firing], :wages, 87654.32)
   _ = owner().put("{book.path}/stages/painting", `{"allowance_percent":30,"weight":2}`)
   _ = close("2027-02")
   for report in ["/months/2027-02", "/real-cost?from=2027-01&to=2027-02", "/blanks?tiles=3"] {
@@ -40,9 +41,12 @@ fn set_up(name: Str) -> Customer {
 
   Customer {
     people: [owner(), copy bookkeeper, copy foreman],
-    never_sees: [([copy foreman], "select amount::text from cost")],
+    never_sees: [
+      ([copy foreman], "select amount::text from cost union select amount::text from bill"),
+    ],
     never_changes: [
       ([copy foreman], "select * from cost"),
+      ([copy foreman], "select * from bill"),
       ([copy foreman], "select * from closed_month"),
       ([copy foreman, copy bookkeeper], "select account::text from account"),
       ([copy foreman, copy bookkeeper], "select * from design_stage"),
@@ -50,6 +54,7 @@ fn set_up(name: Str) -> Customer {
     refused: [
       (copy foreman, "/months/*"),
       (copy foreman, "/costs/*"),
+      (copy foreman, "/bills/*"),
       (copy foreman, "/designs/:id/costs"),
       (copy foreman, "/designs/:id/months/*"),
       (copy foreman, "/designs/:id/real-cost"),

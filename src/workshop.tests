@@ -79,6 +79,20 @@ pub fn Book.spend(self, day: Str, stage: Stage, kind: Kind, amount: Euros) -> Re
   @client.post("{@path}/costs", at(day, stage).put("kind", kind).put("amount", amount).finish())
 }
 
+pub fn bill(
+  day: Str,
+  stages: [Stage],
+  kind: Kind,
+  amount: Euros,
+  designs: List<Int>? = none,
+) -> Reply {
+  body = json.object().put("day", day).put("stages", stages).put("kind", kind).put("amount", amount)
+  owner().post(
+    "/bills",
+    if designs is some(ids) { body.put("designs", ids).finish() } else { body.finish() },
+  )
+}
+
 fn at(day: Str, stage: Stage) -> json.Writer { json.object().put("day", day).put("stage", stage) }
 
 // Expects a write to have been saved, and returns its id.

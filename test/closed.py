@@ -30,6 +30,7 @@ def close_two_months():
     ok("POST", f"{design}/starts", {"day": here["day"], "tiles": 10})
     ok("POST", f"{design}/counts", {**here, "piles": [{"tiles": 10, "percent_done": 50}]})
     ok("POST", f"{design}/costs", {**here, "kind": "wages", "amount": 7})
+    ok("POST", "/bills", {"day": here["day"], "stages": ["painting"], "kind": "wages", "amount": 9})
     for month in ("2025-01", "2025-02"):
         ok("POST", f"/months/{month}/close")
 
@@ -43,6 +44,8 @@ def other_values(column, kind):
         "timestamptz": ["now()"],
         "text": ["'other'"],
         "jsonb": ["'[]'"],
+        "_int8": ["'{2}'"],
+        "_stage": ["'{pressing}'"],
         "stage": [f"'{stage}'" for stage in STAGES],
     }[kind]
 

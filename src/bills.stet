@@ -1,0 +1,87 @@
+// Bills that several designs or stages share, such as a payroll. A wrong one is voided.
+import error
+import json { Json }
+import sql { Row }
+import time { Date }
+import server/db { Page, Tx }
+import server/http { Created }
+import server/owned
+import server/row
+import server/row_ids { Id }
+import server/verbs { Verbs }
+import ./access { Bills, Bookkeeper }
+import ./calendar { Day }
+import ./costs { Amount }
+import ./designs
+import ./entries { Note }
+import ./shares { Euros }
+import ./stages { Stage }
+import ./valuation { Kind }
+
+pub fn add_routes(edit router: http.Router<Text>) {
+  router.change("POST /bills", enter_bill)
+  router.query("GET /bills", list_bills)
+  router.change("DELETE /bills/:id", void_bill)
+}
+
+pub data EnteredBill is Json, Row {
+  id: Id<Bills>,
+  day: Date,
+  stages: List<Stage>,
+  designs: List<Int>?,  // With none it covers every design, even one that's added later.
+  kind: Kind,
+  amount: Euros,
+  note: Text?,
+  recorded_by: Int,
+  voided_by: Int?,
+}
+
+type Stages = List<Stage>
+  where not it.is_empty() and Set.of(it).size == it.size, "must have at least one stage, each once"
+
+type DesignIds = List<Int>
+  where not it.is_empty() and Set.of(it).size == it.size, "must have at least one design, each once"
+
+data NewBill is Json {
+  day: Day,
+  stages: Stages,
+  designs: DesignIds?,
+  kind: Kind,
+  amount: Amount,
+  note: Note?,
+}
+
+fn enter_bill(keeper: Bookkeeper, edit tx: Tx, new: NewBill) -> Created<EnteredBill> {
+  named: List<Int> = new.designs else []
+  check_designs(edit tx, named, new.stages)
+  calendar.check_is_open(edit tx, new.day)
+  Created(row.required(tx.execute_one<EnteredBill>("""
+    insert into {access.bills(keeper)} (day, stages, designs, kind, amount, note, recorded_by)
+    values ({new.day}, {new.stages}::text[]::stage[], nullif({named}::bigint[], '\{}'),
+      {new.kind}, {new.amount}, {new.note}, {access.account_id(keeper.caller)})
+    returning *
+    """)))
+}
+
+fn check_designs(edit tx: Tx, ids: [Int], stages: [Stage]) {
+  routes = Map.of(designs.with_ids(edit tx, ids), design => (design.id.value, design.stages))
+  for id in ids {
+    route =
+      routes.get(id) else fail error.bad_request("There's no design {id}.", code: "no_such_design")
+    if not route.any(step => stages.has(step.stage)) {
+      fail error.bad_request("Design {id} has none of those stages.", code: "no_such_stage")
+    }
+  }
+}
+
+fn list_bills(keeper: Bookkeeper, edit tx: Tx, paging: owned.Wanted<500>) -> Page<EnteredBill> {
+  tx.page<EnteredBill>(access.bills(keeper), "id desc", paging.page())
+}
+
+fn void_bill(keeper: Bookkeeper, edit tx: Tx, id: Int) {
+  bill = error.found(tx.find<EnteredBill>(access.bills(keeper), id))
+  if bill.voided_by is not none { return }
+  calendar.check_is_open(edit tx, bill.day)
+  voided_by = access.account_id(keeper.caller)
+  tx.must_change("update {access.bills(keeper)} set voided_by = {voided_by} where id = {id}")
+}
