@@ -5,7 +5,7 @@ import time { Date, YearMonth }
 import ./shares { Euros }
 import ./stages { Allowance, Route, Stage, Step, Weight }
 import ./tiles { Batch, EquivalentTiles, Outcome }
-import ./valuation { Balance, Line, StageMonth }
+import ./valuation { Balance, Kind, Line, Source, StageMonth }
 
 // What was recorded for one stage in one month.
 pub data Activity {
@@ -50,6 +50,21 @@ pub fn Sheet.is_blank(self) -> Bool {
 
 pub fn Sheet.uncounted(self) -> List<Stage> {
   @stages.filter(stage => stage.needs_count).map(stage => stage.stage)
+}
+
+// Returns the work that was done in the stage that month, as its own costs of this kind measure it.
+// `self` has to come from `next`, and `last` is the same stage a month before.
+pub fn StageSheet.work(self, last: StageSheet, kind: Kind) -> EquivalentTiles {
+  own = Source { spent_in: @stage, kind }
+  line = @costs.first_where(each => each.source == own)
+    else panic("a stage has a line for each of its own costs")
+  opening = match valuation.basis_of(own, @stage) {
+    :whole_tiles => last.tiles.unfinished * 100
+    :work_done => last.tiles.unfinished_equivalent.units
+  }
+
+  // A count can find piles less far along than the last one did.
+  EquivalentTiles.units(max(line.equivalent_tiles.units - opening, 0))
 }
 
 // Returns the sheet of a month in which the design had no tiles and no costs.

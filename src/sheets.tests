@@ -86,3 +86,45 @@ test "tiles that come back from the kiln take their repainting with them" {
   expect sheet.balance
     == Balance { opening: 1600, new_costs: 100, finished_goods: 1300, unfinished_work: 400 }
 }
+
+// Returns painting's work in February, which opens with 400 tiles that are half painted.
+fn painting_work(painting: Activity, firing: Activity = Activity {}) -> EquivalentTiles {
+  last = first_month()
+  next(route, february, last, [painting, firing]).stages[0].work(last.stages[0], :wages)
+}
+
+test "a stage's work is what was done that month, with its breakage and repainting" {
+  expect painting_work(Activity {}) == 0
+  expect painting_work(Activity { last_count: count(31, batch(400, 90)) }) == 160
+  expect painting_work(Activity { last_count: count(31, batch(400, 10)) }) == 0
+  expect painting_work(Activity {}, Activity { repainted: batch(40, 50) }) == 20
+
+  emptied = Activity {
+    passed_on: 300,
+    broken: batch(100, 80),
+    repainted: batch(10, 50),
+    last_moved: on(9),
+  }
+
+  expect painting_work(emptied) == 300 + 80 + 5 - 200
+}
+
+test "for pressing's materials, the work is the tiles started" {
+  pressing: Route = [Step { stage: :pressing, allowance_percent: 5 }]
+  last = next(pressing, january, blank(pressing), [
+    Activity { started: 100, last_moved: on(9), last_count: count(31, batch(100, 20)) },
+  ])
+
+  sheet = next(pressing, february, last, [
+    Activity {
+      started: 50,
+      passed_on: 30,
+      broken: batch(10, 0),
+      last_moved: on(9),
+      last_count: count(31, batch(110, 50)),
+    },
+  ])
+
+  expect sheet.stages[0].work(last.stages[0], :materials) == 50
+  expect sheet.stages[0].work(last.stages[0], :wages) == 30 + 55 - 20
+}

@@ -197,7 +197,7 @@ fn pool(month: StageMonth, received: [Cost]) -> List<Pool> {
 }
 
 // Every tile in a stage has had all of the earlier stages' work.
-fn basis_of(source: Source, stage: Stage) -> Basis {
+pub fn basis_of(source: Source, stage: Stage) -> Basis {
   if source.spent_in != stage { return :whole_tiles }
   if source.kind is :materials and stage.has_materials_from_start {
     :whole_tiles
