@@ -142,3 +142,10 @@ pub type ClosedLines {}
 ClosedLines is tables.Shared { name = "closed_line" }
 
 pub fn closed_lines(_: Bookkeeper) -> sql.Writable<ClosedLines, sql.Everyone> { ClosedLines.rows() }
+
+pub type ClosedShares {}
+ClosedShares is tables.Shared { name = "closed_share" }
+
+pub fn closed_shares(_: Bookkeeper) -> sql.Writable<ClosedShares, sql.Everyone> {
+  ClosedShares.rows()
+}

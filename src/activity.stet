@@ -1,17 +1,18 @@
-// Adds up the entries and costs, for each design, month and stage.
+// Adds up the entries and costs, for each design, month and stage, and finds the bills.
 import json
 import sql { Row }
 import time { Date, YearMonth }
 import server/db { Tx }
 import ./access { Bookkeeper }
+import ./allocation { Bill }
+import ./calendar { Period }
 import ./entries { Pile }
 import ./shares { Euros }
 import ./sheets { Activity, Count }
 import ./stages { Stage }
 import ./tiles { Batch }
 
-// Some designs' months, from the one after `after` up to and including `through`.
-pub data Scope { after: YearMonth?, through: YearMonth, design_ids: List<Int> }
+pub data Scope { period: Period, design_ids: List<Int> }
 
 // One design's activity. Months and stages that had none are left out.
 pub type Months = Map<YearMonth, Map<Stage, Activity>>
@@ -57,12 +58,13 @@ fn at(edit designs: Map<Int, Months>, place: Place) -> edit Activity {
     .get_or_insert(place.stage, Activity {})
 }
 
+fn is_in(period: Period) -> sql.Fragment<Period> {
+  after = period.after.map(month => month.last_day())
+  "day <= {period.through.last_day()} and day > coalesce({after}::date, '-infinity')"
+}
+
 fn Scope.condition(self) -> sql.Fragment<Scope> {
-  after = @after.map(month => month.last_day())
-  """
-    day <= {@through.last_day()} and day > coalesce({after}::date, '-infinity')
-    and design_id = any({@design_ids})
-    """
+  "{is_in(@period)} and design_id = any({@design_ids})"
 }
 
 data Moved is Row {
@@ -118,11 +120,19 @@ fn load_costs(edit tx: Tx, keeper: Bookkeeper, scope: Scope) -> List<Spent> {
     """)
 }
 
-// Returns the first month that has an entry or a cost.
+// Leaves out those that are voided.
+pub fn load_bills(edit tx: Tx, keeper: Bookkeeper, period: Period) -> List<Bill> {
+  tx.all<Bill>(
+    "select * from {access.bills(keeper)} where voided_by is null and {is_in(period)} order by id"
+  )
+}
+
+// Returns the first month that has an entry, a cost or a bill.
 pub fn first_month(edit tx: Tx, keeper: Bookkeeper) -> YearMonth? {
   first_day = try tx.one<Date>("""
     select day from {access.standing_entries()}
     union all select day from {access.costs(keeper)} where voided_by is null
+    union all select day from {access.bills(keeper)} where voided_by is null
     order by day limit 1
     """)
   first_day.year_month()

@@ -1,9 +1,27 @@
 // Shares one bill among the stages that it covers, by work times weight.
 import json { Json }
 import sql { Row }
+import time { Date, YearMonth }
 import ./shares { Euros }
-import ./stages { Stage, Weight }
+import ./stages { Stage, Step, Weight }
 import ./tiles { EquivalentTiles }
+import ./valuation { Kind }
+
+// With no `designs` it covers every design.
+pub data Bill is Row {
+  id: Int,
+  day: Date,
+  stages: List<Stage>,
+  designs: List<Int>?,
+  kind: Kind,
+  amount: Euros,
+}
+
+pub fn Bill.month(self) -> YearMonth { @day.year_month() }
+
+pub fn Bill.covers(self, design_id: Int, route: [Step]) -> Bool {
+  (@designs?.has(design_id) else true) and route.any(step => @stages.has(step.stage))
+}
 
 // What one of a design's stages did in the bill's month.
 pub data Effort { design_id: Int, stage: Stage, work: EquivalentTiles, weight: Weight }
@@ -15,6 +33,9 @@ pub data Share is Json, Row {
   weight: Weight,
   amount: Euros,
 }
+
+// It has no shares if nothing that it covers had any work.
+pub data SharedBill { id: Int, shares: List<Share> }
 
 // Returns a share for each stage that did any work, in the same order.
 pub fn share(amount: Euros, covered: [Effort]) -> List<Share> {

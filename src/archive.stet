@@ -1,9 +1,10 @@
-// The sheets of closed months. They're stored, and not worked out again, so that they outlast a
-// change to an allowance, to a weight or to the code.
+// The sheets and the bills' shares of closed months. They're stored, and not worked out again, so
+// that they outlast a change to an allowance, to a weight or to the code.
 import sql { Row }
 import time { Date, YearMonth }
 import server/db { Tx }
 import ./access { Bookkeeper, Owner }
+import ./allocation { Share, SharedBill }
 import ./designs { Design }
 import ./sheets { Sheet, StageSheet, TileFlow }
 import ./stages { Stage, Step }
@@ -13,9 +14,17 @@ data Key is Row { month: Date, design_id: Int }
 data BalanceRow is Row { key: Key, balance: Balance }
 data StageRow is Row { key: Key, step: Step, tiles: TileFlow }
 data LineRow is Row { key: Key, stage: Stage, line: Line }
+data ShareRow is Row { month: Date, bill_id: Int, share: Share }
 
 // `closing` has a sheet for each design. The blank ones aren't stored.
-pub fn save(edit tx: Tx, keeper: Bookkeeper, month: YearMonth, all: [Design], closing: [Sheet]) {
+pub fn save(
+  edit tx: Tx,
+  keeper: Bookkeeper,
+  month: YearMonth,
+  all: [Design],
+  closing: [Sheet],
+  bills: [SharedBill],
+) {
   // An estimate is never stored as a closed month's figures.
   proved require closing.all(sheet => sheet.stages.all(stage => not stage.needs_count))
 
@@ -37,9 +46,13 @@ pub fn save(edit tx: Tx, keeper: Bookkeeper, month: YearMonth, all: [Design], cl
   _ = tx.insert_all(access.closed_designs(keeper), balances)
   _ = tx.insert_all(access.closed_stages(keeper), stages)
   _ = tx.insert_all(access.closed_lines(keeper), lines)
+  for bill in bills {
+    rows = bill.shares.map(share => ShareRow { month: month.first_day(), bill_id: bill.id, share })
+    _ = tx.insert_all(access.closed_shares(keeper), rows)
+  }
 }
 
-// The month's sheets are deleted with it.
+// The month's sheets and shares are deleted with it.
 pub fn remove(edit tx: Tx, owner: Owner, month: YearMonth) {
   tx.must_change(
     "delete from {access.closed_months_to_reopen(owner)} where month = {month.first_day()}"

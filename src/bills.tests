@@ -54,9 +54,7 @@ test "a bill is some whole cents, on a day that has come, for stages that its de
 
 test "no bill is entered or voided in a closed month" {
   with_server(() => {
-    book = add_design("Painted", [:painting])
-    _ = saved(book.start("2027-01-04", 10))
-    _ = saved(book.transfer("2027-01-05", :painting, 10))
+    add_design("Painted", [:painting]).make("2027-01-04", :painting, 10)
     id = saved(bill("2027-01-31", [:painting], :wages, 7))
     expect close("2027-01").status() == 200
     for refused in [

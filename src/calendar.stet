@@ -25,6 +25,15 @@ pub fn is_closed(month: YearMonth, closed_through: YearMonth?) -> Bool {
   closed_through is some(last) and month <= last
 }
 
+// The months from the one after `after` up to and including `through`.
+pub data Period { after: YearMonth?, through: YearMonth }
+
+// Returns the open months up to this one, or none if it's closed.
+pub fn open_through(edit tx: Tx, month: YearMonth) -> Period? {
+  after = last_closed(edit tx)
+  if is_closed(month, after) { none } else { Period { after, through: month } }
+}
+
 // Fails unless an entry for this day may be added or voided.
 pub fn check_is_open(edit tx: Tx, day: Day) {
   if day > today() {

@@ -290,5 +290,53 @@ pub Migrations is db.Schema {
       "bill",
       "not exists (select 1 from closed_month where month >= old.month)",
     ),
+    db.step(
+      "create_closed_share",
+      """
+        create table closed_share (
+          month date not null,
+          bill_id bigint not null,
+          design_id bigint not null,
+          stage stage not null,
+          work numeric(19, 2) not null check (work > 0),
+          weight numeric(6, 2) not null,
+          amount numeric(19, 2) not null check (amount >= 0),
+          primary key (month, bill_id, design_id, stage),
+          foreign key (month) references closed_month on delete cascade,
+          foreign key (month, bill_id) references bill (month, id))
+        """,
+    ),
+    db_rules.on_insert(
+      "share_is_added_at_close",
+      "closed_share",
+      "exists (select 1 from closed_month where month = new.month and closed_at = now())",
+    ),
+    db_rules.on_update("closed_share_stays", "closed_share", "false"),
+    db_rules.on_delete(
+      "share_goes_with_its_month",
+      "closed_share",
+      "not exists (select 1 from closed_month where month = old.month)",
+    ),
+    db_rules.on_insert(
+      "month_has_its_costs_and_bills",
+      "closed_month",
+      """
+        (select coalesce(sum(new_costs), 0) from closed_design where month = new.month)
+          = (select coalesce(sum(amount), 0) from cost where month = new.month and voided_by is null)
+            + (select coalesce(sum(amount), 0) from bill where month = new.month and voided_by is null)
+        """,
+    ),
+    db_rules.drop("month_has_all_its_costs"),
+    db_rules.on_insert(
+      "shares_add_up_to_their_bill",
+      "closed_month",
+      """
+        not exists (
+          select 1 from bill where month = new.month
+            and (case when voided_by is null then amount else 0 end)
+              <> (select coalesce(sum(amount), 0) from closed_share
+                  where month = new.month and bill_id = bill.id))
+        """,
+    ),
   ]
 }

@@ -4,9 +4,10 @@ import sql
 import server/db { Db }
 import server/scenarios { wait }
 import server/test_db
+import ./shares { Euros }
 import ./stages { Stage }
 import ./valuation { Balance }
-import ./workshop { add_design, balance, close, owner, saved, server_keys, with_server }
+import ./workshop { add_design, balance, bill, close, owner, saved, server_keys, with_server }
 
 with scenarios, Keys, keys.KeyChecks = server_keys()
 
@@ -24,7 +25,8 @@ fn refusal(statement: sql.Statement) -> Text? {
 test "the database itself refuses books that don't add up" {
   with_server(() => {
     add_design().record_january()
-    expect refusal("insert into closed_month values ('2027-01-01', 1)") == "month_has_all_its_costs"
+    expect refusal("insert into closed_month values ('2027-01-01', 1)")
+      == "month_has_its_costs_and_bills"
     expect close("2027-01").status() == 200
     expect refusal("insert into closed_month values ('2027-02-01', 1)")
       == "month_opens_with_what_was_left"
@@ -141,6 +143,30 @@ test "a month that once closed on an early count keeps its figures, until it's r
     _ = saved(book.count("2024-02-29", :painting, [(990, 90)]))
     expect balance(close("2024-02"))
       == Balance { new_costs: 901, finished_goods: 10, unfinished_work: 891 }
+  })
+}
+
+// Tries to close January with these new costs, and this share of its only bill.
+fn close_by_hand(new_costs: Euros, share: Euros) -> Text? {
+  refusal("""
+    with month as (insert into closed_month values ('2027-01-01', 1)),
+      design as (insert into closed_design values ('2027-01-01', 1, 0, {new_costs}, {new_costs}, 0, 0))
+    insert into closed_share values ('2027-01-01', 1, 1, 'painting', 10, 1, {share})
+    """)
+}
+
+test "the database itself refuses a close that doesn't have just its costs and all of its bills" {
+  with_server(() => {
+    _ = saved(add_design("Painted", [:painting]).spend("2027-01-04", :painting, :wages, 7))
+    _ = saved(bill("2027-01-31", [:painting], :wages, 100))
+    expect close_by_hand(7, 100) == "month_has_its_costs_and_bills"
+    expect close_by_hand(107.01, 100) == "month_has_its_costs_and_bills"
+    expect close_by_hand(107, 99.99) == "shares_add_up_to_their_bill"
+    expect close_by_hand(107, 100) is none
+
+    expect owner().delete("/months/2027-01/close").status() == 204
+    expect owner().delete("/bills/1").status() == 204
+    expect close_by_hand(7, 100) == "shares_add_up_to_their_bill"
   })
 }
 

@@ -7,20 +7,22 @@ import server/http
 import server/row_ids { Id }
 import server/verbs { Verbs }
 import ./access { Bookkeeper, Designs, Owner }
-import ./activity { Months, Scope }
+import ./activity
+import ./allocation { SharedBill }
 import ./archive
-import ./calendar { Month }
+import ./books
+import ./calendar { Month, Period }
 import ./designs { Design }
-import ./sheets { Activity, Sheet, StageSheet }
+import ./sheets { Sheet, StageSheet }
 import ./stages { Stage }
 import ./valuation { Balance }
 
 pub fn add_routes(edit router: http.Router<Text>) {
-  router.query("GET /designs/:id/months/:month", show_sheet)
   router.change("DELETE /months/:month/close", reopen_month)
 
-  // These work through every design at once.
+  // These work through every design at once, as one design's sheet does if a bill covers them all.
   router.with(http.Options { cpu: 2s }, group => {
+    group.query("GET /designs/:id/months/:month", show_sheet)
     group.query("GET /months/:month", show_month)
     group.change("POST /months/:month/close", close_month)
   })
@@ -31,6 +33,7 @@ data MonthReport is Json {
   is_closed: Bool,
   balance: Balance,
   designs: List<DesignBalance>,
+  unshared_bills: List<Int>,
 }
 
 data DesignBalance is Json {
@@ -42,11 +45,25 @@ data DesignBalance is Json {
 
 fn show_month(keeper: Bookkeeper, edit tx: Tx, month: Month) -> MonthReport {
   all = designs.all(edit tx)
-  (found, is_closed) = find_sheets(edit tx, keeper, all, month)
-  summarize(month, is_closed, all, found)
+  open = calendar.open_through(edit tx, month) else return summarize(
+    month,
+    is_closed: true,
+    all,
+    archive.load(edit tx, keeper, month, all),
+    [],
+  )
+
+  (found, bills) = books.whole_month(edit tx, keeper, all, open)
+  summarize(month, is_closed: false, all, found, bills)
 }
 
-fn summarize(month: YearMonth, is_closed: Bool, all: [Design], found: [Sheet]) -> MonthReport {
+fn summarize(
+  month: YearMonth,
+  is_closed: Bool,
+  all: [Design],
+  found: [Sheet],
+  bills: [SharedBill],
+) -> MonthReport {
   var listed = List<DesignBalance>()
   for at, sheet in found {
     if sheet.is_blank() { continue }
@@ -55,7 +72,8 @@ fn summarize(month: YearMonth, is_closed: Bool, all: [Design], found: [Sheet]) -
   }
 
   balance = valuation.add_up(listed.map(design => design.balance))
-  MonthReport { month, is_closed, balance, designs: listed }
+  unshared_bills = bills.filter(bill => bill.shares.is_empty()).map(bill => bill.id)
+  MonthReport { month, is_closed, balance, designs: listed, unshared_bills }
 }
 
 data SheetReport is Json {
@@ -68,15 +86,19 @@ data SheetReport is Json {
 
 fn show_sheet(keeper: Bookkeeper, edit tx: Tx, id: Int, month: Month) -> SheetReport {
   design = designs.find(edit tx, id)
-  (found, is_closed) = find_sheets(edit tx, keeper, [copy design], month)
-  Sheet { balance, stages } = found[0]
-  SheetReport { month, is_closed, name: design.name, balance, stages }
+  open = calendar.open_through(edit tx, month)
+  Sheet { balance, stages } = match open {
+    some(period) => books.one_sheet(edit tx, keeper, design, period)
+    none => archive.load(edit tx, keeper, month, [copy design])[0]
+  }
+
+  SheetReport { month, is_closed: open is none, name: design.name, balance, stages }
 }
 
 fn close_month(keeper: Bookkeeper, edit tx: Tx, month: Month) -> MonthReport {
-  check_is_next_to_close(edit tx, keeper, month)
+  open = check_is_next_to_close(edit tx, keeper, month)
   all = designs.all(edit tx)
-  (closing, _) = find_sheets(edit tx, keeper, all, month)
+  (closing, bills) = books.whole_month(edit tx, keeper, all, open)
   for at, sheet in closing {
     stage = sheet.uncounted().first() else continue
     fail error.conflict(
@@ -85,11 +107,18 @@ fn close_month(keeper: Bookkeeper, edit tx: Tx, month: Month) -> MonthReport {
     )
   }
 
-  archive.save(edit tx, keeper, month, all, closing)
-  summarize(month, is_closed: true, all, closing)
+  if bills.first_where(bill => bill.shares.is_empty()) is some(bill) {
+    fail error.conflict(
+      "Nothing that bill {bill.id} covers had any work in {calendar.spell_month(month)}.",
+      code: "unshared_bill",
+    )
+  }
+
+  archive.save(edit tx, keeper, month, all, closing, bills)
+  summarize(month, is_closed: true, all, closing, bills)
 }
 
-fn check_is_next_to_close(edit tx: Tx, keeper: Bookkeeper, month: YearMonth) {
+fn check_is_next_to_close(edit tx: Tx, keeper: Bookkeeper, month: YearMonth) -> Period {
   if month >= calendar.today().year_month() {
     fail error.conflict("{calendar.spell_month(month)} hasn't ended.", code: "month_not_over")
   }
@@ -104,6 +133,8 @@ fn check_is_next_to_close(edit tx: Tx, keeper: Bookkeeper, month: YearMonth) {
   if first_open is some(first) and first < month {
     fail error.conflict("Close {calendar.spell_month(first)} first.", code: "earlier_month_open")
   }
+
+  Period { after: last_closed, through: month }
 }
 
 // Only the latest can be reopened, since each later one opened with its figures.
@@ -113,51 +144,4 @@ fn reopen_month(owner: Owner, edit tx: Tx, month: Month) {
   }
 
   archive.remove(edit tx, owner, month)
-}
-
-// Returns the month's sheet for each of these designs, and whether it's closed. An open month's are
-// worked out from the last closed one's.
-fn find_sheets(
-  edit tx: Tx,
-  keeper: Bookkeeper,
-  wanted: [Design],
-  month: YearMonth,
-) -> (List<Sheet>, Bool) {
-  last_closed = calendar.last_closed(edit tx)
-  if calendar.is_closed(month, last_closed) {
-    return (archive.load(edit tx, keeper, month, wanted), true)
-  }
-
-  openings = match last_closed {
-    some(last) => archive.load(edit tx, keeper, last, wanted)
-    none => wanted.map(design => sheets.blank(design.stages))
-  }
-
-  design_ids = wanted.map(design => design.id.value)
-  recorded =
-    activity.load(edit tx, keeper, Scope { after: last_closed, through: month, design_ids })
-  worked_out = List.filled_by(wanted.size, at => {
-    roll_forward(wanted[at], openings[at], recorded.get(design_ids[at]) else Months(), month)
-  })
-
-  (worked_out, false)
-}
-
-// A month with no activity closes as it opened, so it's skipped unless it's the one that's wanted.
-fn roll_forward(design: Design, take opening: Sheet, recorded: Months, to: YearMonth) -> Sheet {
-  claim valuation.is_even(result.balance)
-  claim if sheets.costs_move_forward(old opening, design.stages) {
-    sheets.costs_move_forward(result, design.stages)
-  }
-
-  var months = recorded.keys().sorted()
-  months.push_unique(to)
-
-  var sheet = opening
-  for month in months {
-    done = design.stages.map(step => recorded.get(month)?.get(step.stage) else Activity {})
-    sheet = sheets.next(design.stages, month, sheet, done)
-  }
-
-  sheet
 }

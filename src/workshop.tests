@@ -10,7 +10,7 @@ import ./database
 import ./entries { Pile }
 import ./main
 import ./shares { Euros }
-import ./stages { Allowance, Stage, Step }
+import ./stages { Allowance, Stage, Step, Weight }
 import ./valuation { Balance, Kind }
 
 const owner_token: Str = "the owner's token for tests"
@@ -138,6 +138,17 @@ pub fn Book.record_february(self) {
   _ = saved(@breakage("2027-02-01", :second_firing, 27))
   _ = saved(@transfer("2027-02-01", :second_firing, 243))
   _ = saved(@spend("2027-02-01", :second_firing, :materials, 135))
+}
+
+// Starts some tiles and passes them all on, in a design that has only this stage.
+pub fn Book.make(self, day: Str, stage: Stage, tiles: Int) {
+  _ = saved(@start(day, tiles))
+  _ = saved(@transfer(day, stage, tiles))
+}
+
+pub fn Book.weigh(self, stage: Stage, weight: Weight) {
+  body = json.object().put("weight", weight).finish()
+  expect @client.put("{@path}/stages/{stage}", body).status() == 200
 }
 
 pub fn balance(reply: Reply) -> Balance { json.decode<Balance>(reply.json_at("balance")) }

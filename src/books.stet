@@ -1,0 +1,156 @@
+// Works out the open months, from the last closed one's sheets. A bill ties designs together, since
+// each one's share depends on the others' work. Costs never change work, so it's measured first.
+import time { YearMonth }
+import server/db { Tx }
+import ./access { Bookkeeper }
+import ./activity { Months, Scope }
+import ./allocation { Bill, Effort, Share, SharedBill }
+import ./archive
+import ./calendar { Period }
+import ./designs { Design }
+import ./sheets { Activity, Sheet }
+import ./stages { Route, Stage }
+import ./tiles { EquivalentTiles }
+import ./valuation { Kind }
+
+// Returns the sheets of the period's last month, and that month's bills. `all` has every design.
+pub fn whole_month(
+  edit tx: Tx,
+  keeper: Bookkeeper,
+  all: [Design],
+  period: Period,
+) -> (List<Sheet>, List<SharedBill>) {
+  var books = load(edit tx, keeper, all, period)
+  shared = charge(edit books, activity.load_bills(edit tx, keeper, period), period.through)
+  (books.map((_, book) => book.sheet(period.through)), shared)
+}
+
+// Returns one design's sheet. It only reads those other designs that it shares a bill with.
+pub fn one_sheet(edit tx: Tx, keeper: Bookkeeper, design: Design, period: Period) -> Sheet {
+  id = design.id.value
+  bills =
+    activity.load_bills(edit tx, keeper, period).filter(bill => bill.covers(id, design.stages))
+  sharing = if bills.is_empty() { [copy design] } else { designs_in(edit tx, bills) }
+  var books = load(edit tx, keeper, sharing, period)
+  _ = charge(edit books, bills, period.through)
+  book = books.get(id) else panic("each of the bills covers the design")
+  book.sheet(period.through)
+}
+
+fn designs_in(edit tx: Tx, bills: [Bill]) -> List<Design> {
+  var ids = Set<Int>()
+  for bill in bills { ids.extend(bill.designs else return designs.all(edit tx)) }
+  designs.with_ids(edit tx, ids.keys())
+}
+
+// One design's open months.
+data Book { route: Route, opening: Sheet, recorded: Months }
+
+// By design id, in order.
+type Books = Map<Int, Book>
+
+fn load(edit tx: Tx, keeper: Bookkeeper, wanted: [Design], period: Period) -> Books {
+  openings = match period.after {
+    some(last) => archive.load(edit tx, keeper, last, wanted)
+    none => wanted.map(design => sheets.blank(design.stages))
+  }
+
+  design_ids = wanted.map(design => design.id.value)
+  var recorded = activity.load(edit tx, keeper, Scope { period, design_ids })
+  var books = Books()
+  for at, opening in take openings {
+    id = design_ids[at]
+    books[id] = Book {
+      route: wanted[at].stages,
+      opening,
+      recorded: recorded.swap_remove(id) else Months(),
+    }
+  }
+
+  books
+}
+
+// A month with no activity closes as it opened, so it's skipped unless it's the one that's wanted.
+fn Book.sheet(self, to: YearMonth) -> Sheet {
+  claim valuation.is_even(result.balance)
+  claim if sheets.costs_move_forward(@opening, @route) { sheets.costs_move_forward(result, @route) }
+
+  var months = @recorded.keys().sorted()
+  months.push_unique(to)
+
+  var sheet = @opening
+  for month in months { sheet = @next(month, sheet) }
+  sheet
+}
+
+fn Book.next(self, month: YearMonth, last: Sheet) -> Sheet {
+  done = @route.map(step => @recorded.get(month)?.get(step.stage) else Activity {})
+  sheets.next(@route, month, last, done)
+}
+
+// One design's work. Months that had no activity had none, and are left out.
+type Work = Map<(YearMonth, Stage, Kind), EquivalentTiles>
+
+fn Book.work(self) -> Work {
+  var work = Work(), last = @opening
+  for month in @recorded.keys().sorted() {
+    sheet = @next(month, last)
+    for at, stage in sheet.stages {
+      for kind in Kind.all {
+        work[(month, stage.stage, kind)] = stage.work(last.stages[at], kind)
+      }
+    }
+
+    last = sheet
+  }
+
+  work
+}
+
+// Adds each bill's shares to the costs that were recorded, and returns the bills of one month.
+// `books` has to have every design that they cover.
+fn charge(edit books: Books, bills: [Bill], wanted: YearMonth) -> List<SharedBill> {
+  if bills.is_empty() { return [] }
+  work = Map.of_pairs(books.map((id, book) => (id, book.work())))
+
+  var shared = List<SharedBill>()
+  for bill in bills {
+    shares = allocation.share(bill.amount, efforts(bill, books, work))
+    for Share { design_id, stage, amount, .. } in shares {
+      edit done = at(edit books, design_id, bill.month(), stage)
+      match bill.kind {
+        :materials => done.materials += amount
+        :wages => done.wages += amount
+      }
+    }
+
+    if bill.month() == wanted { shared.push(SharedBill { id: bill.id, shares }) }
+  }
+
+  shared
+}
+
+// Returns the stages that the bill covers, in order of design id and then stage.
+fn efforts(bill: Bill, books: Books, work: Map<Int, Work>) -> List<Effort> {
+  var covered = List<Effort>()
+  for design_id in bill.designs?.sorted() else books.keys() {
+    book = books.get(design_id) else panic("a bill's designs are loaded with it")
+    done = work.get(design_id) else panic("each book's work is measured")
+    for step in book.route {
+      if not bill.stages.has(step.stage) { continue }
+      covered.push(Effort {
+        design_id,
+        stage: step.stage,
+        work: done.get((bill.month(), step.stage, bill.kind)) else 0,
+        weight: step.weight,
+      })
+    }
+  }
+
+  covered
+}
+
+fn at(edit books: Books, design_id: Int, month: YearMonth, stage: Stage) -> edit Activity {
+  edit book = books.get(design_id) else panic("a bill's designs are loaded with it")
+  book.recorded.get_or_insert(month, Map()).get_or_insert(stage, Activity {})
+}
