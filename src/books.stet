@@ -11,7 +11,7 @@ import ./designs { Design }
 import ./sheets { Activity, Sheet }
 import ./stages { Route, Stage }
 import ./tiles { EquivalentTiles }
-import ./valuation { Kind }
+import ./valuation { Kind, Source }
 
 // Returns the sheets of the period's last month, and that month's bills. `all` has every design.
 pub fn whole_month(
@@ -115,7 +115,16 @@ fn charge(edit books: Books, bills: [Bill], wanted: YearMonth) -> List<SharedBil
 
   var shared = List<SharedBill>()
   for bill in bills {
-    shares = allocation.share(bill.amount, efforts(bill, books, work))
+    covered = efforts(bill, books, work)
+
+    // Piles can be worked on all month without a tile moving, and only a count shows that.
+    for Effort { design_id, stage, .. } in covered {
+      if valuation.basis_of(Source { spent_in: stage, kind: bill.kind }, stage) is :work_done {
+        at(edit books, design_id, bill.month(), stage).is_billed_for_work = true
+      }
+    }
+
+    shares = allocation.share(bill.amount, covered)
     for Share { design_id, stage, amount, .. } in shares {
       edit done = at(edit books, design_id, bill.month(), stage)
       match bill.kind {

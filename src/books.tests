@@ -1,6 +1,7 @@
 import keys
 import server/scenarios
-import ./valuation { Balance }
+import ./stages { Stage }
+import ./valuation { Balance, Kind }
 import ./workshop { add_design, balance, bill, close, owner, saved, server_keys, with_server }
 
 with scenarios, Keys, keys.KeyChecks = server_keys()
@@ -47,5 +48,39 @@ test "a bill with no work is in no balance, and holds up its month once no count
 
     expect owner().delete("/bills/{stray}").status() == 204
     expect close("2024-01").json_at("unshared_bills") == "[]"
+  })
+}
+
+test "a bill calls for a count of the idle piles that it covers, except for pressing's materials" {
+  (stage, kind) = (each(Stage.pressing, Stage.first_firing), each(Kind.all))
+  with_server(() => {
+    (idle, other) = (add_design("Idle", [stage]), add_design("Not covered", [stage]))
+    for book in [copy idle, copy other] {
+      _ = saved(book.start("2024-01-08", 300))
+      _ = saved(book.count("2024-01-31", stage, [(300, 50)]))
+    }
+
+    expect close("2024-01").status() == 200
+    add_design("Busy", [stage]).make("2024-02-05", stage, 300)
+    voided = saved(bill("2024-02-10", [stage], :wages, 1))
+    expect owner().delete("/bills/{voided}").status() == 204
+    expect owner().get("/months/2024-02").json_at("designs.0.needs_count") == "[]"
+
+    _ = saved(bill("2024-02-10", [stage], kind, 1200, designs: some([3, 1])))
+    expect other.get("/months/2024-02").json_at("stages.0.needs_count") == "false"
+    if stage is :pressing and kind is :materials {
+      expect close("2024-02").status() == 200
+      return
+    }
+
+    // Neither an earlier count nor one that disagrees will do.
+    for (day, tiles) in [("2024-02-28", 300), ("2024-02-29", 299), ("2024-02-29", 300)] {
+      expect idle.get("/months/2024-02").json_at("stages.0.needs_count") == "true"
+      expect close("2024-02").text_at("error")
+        == "Design 1 needs a count of its piles in {stage}, dated 2024-02-29, that agrees with its entries."
+      _ = saved(idle.count(day, stage, [(tiles, 100)]))
+    }
+
+    expect close("2024-02").json_at("designs.0.balance.new_costs") == "400.00"
   })
 }

@@ -101,8 +101,9 @@ fn close_month(keeper: Bookkeeper, edit tx: Tx, month: Month) -> MonthReport {
   (closing, bills) = books.whole_month(edit tx, keeper, all, open)
   for at, sheet in closing {
     stage = sheet.uncounted().first() else continue
+    last_day = calendar.spell_day(month.last_day())
     fail error.conflict(
-      "Design {all[at].id.value} needs a count of its piles in {stage} that agrees with its entries.",
+      "Design {all[at].id.value} needs a count of its piles in {stage}, dated {last_day}, that agrees with its entries.",
       code: "needs_count",
     )
   }

@@ -17,6 +17,7 @@ pub data Activity {
   last_count: Count? = none,
   materials: Euros = 0,
   wages: Euros = 0,
+  is_billed_for_work: Bool = false,  // whether a share of a bill depends on its piles' progress
 } where last_moved is not none or passed_on + broken.tiles == 0
 
 pub data Count { day: Date, piles: Batch }
@@ -125,9 +126,10 @@ pub fn next(route: Route, month: YearMonth, last: Sheet, activity: [Activity]) -
       or keeps_its_costs(stage)
   }
 
-  // A stage that holds tiles, and had moves or repainting, needs a count until it has that one.
+  // A stage that holds tiles, and had moves, repainting or a bill, needs just such a count.
   claim every at, stage in result.stages {
-    if stage.tiles.unfinished > 0 and had_moves_or_repainting(stage, activity, at) {
+    if stage.tiles.unfinished > 0
+        and (had_moves_or_repainting(stage, activity, at) or activity[at].is_billed_for_work) {
       stage.needs_count == not is_counted(stage.tiles, activity[at], month)
     }
   }
@@ -179,7 +181,7 @@ fn take_stocks(route: [Step], month: YearMonth, last: Sheet, activity: [Activity
       last.stages[at],
       activity[at],
       received,
-      is_active: has_moved or has_repainted,
+      is_active: has_moved or has_repainted or activity[at].is_billed_for_work,
     )
   })
 }
