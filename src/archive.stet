@@ -4,7 +4,7 @@ import sql { Row }
 import time { Date, YearMonth }
 import server/db { Tx }
 import ./access { Bookkeeper, Owner }
-import ./allocation { Share, SharedBill }
+import ./allocation { Bill, Share, SharedBill }
 import ./designs { Design }
 import ./sheets { Sheet, StageSheet, TileFlow }
 import ./stages { Stage, Step }
@@ -87,4 +87,12 @@ pub fn load(edit tx: Tx, keeper: Bookkeeper, month: YearMonth, wanted: [Design])
   }
 
   wanted.map(design => stored.swap_remove(design.id.value) else sheets.blank(design.stages))
+}
+
+// Returns the shares of a bill whose month is closed.
+pub fn load_shares(edit tx: Tx, keeper: Bookkeeper, bill: Bill) -> List<Share> {
+  tx.all<Share>("""
+    select * from {access.closed_shares(keeper)}
+    where month = {bill.month().first_day()} and bill_id = {bill.id} order by design_id, stage
+    """)
 }

@@ -1,5 +1,6 @@
 // Bills that several designs or stages share, such as a payroll. A wrong one is voided.
 import error
+import format
 import json { Json }
 import sql { Row }
 import time { Date }
@@ -10,6 +11,9 @@ import server/row
 import server/row_ids { Id }
 import server/verbs { Verbs }
 import ./access { Bills, Bookkeeper }
+import ./allocation { Bill, Share }
+import ./archive
+import ./books
 import ./calendar { Day }
 import ./costs { Amount }
 import ./designs
@@ -22,9 +26,12 @@ pub fn add_routes(edit router: http.Router<Text>) {
   router.change("POST /bills", enter_bill)
   router.query("GET /bills", list_bills)
   router.change("DELETE /bills/:id", void_bill)
+
+  // This may work through every design.
+  router.with(http.Options { cpu: 2s }, group => group.query("GET /bills/:id", show_bill))
 }
 
-pub data EnteredBill is Json, Row {
+data EnteredBill is Json, Row {
   id: Id<Bills>,
   day: Date,
   stages: List<Stage>,
@@ -76,6 +83,22 @@ fn check_designs(edit tx: Tx, ids: [Int], stages: [Stage]) {
 
 fn list_bills(keeper: Bookkeeper, edit tx: Tx, paging: owned.Wanted<500>) -> Page<EnteredBill> {
   tx.page<EnteredBill>(access.bills(keeper), "id desc", paging.page())
+}
+
+data BillReport is Json { bill: format.Flat<EnteredBill>, shares: List<Share> }
+
+fn show_bill(keeper: Bookkeeper, edit tx: Tx, id: Int) -> BillReport {
+  entered = error.found(tx.find<EnteredBill>(access.bills(keeper), id))
+  if entered.voided_by is not none { return BillReport { bill: format.Flat(entered), shares: [] } }
+
+  EnteredBill { day, stages, kind, amount, .. } = entered
+  bill = Bill { id, day, stages, designs: entered.designs, kind, amount }
+  shares = match calendar.open_through(edit tx, bill.month()) {
+    some(period) => books.shares_of(edit tx, keeper, bill, period)
+    none => archive.load_shares(edit tx, keeper, bill)
+  }
+
+  BillReport { bill: format.Flat(entered), shares }
 }
 
 fn void_bill(keeper: Bookkeeper, edit tx: Tx, id: Int) {

@@ -14,12 +14,17 @@ test "the bookkeeper enters, lists and voids bills, and a foreman can't even see
     expect saved(once.post("/bills", gas)) == 1 and saved(once.post("/bills", gas)) == 1
     _ = saved(bill("2027-02-28", [:painting], :wages, 3500))
 
-    for refused in [rui.post("/bills", gas), rui.get("/bills"), rui.delete("/bills/1")] {
+    for refused in [
+      rui.post("/bills", gas),
+      rui.get("/bills"),
+      rui.get("/bills/1"),
+      rui.delete("/bills/1"),
+    ] {
       expect refused.status() == 403
     }
 
     for _ in 0..2 { expect ines.delete("/bills/1").status() == 204 }
-    expect ines.delete("/bills/3").status() == 404
+    expect ines.delete("/bills/3").status() == 404 and ines.get("/bills/3").status() == 404
     newest = ines.get("/bills?limit=1")
     expect newest.json_at("items")
       == `[{"id":2,"day":"2027-02-28","stages":["painting"],"kind":"wages","amount":3500.00,"recorded_by":1}]`
@@ -49,6 +54,20 @@ test "a bill is some whole cents, on a day that has come, for stages that its de
 
     expect owner().get("/bills").json_at("items") == "[]"
     _ = saved(bill(day, [:painting, :pressing], :wages, 100_000_000, designs: some([2, 1])))
+  })
+}
+
+test "a bill is shown with its shares, unless it's voided" {
+  with_server(() => {
+    add_design("Terracotta", [:first_firing]).make("2027-01-04", :first_firing, 200)
+    id = saved(owner().post("/bills", gas))
+    expect owner().get("/bills/{id}").body
+      == `{"id":1,"day":"2027-01-31","stages":["second_firing","first_firing"],"designs":[1],"kind":"materials","amount":900.00,"note":"Gas","recorded_by":1,"shares":[{"design_id":1,"stage":"first_firing","work":200.00,"weight":1.00,"amount":900.00}]}`
+
+    expect owner().delete("/bills/{id}").status() == 204
+    expect owner().get("/bills/{id}").json_at("shares") == "[]"
+    expect close("2027-01").status() == 200
+    expect owner().get("/bills/{id}").json_at("shares") == "[]"
   })
 }
 

@@ -37,6 +37,12 @@ pub fn one_sheet(edit tx: Tx, keeper: Bookkeeper, design: Design, period: Period
   book.sheet(period.through)
 }
 
+// Returns the shares of a standing bill in the period's last month.
+pub fn shares_of(edit tx: Tx, keeper: Bookkeeper, bill: Bill, period: Period) -> List<Share> {
+  books = load(edit tx, keeper, designs_in(edit tx, [copy bill]), period)
+  allocation.share(bill.amount, efforts(bill, books, measure(books)))
+}
+
 fn designs_in(edit tx: Tx, bills: [Bill]) -> List<Design> {
   var ids = Set<Int>()
   for bill in bills { ids.extend(bill.designs else return designs.all(edit tx)) }
@@ -107,11 +113,15 @@ fn Book.work(self) -> Work {
   work
 }
 
+fn measure(books: Books) -> Map<Int, Work> {
+  Map.of_pairs(books.map((id, book) => (id, book.work())))
+}
+
 // Adds each bill's shares to the costs that were recorded, and returns the bills of one month.
 // `books` has to have every design that they cover.
 fn charge(edit books: Books, bills: [Bill], wanted: YearMonth) -> List<SharedBill> {
   if bills.is_empty() { return [] }
-  work = Map.of_pairs(books.map((id, book) => (id, book.work())))
+  work = measure(books)
 
   var shared = List<SharedBill>()
   for bill in bills {

@@ -29,9 +29,10 @@ fn set_up(name: Str) -> Customer {
   }
 
   _ = book.spend("2027-02-03", :painting, :wages, 98765.43)
-  _ = bill("2027-02-03", [:painting, :second_firing], :wages, 87654.32)
+  payroll = bill("2027-02-03", [:painting, :second_firing], :wages, 87654.32)
   _ = owner().put("{book.path}/stages/painting", `{"allowance_percent":30,"weight":2}`)
   _ = close("2027-02")
+  _ = owner().get("/bills/{saved(payroll)}")
   for report in ["/months/2027-02", "/real-cost?from=2027-01&to=2027-02", "/blanks?tiles=3"] {
     _ = book.get(report)
   }

@@ -140,7 +140,7 @@ pub fn Book.record_february(self) {
   _ = saved(@spend("2027-02-01", :second_firing, :materials, 135))
 }
 
-// Starts some tiles and passes them all on, in a design that has only this stage.
+// Starts some tiles, and passes them all on from this stage, which is the design's first.
 pub fn Book.make(self, day: Str, stage: Stage, tiles: Int) {
   _ = saved(@start(day, tiles))
   _ = saved(@transfer(day, stage, tiles))
