@@ -8,7 +8,7 @@ import random
 from fractions import Fraction
 
 from client import STAGES, add_design, call, ok, server
-from plain_books import KINDS, MONTHS, Books, is_blank, last_day
+from plain_books import KINDS, MONTHS, Books, is_blank, last_day, share_bill
 
 rng = random.Random(int(os.environ.get("SEED", 2027)))
 ALLOWANCES = [0, 2.5, 10, 100]
@@ -18,12 +18,15 @@ WEIGHTS = [0.01, 1, 1, 2.75, 1000]
 # to eight costs is rounded in each stage, and later months inherit that.
 ROUNDING = Fraction(10, 100)
 
+bills = {}  # those that aren't void, by id
+
 
 class Design(Books):
     def __init__(self, name):
         stages = STAGES if rng.random() < 0.5 else [s for s in STAGES if rng.random() < 0.6]
-        super().__init__(name, {stage: rng.choice(ALLOWANCES) for stage in stages or ["painting"]})
-        self.path = add_design(name, self.allowances)
+        allowances = {stage: rng.choice(ALLOWANCES) for stage in stages or ["painting"]}
+        self.path = add_design(name, allowances)
+        super().__init__(int(self.path.split("/")[-1]), name, allowances, bills)
 
     def record(self, route, stage, **body):
         entry = dict(body, route=route, stage=stage)
@@ -136,9 +139,52 @@ class Design(Books):
             assert shown == self.real_cost(*period), (self.path, query, shown)
 
 
+def enter_bill(designs, month):
+    bill = dict(
+        day=rng.choice([f"{month}-01", last_day(month)]),
+        stages=rng.sample(STAGES, rng.choice([1, 1, 2, 4])),
+        kind=rng.choice(KINDS),
+        amount=rng.choice([3, rng.randint(1, 5_000_000)]) / 100,
+    )
+    named = rng.sample(designs, rng.choice([0, 0, 1, 3]))
+    if named:
+        bill["designs"] = [design.id for design in named]
+    status, reply = call("POST", "/bills", bill)
+    if any(set(design.stages).isdisjoint(bill["stages"]) for design in named):
+        assert (status, reply["code"]) == (400, "no_such_stage"), (bill, reply)
+    elif month in designs[0].closed:
+        assert (status, reply["code"]) == (409, "month_closed"), (bill, reply)
+    else:
+        assert status == 201, (bill, reply)
+        bills[reply["id"]] = bill
+
+
+def void_bill(designs, id):
+    is_open = bills[id]["day"][:7] not in designs[0].closed
+    assert call("DELETE", f"/bills/{id}")[0] == (204 if is_open else 409), id
+    if is_open:
+        del bills[id]
+        assert ok("GET", f"/bills/{id}")["shares"] == [], id
+
+
+def check_bills(designs):
+    """Shares the open months' bills afresh. The closed months' have to be as they were."""
+    for id, bill in bills.items():
+        if bill["day"][:7] not in designs[0].closed:
+            bill["shares"] = share_bill(bill, designs)
+        shown = ok("GET", f"/bills/{id}")["shares"]
+        assert shown == bill["shares"], (bill, shown)
+
+
+def unshared_bills(month):
+    return [id for id, bill in bills.items() if bill["day"].startswith(month) and not bill["shares"]]
+
+
 def check_month(designs, month):
-    """Checks the workshop's report and each design's sheet, and returns the report."""
+    """Checks the bills, the workshop's report and each design's sheet, and returns the report."""
+    check_bills(designs)
     report = ok("GET", f"/months/{month}")
+    assert report["unshared_bills"] == unshared_bills(month), month
     sheets = [(design, design.sheet(month)) for design in designs]
     assert [(each["name"], each["balance"], each["needs_count"]) for each in report["designs"]] == [
         (design.name, sheet["balance"], design.uncounted(month))
@@ -168,11 +214,19 @@ def close(designs, month):
             assert call("POST", f"/months/{month}/close")[1]["code"] == "needs_count"
             design.count(stage, last_day(month), design.held(stage, month))
 
+    check_bills(designs)
+    for id in unshared_bills(month):
+        assert call("POST", f"/months/{month}/close")[1]["code"] == "unshared_bill"
+        void_bill(designs, id)
+
     preview = ok("GET", f"/months/{month}")
     closed = ok("POST", f"/months/{month}/close")
     for design in designs:
         design.closed[month] = design.sheet(month)
         design.check_piles_were_counted(month)
+    costs = [cost for design in designs for cost in design.entries.values() if cost["route"] == "costs"]
+    entered = [cost for cost in costs + list(bills.values()) if cost["day"].startswith(month)]
+    assert closed["balance"]["new_costs"] == sum(Fraction(str(cost["amount"])) for cost in entered), month
     assert closed == {**preview, "is_closed": True} == check_month(designs, month)
 
 
@@ -196,6 +250,11 @@ def keep_a_year():
             for _ in range(rng.choice([0, 3, 45])):
                 is_backdated = rng.random() < 0.25
                 design.do_something(rng.choice(MONTHS[max(closed - 1, 0) : now + 1]) if is_backdated else month)
+
+        for _ in range(rng.choice([0, 5, 10])):
+            enter_bill(designs, rng.choice([month, rng.choice(MONTHS[max(closed - 1, 0) : now + 1])]))
+        if bills:
+            void_bill(designs, rng.choice(list(bills)[-6:]))
 
         # This may rest on several open months, some with nothing in them.
         check_month(designs, MONTHS[min(now + 1, 11)])

@@ -1,4 +1,4 @@
-"""One design's books, worked out plainly from the rules in README.md and NOTES.md."""
+"""Each design's books, and the bills' shares, worked out plainly from the rules in README.md and NOTES.md."""
 import calendar
 import math
 from fractions import Fraction
@@ -12,12 +12,14 @@ CENT = Fraction(1, 100)
 
 
 class Books:
-    def __init__(self, name, allowances):
+    def __init__(self, id, name, allowances, bills):
+        self.id = id
         self.name = name
         self.stages = list(allowances)
         self.allowances = allowances
         self.stage_weights = dict.fromkeys(allowances, 1)
         self.entries = {}  # the entries and costs that aren't void, oldest first, by their paths
+        self.bills = bills  # all of the workshop's that aren't void, by id, each with its `shares`
         self.closed = {}  # each closed month's sheet
 
     def replay(self, entries):
@@ -52,7 +54,27 @@ class Books:
 
     def spent(self, stage, month, kind):
         costs = [cost for cost in self.find("costs", stage, month) if cost["kind"] == kind]
-        return sum(Fraction(str(cost["amount"])) for cost in costs)
+        shares = [
+            share
+            for bill in self.covering(stage)
+            if bill["day"].startswith(month) and bill["kind"] == kind
+            for share in bill["shares"]
+            if (share["design_id"], share["stage"]) == (self.id, stage)
+        ]
+        return sum(Fraction(str(cost["amount"])) for cost in costs + shares)
+
+    def covering(self, stage):
+        return [bill for bill in self.bills.values() if self.is_covered(stage, bill)]
+
+    def is_covered(self, stage, bill):
+        return stage in bill["stages"] and self.id in bill.get("designs", [self.id])
+
+    def work(self, stage, month, kind):
+        tiles, last = self.tiles(stage, month), self.tiles(stage, month_before(month))
+        if (stage, kind) == ("pressing", "materials"):
+            return self.total("starts", stage, month)
+        opening = last["unfinished_equivalent"] if last else 0
+        return max(sum(self.weights(stage, month, tiles, stage, kind)) - opening, 0)
 
     def arrivals(self, stage, month=""):
         at = self.stages.index(stage)
@@ -68,11 +90,16 @@ class Books:
         moves = self.arrivals(stage) + self.find("transfers", stage) + self.find("breakages", stage)
         if stage == "painting" and held > 0:
             moves += self.find("repaintings", "painting") + self.find("repaintings", "second_firing")
+        moves += [
+            dict(day=last_day(bill["day"][:7]))
+            for bill in self.covering(stage)
+            if (stage, bill["kind"]) != ("pressing", "materials") and self.held(stage, bill["day"][:7]) > 0
+        ]
         moved = max((move["day"] for move in moves if move["day"] <= last_day(month)), default="")
         if count is None or count["day"] < moved:
             return held > 0
 
-        # Piles are counted on the last day of the month in which they last moved, or failing that, later.
+        # Piles are counted on the last day of the month in which they last moved or were billed, or failing that, later.
         if held > 0 and count["day"] < last_day(moved[:7]):
             return True
         return sum(pile["tiles"] for pile in count["piles"]) != held
@@ -86,7 +113,7 @@ class Books:
 
         stages, received = [], []
         for stage, last in zip(self.stages, before):
-            tiles = self.tile_flow(stage, month, last)
+            tiles = self.tile_flow(stage, month, last and last["tiles"])
             added = received + [(stage, kind, self.spent(stage, month, kind)) for kind in KINDS]
             costs = []
             for place, (spent_in, kind, amount) in enumerate(added):
@@ -118,10 +145,16 @@ class Books:
             unusual_loss=sum(line["shares"]["unusual_loss"] for line in lines),
         ))
 
+    def tiles(self, stage, month):
+        """Returns the `tiles` on the stage's sheet, without working out any cost."""
+        if month in self.closed:
+            return self.closed[month]["stages"][self.stages.index(stage)]["tiles"]
+        return month and self.tile_flow(stage, month, self.tiles(stage, month_before(month)))
+
     def tile_flow(self, stage, month, last):
-        opening = last["tiles"]["unfinished"] if last else 0
+        opening = last["unfinished"] if last else 0
         held, count = self.held(stage, month), self.last_count(stage, month)
-        seen, seen_work = opening, last["tiles"]["unfinished_equivalent"] if last else 0
+        seen, seen_work = opening, last["unfinished_equivalent"] if last else 0
         if count and count["day"].startswith(month):
             seen = sum(pile["tiles"] for pile in count["piles"])
             seen_work = sum(map(equivalent, count["piles"]))
@@ -215,18 +248,33 @@ class Books:
         )
 
 
-def share(cost, weights, tiles):
-    if not any(weights):
-        return {**dict.fromkeys(SHARES, 0), "unfinished": cost}
+def share_bill(bill, designs):
+    """Returns the bill's shares, as the entries stand. `designs` are in order of id."""
+    shares = [
+        dict(design_id=design.id, stage=stage, work=work, weight=design.stage_weights[stage])
+        for design in designs
+        for stage in design.stages
+        if design.is_covered(stage, bill) and (work := design.work(stage, bill["day"][:7], bill["kind"]))
+    ]
+    amounts = in_cents(Fraction(str(bill["amount"])), [share["work"] * share["weight"] for share in shares])
+    return [dict(share, amount=amount) for share, amount in zip(shares, amounts)]
 
-    # The odd cents go to the shares that lose the most by rounding down.
+
+def in_cents(cost, weights):
+    """The odd cents go to the shares that lose the most by rounding down."""
     exact = [Fraction(cost * weight, sum(weights)) for weight in weights]
     parts = [round_down(part) for part in exact]
     for at in sorted(range(len(parts)), key=lambda at: parts[at] - exact[at]):
         if sum(parts) < cost:
             parts[at] += CENT
-    passed, unfinished, broken, repainted, sent_back = parts
+    return parts
 
+
+def share(cost, weights, tiles):
+    if not any(weights):
+        return {**dict.fromkeys(SHARES, 0), "unfinished": cost}
+
+    passed, unfinished, broken, repainted, sent_back = in_cents(cost, weights)
     ordinary = nearest(broken * ratio(tiles["ordinary_breakage"], tiles["unusual_loss"]))
     absorbed = ordinary + repainted
     leaving = nearest(absorbed * ratio(tiles["passed_on"], tiles["unfinished_equivalent"]))
@@ -237,6 +285,11 @@ def share(cost, weights, tiles):
         ordinary_breakage=ordinary,
         repainting=repainted + sent_back,
     )
+
+
+def month_before(month):
+    at = MONTHS.index(month)
+    return MONTHS[at - 1] if at else None
 
 
 def last_day(month):
