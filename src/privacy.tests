@@ -5,16 +5,18 @@ import server/scenarios { Reply, anonymous }
 import server/two_worlds
 import ./stages { Stage }
 import ./valuation { Kind }
-import ./workshop { Book, add_design, close, hire, owner, saved, server_keys, with_server }
+import ./workshop { Book, add_design, bill, close, hire, owner, saved, server_keys, with_server }
 
 with scenarios, Keys, keys.KeyChecks = server_keys()
 
-// Enters costs for every stage, in January and in February.
+// Enters costs and bills for every stage, in January and in February.
 fn Book.spend_everywhere(self) {
   for day in ["2027-01-20", "2027-02-01"] {
     for stage in Stage.all {
       for kind in Kind.all { _ = saved(@spend(day, stage, kind, 98_765_432.10)) }
     }
+
+    _ = saved(bill(day, Stage.all, :wages, 87_654_321.09))
   }
 }
 
@@ -56,6 +58,7 @@ test "a foreman can't tell what was spent, or whether anything was" {
       "{book.path}/blanks?tiles=500",
       "{book.path}/months/2027-01",
       "/months/2027-02",
+      "/bills/1",
     ])
   })
 }

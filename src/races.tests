@@ -3,7 +3,7 @@
 import keys
 import tasks
 import server/scenarios { Reply, set_peer, wait }
-import ./workshop { Book, add_design, close, owner, saved, server_keys, with_server }
+import ./workshop { Book, add_design, bill, close, owner, saved, server_keys, with_server }
 
 with scenarios, Keys, keys.KeyChecks = server_keys()
 
@@ -33,6 +33,8 @@ const latest = 40
 table Write    | blocks_close: Bool {
   spend        | false
   void_cost    | false
+  enter_bill   | false
+  void_bill    | false
   recount      | false
   void_count   | false
   break_tiles  | true
@@ -43,6 +45,8 @@ fn Write.send(self, book: Book) -> Reply {
   match self {
     :spend => book.spend("2027-01-31", :pressing, :wages, 7)
     :void_cost => owner().delete("/costs/2")
+    :enter_bill => bill("2027-01-31", [:pressing], :wages, 11)
+    :void_bill => owner().delete("/bills/1")
     :recount => book.count("2027-01-31", :pressing, [(10, 90)])
     :void_count => owner().delete("/entries/3")
     :break_tiles => book.breakage("2027-01-31", :pressing, 1)
@@ -65,6 +69,7 @@ test "wherever a write meets a close, the month closes with just what was saved"
     }
 
     _ = saved(book.spend("2027-01-04", :pressing, :wages, 5))
+    _ = saved(bill("2027-01-04", [:pressing], :materials, 13))
     before = january(book)
 
     (closing, writing) = race(lag, () => close("2027-01"), () => write.send(book))
@@ -105,5 +110,31 @@ test "tiles can't be passed on while their start is being voided" {
     expect passing.status() == if is_voided { 409 } else { 201 }
     expect (if is_voided { passing } else { voiding }).text_at("code") == "too_few_tiles"
     expect book.get("/stock").int_at("stages.1.on_hand") == if is_voided { 0 } else { 10 }
+  })
+}
+
+test "wherever a new weight meets a close, the sheets and the shares go by the same one" {
+  set_time_limit(5m)
+  lag = each(earliest..=latest)
+  with_server(() => {
+    (plain, ornate) = (add_design("Plain", [:painting]), add_design("Ornate", [:painting]))
+    plain.make("2027-01-04", :painting, 10)
+    ornate.make("2027-01-04", :painting, 10)
+    _ = saved(bill("2027-01-31", [:painting], :wages, 100))
+    (closing, weighing) = race(
+      lag,
+      () => close("2027-01"),
+      () => owner().put("{ornate.path}/stages/painting", `{"weight":3}`),
+    )
+
+    expect closing.status() == 200 and weighing.status() == 200
+    (sheet, payroll) = (ornate.get("/months/2027-01"), owner().get("/bills/1"))
+    weight = sheet.json_at("stages.0.weight")
+    if lag == earliest { expect weight == "3.00" }
+    if lag == latest { expect weight == "1.00" }
+    expect payroll.json_at("shares.1.weight") == weight
+    for amount in [payroll.json_at("shares.1.amount"), sheet.json_at("balance.new_costs")] {
+      expect amount == if weight == "3.00" { "75.00" } else { "50.00" }
+    }
   })
 }

@@ -59,6 +59,29 @@ def fill_books():
         """)
 
 
+def share_a_year_of_bills(largest):
+    """Each month has a payroll and a materials bill of the largest amount, for all of every design."""
+    for stage in STAGES:
+        ok("PUT", f"{largest}/stages/{stage}", {"weight": 1000})
+    for month in range(1, 13):
+        bill = {"day": f"2025-{month:02}-28", "stages": STAGES, "amount": MOST, "note": "ã" * 500}
+        ok("POST", "/bills", {**bill, "kind": "materials", "designs": list(range(1, DESIGNS + 2))})
+        ok("POST", "/bills", {**bill, "kind": "wages"})
+
+    assert len(timed("GET", "/bills")["items"]) == 24
+    assert len(timed("GET", "/bills/24")["shares"]) == 4 * DESIGNS
+    sheet = timed("GET", "/designs/2/months/2025-12")
+    assert timed("GET", "/months/2025-12")["designs"][1]["balance"] == sheet["balance"]
+
+    payroll = timed("GET", "/bills/2")
+    assert sum(share["amount"] for share in payroll["shares"]) == MOST
+    january = timed("POST", "/months/2025-01/close")
+    assert january["balance"]["new_costs"] * 100 == 10 * MOST * 100 + 8 * DESIGNS * 12345
+    assert timed("GET", "/bills/2") == payroll
+    timed("DELETE", "/months/2025-01/close")
+    timed("DELETE", "/bills/2")
+
+
 with server():
     largest = record_largest()
     fill_books()
@@ -86,3 +109,6 @@ with server():
         replies = foremen.map(lambda _: call("POST", "/designs/2/transfers", transfer), range(8))
         statuses = sorted(status for status, _ in replies)
     assert statuses == [201] * 4 + [409] * 4, statuses
+
+    ok("DELETE", "/months/2025-01/close")
+    share_a_year_of_bills(largest)
