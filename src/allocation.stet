@@ -39,6 +39,26 @@ pub data SharedBill { id: Int, shares: List<Share> }
 
 // Returns a share for each stage that did any work, in the same order.
 pub fn share(amount: Euros, covered: [Effort]) -> List<Share> {
+  // A stage that did no work bears nothing, and none that did is left out.
+  spec working = covered.filter(effort => effort.work > 0)
+  claim result.size == working.size
+  claim every at, each in result { is_for(each, working[at]) }
+
+  // The shares add up to the bill, and each is less than a cent from its exact part.
+  claim if covered.any(effort => effort.work > 0) {
+    result.sum(each => each.amount.units) == amount.units
+  }
+
+  spec everything = working.sum(effort => effort.work.units * effort.weight.units)
+  claim every each in result {
+    shares.is_share(
+      each.amount.units,
+      amount.units,
+      each.work.units * each.weight.units,
+      everything,
+    )
+  }
+
   worked = covered.filter(effort => effort.work > 0)
   if worked.is_empty() { return [] }
   amounts = amount.split_by_weights(worked.map(effort => effort.work.units * effort.weight.units))
@@ -48,4 +68,11 @@ pub fn share(amount: Euros, covered: [Effort]) -> List<Share> {
     Effort { design_id, stage, work, weight } = worked[at]
     Share { design_id, stage, work, weight, amount: amounts[at] }
   })
+}
+
+spec fn is_for(each: Share, effort: Effort) -> Bool {
+  each.design_id == effort.design_id
+    and each.stage == effort.stage
+    and each.work == effort.work
+    and each.weight == effort.weight
 }

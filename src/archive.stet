@@ -28,6 +28,9 @@ pub fn save(
   // An estimate is never stored as a closed month's figures.
   proved require closing.all(sheet => sheet.stages.all(stage => not stage.needs_count))
 
+  // Nor is a bill left out of them.
+  proved require bills.all(bill => not bill.shares.is_empty())
+
   var balances = List<BalanceRow>(), stages = List<StageRow>(), lines = List<LineRow>()
   for at, sheet in closing {
     if sheet.is_blank() { continue }

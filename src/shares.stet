@@ -189,6 +189,6 @@ pub spec fn all_borne(outcome: Outcome, basis: Basis) -> Int {
 }
 
 // Whether `cents` is less than a cent away from `part / whole` of `of`.
-spec fn is_share(cents: Int, of: Int, part: Int, whole: Int) -> Bool {
+pub spec fn is_share(cents: Int, of: Int, part: Int, whole: Int) -> Bool {
   (cents - 1) * whole < of * part < (cents + 1) * whole
 }

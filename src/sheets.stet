@@ -319,13 +319,7 @@ spec fn follows_tiles(line: Line, stage: StageSheet, activity: [Activity], at: I
   is_whole = valuation.counts_whole(line.source, stage.stage)
   broken = if is_whole { done.broken.tiles * 100 } else { done.broken.work }
   unfinished = if is_whole { tiles.unfinished * 100 } else { tiles.unfinished_equivalent.units }
-  repainted = if is_whole or stage.stage != :painting {
-    0
-  } else {
-    (if tiles.passed_on + tiles.unfinished > 0 { done.repainted.work } else { 0 })
-      + (activity.get(at + 1)?.repainted.work else 0)
-  }
-
+  repainted = if is_whole { 0 } else { repainting_work(stage, activity, at) }
   line.equivalent_tiles.units == tiles.passed_on * 100 + unfinished + broken + repainted
     and shares.charges_sound_tiles(
       line.shares,
@@ -342,6 +336,38 @@ spec fn follows_tiles(line: Line, stage: StageSheet, activity: [Activity], at: I
       tiles.ordinary_breakage,
       tiles.ordinary_breakage + tiles.unusual_loss,
     )
+}
+
+// Painting's own repainting is lost with its tiles if they all broke.
+spec fn repainting_work(stage: StageSheet, activity: [Activity], at: Int) -> Int {
+  if stage.stage != :painting { return 0 }
+  has_sound_tiles = stage.tiles.passed_on + stage.tiles.unfinished > 0
+  (if has_sound_tiles { activity.get(at)?.repainted.work else 0 } else { 0 })
+    + (activity.get(at + 1)?.repainted.work else 0)
+}
+
+// A stage's work goes by its tiles alone. So no cost changes it, and a stage isn't charged again
+// for what an earlier month did to its piles.
+pub proof fn work_is_what_was_done(
+  route: Route,
+  month: YearMonth,
+  last: Sheet,
+  activity: [Activity],
+  at: Size,
+  kind: Kind,
+) {
+  require last.stages.size == route.size, activity.size == route.size, at < route.size
+  claim if next(route, month, last, activity) returns sheet
+      and sheet.stages[at].work(last.stages[at], kind) returns work {
+    stage = sheet.stages[at]
+    done = activity[at].passed_on * 100
+      + activity[at].broken.work
+      + repainting_work(stage, activity, at)
+      + stage.tiles.unfinished_equivalent.units
+      - last.stages[at].tiles.unfinished_equivalent.units
+    is_clay = stage.stage is :pressing and kind is :materials
+    work.units == if is_clay { stage.tiles.received * 100 } else { max(done, 0) }
+  }
 }
 
 // Nothing that's spent in later stages, in this month or before it, changes the sheets of the first
