@@ -1,6 +1,6 @@
 # The Cost of Unfinished Tiles
 
-An HTTP service, on Postgres, that carries cost through a tile workshop's pressing, first firing, painting and second firing. Foremen record what happens to the tiles, and the bookkeeper enters materials and wages. Each month it values the half-finished work and separates ordinary breakage from unusual loss. The owner gets each design's real cost, and how many blanks to start for an order.
+An HTTP service, on Postgres, that carries cost through a tile workshop's pressing, first firing, painting and second firing. Foremen record what happens to the tiles, and the bookkeeper enters materials and wages, for one design or as a bill that several share. Each month it values the half-finished work and separates ordinary breakage from unusual loss. The owner gets each design's real cost, and how many blanks to start for an order.
 
 ## Running it
 It needs Postgres 14 or later. `stet build` writes the program to tmp/main, which takes its database from DATABASE_URL and listens on HOST and PORT (127.0.0.1:8080). To try it on a development database:
@@ -20,14 +20,15 @@ Then, in a shell with the same OWNER_TOKEN:
     api /designs/1/counts    --json '{"day": "2026-11-30", "stage": "pressing", "piles": [{"tiles": 400, "percent_done": 50}]}'
     api /designs/1/costs     --json '{"day": "2026-11-02", "stage": "pressing", "kind": "materials", "amount": 500}'
     api /designs/1/costs     --json '{"day": "2026-11-30", "stage": "pressing", "kind": "wages", "amount": 240}'
-    api /designs/1/costs     --json '{"day": "2026-11-23", "stage": "first_firing", "kind": "materials", "amount": 120}'
+    api /bills               --json '{"day": "2026-11-30", "stages": ["first_firing", "second_firing"], "kind": "materials", "amount": 120, "note": "Gas"}'
 
+    api /bills/1                         # one share so far: 120.00 to Terracotta's first firing, for work of 600
     api /months/2026-11/close -X POST    # 860.00 = 570.00 finished + 260.00 unfinished + 30.00 lost
     api /designs/1/real-cost             # 1.0556 a tile, or 1.1111 with the unusual loss
     api '/designs/1/blanks?tiles=500'    # 556
 
 ## Routes
-The roles are `foreman`, `bookkeeper` and `owner`, and each may do all that the ones before it may. Amounts are in euros. Entries and costs may have a `note`. Lists take `limit` and `after`. A write that's repeated with the same `Idempotency-Key` header is done once, unless it makes a token.
+The roles are `foreman`, `bookkeeper` and `owner`, and each may do all that the ones before it may. Amounts are in euros. Entries, costs and bills may have a `note`. Lists take `limit` and `after`. A write that's repeated with the same `Idempotency-Key` header is done once, unless it makes a token.
 
 | Role | Route | Takes, or gives |
 |-|-|-|
@@ -41,8 +42,11 @@ The roles are `foreman`, `bookkeeper` and `owner`, and each may do all that the 
 | | `GET /designs/:id/stock` | The tiles that each stage should hold |
 | | `GET /designs/:id/blanks?tiles=N` | The blanks to start for an order, each stage's yield, and whether they're `provisional` |
 | bookkeeper | `POST /designs/:id/costs` | `day`, `stage`, `kind` (`materials` or `wages`), `amount`. Materials are entered when they're used, and bought-in bisque as pressing's (see below) |
-| | `GET /designs/:id/costs`, `DELETE /costs/:id` | Lists costs, or voids one |
-| | `GET /months/:month` | The workshop's balance, each design's, and the stages that need a count |
+| | `GET /designs/:id/costs`, `DELETE /costs/:id` | Lists the costs that were entered for the design, or voids one |
+| | `POST /bills` | `day`, `stages`, `kind`, `amount`, and the ids of its `designs` unless it covers them all |
+| | `GET /bills`, `DELETE /bills/:id` | Lists bills, or voids one |
+| | `GET /bills/:id` | A bill and its `shares`, each with `design_id`, `stage`, `work`, `weight` and `amount` |
+| | `GET /months/:month` | The workshop's balance, each design's, the stages that need a count, and the `unshared_bills` |
 | | `GET /designs/:id/months/:month` | The cost sheet: each stage's tiles, equivalent tiles and costs |
 | | `POST /months/:month/close` | Closes the month |
 | | `GET /designs/:id/real-cost?from=&to=` | A finished tile's cost over the closed months, by stage and kind |
@@ -59,34 +63,46 @@ So enter materials when they're used, and not when they're bought. Enter bought-
 
 Count the piles at the month's end. A stage that still holds tiles needs a count dated the month's last day if any came, left or broke there that month, and so does painting if any were repainted. Until it has one that agrees with its entries, its figures are an estimate and the month can't close. A count taken after the last working day is dated the month's last day, and is entered once that day has come. NOTES.md has the finer rules.
 
+## How a bill is shared
+Enter a payroll or a gas bill once, as above, and **date it in the month that used it,** even if it comes or is paid later. It's shared among the stages that it covers by that month's work times their weights, and each share counts as a cost of that design and stage.
+
+A stage's work is the equivalent tiles that would share its own cost of that kind, less those that it opened the month with. Its weight is 1 unless the owner sets it. If painters finish 1,000 plain tiles, and do 250 tiles' work on an ornate design at weight 3, a payroll of 3,500.00 gives 2,000.00 to the first and 1,500.00 to the second. Shares follow the entries and the weights until the month closes.
+
+Painters can work on a pile all month without moving a tile. So a stage that a bill covers needs a count on the month's last day if it holds tiles then, even if it had no entries. Only a bill for pressing's materials calls for none there, since it goes by the tiles started.
+
+If nothing that a bill covers had any work, it's in no balance. The month's report lists it in `unshared_bills`, and the month can't close until the missing entries are made or the bill is voided.
+
 ## When a suggestion is provisional
 Nobody can know how unfinished tiles will fare, so a yield leaves them out. A stage is marked `provisional` if it has passed on no tile, or holds more tiles than it has passed on, over all of the design's entries that aren't voided. The suggestion is marked too if any of its stages is, and may then be far too high or too low. If 20 of a new design's 1,000 tiles have broken and only 10 have gone on, an order of 500 gets 1,500 blanks. Once the rest have followed, it gets 511. The mark is about unfinished work, so a small batch that has all been finished doesn't get it.
 
 ## What's proved, checked and tested
-**Proved,** for every calculation that returns. The proofs of a sheet start from the sheet before it and the month's totals for each stage, and those of a suggestion from each stage's totals. They end where the result is handed over to be stored or sent, and can't see what any SQL does.
+**Proved,** for every calculation that returns. The proofs of a sheet start from the sheet before it and the month's totals for each stage, which include its shares of bills. Those of a bill start from the work and the weight of each stage that it covers, and those of a suggestion from each stage's totals. They end where the result is handed over to be stored or sent, and can't see what any SQL does.
 - On a design's sheet, opening value plus new costs equals finished goods, unfinished work and unusual loss, to the cent. Each line balances too, and the sheet opens with the unfinished value of the one before. The workshop's figures are the sums of the balances that it lists.
-- Nothing that a later stage spends, or has spent, changes an earlier stage's part of the sheet, so a tile that broke there bears none of it. Nor does anything done to later tiles, except that sending some back to be repainted takes a share of painting's costs and calls for a count there.
+- Nothing that a later stage spends, or has spent, changes an earlier stage's part of the sheet, so a tile that broke there bears none of it. Nor does anything done to later tiles, except that sending some back to be repainted takes a share of painting's costs and calls for a count there. This takes each stage's shares of bills as given, and those do depend on the work of every stage that the bill covers.
 - In an open month, no stage holds a cost of a later one, as long as none did in the last closed month.
 - Each stage shows the tiles that its totals say it received, passed on and broke, and none appears or vanishes. Broken tiles are ordinary up to that stage's allowance and no further, unless no tile survived.
 - On each line, the broken tiles bear their equivalent tiles' share to within a cent, with or without repainting. That's divided between ordinary breakage and unusual loss as the tiles are, to within a cent, so nothing is written off when all breakage is ordinary.
 - The tiles passed on and the unfinished ones each bear at least their equivalent tiles' share, to within a cent.
 - If a stage holds piles and any of its cost is passed on or written off, either the piles are as a count on that month's last day found them, or the sheet says that they need a count.
-- A stage that holds piles, and where tiles came, left or broke that month, needs a count just as long as its latest isn't dated the last day or disagrees with the totals. So does painting after a repainting.
+- A stage that holds piles, and where tiles came, left or broke that month, needs a count just as long as its latest isn't dated the last day or disagrees with the totals. So does painting after a repainting, and a stage that's marked as covered by a bill for its work.
 - A close stores no sheet that needs a count. With the two rules above, a month can't close with cost taken from piles that weren't counted on its last day.
+- A bill has a share for each stage that did work, and for no other. If there are any they add up to it, to the cent, and each is less than a cent from its exact part by work times weight. A close stores no month with a bill that was found to have no shares.
+- For pressing's materials, a stage's work is the tiles that it received. Otherwise it's the tiles passed on, plus the work in its breakage, repainting and piles, less the work in the piles that it opened with, and never under zero. No cost changes it.
 - If every stage loses the share that it has been losing, a suggested number of blanks fills the order, and one fewer wouldn't. The same goes for the tiles that each stage needs.
 - A stage is provisional just when its totals say that it has passed on no tile or holds more than it has passed on, and a suggestion just when one of its stages is. So one that isn't marked rests on no allowance, and the tiles in a stage's hands couldn't more than halve its yield.
 - A real cost for one tile is its amount over its tiles, to the nearest of four places.
 
 **Checked by the database,** whichever route or program writes:
 - No stage is left short of tiles on any day.
-- No entry or cost in a closed month is added, changed or deleted. Another program that writes at the very moment of a close has to use a serializable transaction, as this one does, or what it writes can land in the month and be missing from its sheets.
-- A closed month's stored sheets aren't added to, changed or deleted unless it's reopened. Months close in order, and reopen from the last.
-- At each close, every design, stage and line balances, and no stage holds a later one's cost. In total, the month opens with what the last one left, and has all the costs that were entered.
+- No entry, cost or bill in a closed month is added, changed or deleted. Another program that writes at the very moment of a close has to use a serializable transaction, as this one does, or what it writes can land in the month and be missing from its sheets.
+- A closed month's stored sheets and shares aren't added to, changed or deleted unless it's reopened. Months close in order, and reopen from the last.
+- At each close, every design, stage and line balances, and no stage holds a later one's cost. In total, the month opens with what the last one left, and its new costs are just its costs plus its bills. Each standing bill's shares add up to it.
 
 **Only tested:**
 - Adding up the entries and costs and giving each sheet its own month's, which line a cost goes on, how far along uncounted piles are, which count is a month's latest, when an idle or empty stage needs one, how the sound tiles share repainting and ordinary breakage, the real cost's totals, and storing and showing the sheets. test/model.py keeps a year of random books, with reopened months and changed allowances, and compares each sheet with a plain model's to the cent. It checks the stock, the blanks and the real cost too.
+- Which stages a bill covers and so marks for a count, giving it their work and weights, who gets its odd cents, and putting each share on the right sheet. The same model has bills and changed weights, and compares every share.
 - That a valid request is accepted, and an order gets a suggestion.
-- That a write which races a close is either in the month or refused. src/races.tests starts each of six kinds of write at every point of a close.
-- The roles, and that a foreman learns nothing about money. src/privacy.tests plays the same scene with large costs and with none, and a foreman's replies and refusals have to be the same. It doesn't compare how long they take.
+- That a write which races a close is either in the month or refused. src/races.tests starts each of nine kinds of write at every point of a close.
+- The roles, and that a foreman learns nothing about money. src/privacy.tests plays the same scene with large costs and bills and with none, and a foreman's replies and refusals have to be the same. It doesn't compare how long they take.
 - That the database's rules leave no way to change a closed month. test/closed.py, which needs psql, tries each kind of statement on every table that has a month.
-- Size. test/large.py, which needs psql, runs the largest entries and 2,000 designs, whose month closes in under two seconds.
+- Size. test/large.py, which needs psql, runs the largest entries and 2,000 designs, whose month closes in under two seconds, with two bills that each cover all 8,000 stages. Such a bill adds about 0.2 s to a close, which has to end within 30 s. A stage's work times its weight has to stay under 900 trillion, which is 900 billion tiles a month at the largest weight.
