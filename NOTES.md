@@ -1,7 +1,7 @@
 # Notes
 
 ## Open questions
-None.
+1. May a foreman see what an order will cost? The ticket adds the amounts to the suggestion, which foremen can ask for, and doesn't say who sees them. Rule 7 says that a foreman never sees money, so for now only the bookkeeper and the owner get them.
 
 ## Rules that must always hold
 1. No cent appears or vanishes. Opening value plus new costs equals finished goods, unfinished work and unusual loss, and a month opens with just what the last one left.
@@ -15,6 +15,8 @@ None.
 9. A suggestion is marked provisional whenever any of its yields is.
 10. When a month closes, every standing bill's shares add up to it, to the cent, and the month's new costs are just its costs plus its bills.
 11. Each share is within a cent of its exact part by work times weight, and a stage that did no work bears nothing.
+12. An order's cost is within half a cent of its tiles at the design's exact real cost.
+13. An order for just as many tiles as the closed months finished costs just their finished goods.
 
 ## Other rules
 **Costs**
@@ -29,6 +31,7 @@ None.
 - In roles, limits, days, closed months, paging and repeated requests, a bill is like a cost.
 - It's shared among the stages that it covers by work times weight. A share counts as a cost of that design, stage and kind, but isn't in the design's list of costs.
 - A stage's work is the equivalent tiles among which its sheet would share its own cost of that kind, less those that it opened the month with, and never under zero. So it includes breakage and repainting, and for pressing's materials it's the tiles started.
+- If a count finds piles less far along than the month before, making up that ground in a later month is work, and takes its share of that month's bills.
 - Shares are listed by design id and then stage. Those with no work are left out, but not one that rounds to 0.00. A voided bill has none.
 - Shares follow the entries while the month is open. Once it's closed they stay, with their work and weights.
 - A bill with no work is in no balance, and doesn't wait for a later month. Its own month's report lists it in `unshared_bills`, and that close is refused with `unshared_bill`, once no count is missing.
@@ -78,6 +81,13 @@ None.
 - There's no suggestion while a stage's yield is zero.
 - The real cost is finished goods over finished tiles, to four places. The figure with unusual loss adds all of the period's, even from batches that aren't finished.
 
+**An order's cost**
+- A suggestion's `cost` is the tiles ordered, and not the blanks, times finished goods over finished tiles, over all of the closed months. `cost_with_unusual_loss` adds those months' unusual loss to the finished goods.
+- Each is rounded once, to the nearest cent, with a half going up.
+- Both are null if no tile was finished in a closed month. Either is null if, once it's rounded, it's over 1,000,000,000,000.00, so `cost` may be given without the other. Rules 12 and 13 are about the amounts that are given. The rest of the suggestion is given all the same.
+- A foreman's suggestion has neither field, not even as null, since a null would tell him something about the costs.
+
 **Limits**
 - An entry or a pile has up to 100 million tiles, a cost or a bill is up to 100 million euros, a name has up to 100 characters, a note 500, and a request 64 KiB.
+- The owner accepts the limits on size that README.md gives for bills.
 - A design's name and its list of stages can't be changed. Names that differ only in capitals, spaces or how an accent is typed are different designs.
