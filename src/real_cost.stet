@@ -9,8 +9,9 @@ import server/row
 import server/verbs { Verbs }
 import ./access { Bookkeeper }
 import ./calendar { Month }
-import ./designs
+import ./designs { Design }
 import ./shares { Euros }
+import ./stages { Stage }
 import ./valuation { Source }
 
 pub fn add_routes(edit router: http.Router<Text>) {
@@ -38,7 +39,8 @@ data Part { source: Source, amount: Euros, per_tile: PerTile? }
 RealCost is Json { writes_null = true }
 Part is Json { writes_null = true }
 
-data Totals is Row { finished_goods: Euros, unusual_loss: Euros }
+// What a design finished, and lost, in some of the closed months.
+data Totals is Row { finished_tiles: Size, finished_goods: Euros, unusual_loss: Euros }
 data Finished is Row { source: Source, amount: Euros }
 
 fn show_real_cost(keeper: Bookkeeper, edit tx: Tx, id: Int, period: Period) -> RealCost {
@@ -47,26 +49,11 @@ fn show_real_cost(keeper: Bookkeeper, edit tx: Tx, id: Int, period: Period) -> R
     error.check(from <= to, "The period ends before it begins.", code: "empty_period")
   }
 
-  is_wanted: sql.Fragment<Period> = """
-    design_id = {id} and month
-      between coalesce({period.from?.first_day()}::date, '-infinity')
-      and coalesce({period.to?.first_day()}::date, 'infinity')
-    """
-
-  Totals { finished_goods, unusual_loss } = row.required(tx.one<Totals>("""
-    select coalesce(sum(finished_goods), 0) as finished_goods, coalesce(sum(unusual_loss), 0) as unusual_loss
-    from {access.closed_designs(keeper)} where {is_wanted}
-    """))
-
-  last_stage = design.stages[design.stages.size - 1].stage
-  finished_tiles = row.required(tx.one<Size>("""
-    select coalesce(sum(passed_on), 0) from {access.closed_stages(keeper)}
-    where {is_wanted} and stage = {last_stage}
-    """))
-
+  Totals { finished_tiles, finished_goods, unusual_loss } = totals(edit tx, keeper, design, period)
   finished = tx.all<Finished>("""
     select spent_in, kind, sum(passed_on) as amount from {access.closed_lines(keeper)}
-    where {is_wanted} and stage = {last_stage} group by spent_in, kind order by spent_in, kind
+    where {is_wanted(design, period)} and stage = {last_stage(design)}
+    group by spent_in, kind order by spent_in, kind
     """)
 
   RealCost {
@@ -86,6 +73,25 @@ fn show_real_cost(keeper: Bookkeeper, edit tx: Tx, id: Int, period: Period) -> R
     }),
   }
 }
+
+fn totals(edit tx: Tx, keeper: Bookkeeper, design: Design, period: Period) -> Totals {
+  row.required(tx.one<Totals>("""
+    select coalesce(sum(finished_goods), 0) as finished_goods, coalesce(sum(unusual_loss), 0) as unusual_loss,
+      (select coalesce(sum(passed_on), 0) from {access.closed_stages(keeper)}
+        where {is_wanted(design, period)} and stage = {last_stage(design)}) as finished_tiles
+    from {access.closed_designs(keeper)} where {is_wanted(design, period)}
+    """))
+}
+
+fn is_wanted(design: Design, period: Period) -> sql.Fragment<Period> {
+  """
+    design_id = {design.id.value} and month
+      between coalesce({period.from?.first_day()}::date, '-infinity')
+      and coalesce({period.to?.first_day()}::date, 'infinity')
+    """
+}
+
+fn last_stage(design: Design) -> Stage { design.stages[design.stages.size - 1].stage }
 
 fn per_tile(amount: Euros, tiles: Size) -> PerTile? {
   // It's the nearest figure that has four places.
