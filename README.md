@@ -1,6 +1,6 @@
 # The Cost of Unfinished Tiles
 
-An HTTP service, on Postgres, that carries cost through a tile workshop's pressing, first firing, painting and second firing. Foremen record what happens to the tiles, and the bookkeeper enters materials and wages, for one design or as a bill that several share. Each month it values the half-finished work and separates ordinary breakage from unusual loss. The owner gets each design's real cost, and how many blanks to start for an order.
+An HTTP service, on Postgres, that carries cost through a tile workshop's pressing, first firing, painting and second firing. Foremen record what happens to the tiles, and the bookkeeper enters materials and wages, for one design or as a bill that several share. Each month it values the half-finished work and separates ordinary breakage from unusual loss. The owner gets each design's real cost, how many blanks to start for an order, and what the order will cost.
 
 ## Running it
 It needs Postgres 14 or later. `stet build` writes the program to tmp/main, which takes its database from DATABASE_URL and listens on HOST and PORT (127.0.0.1:8080). To try it on a development database:
@@ -25,7 +25,7 @@ Then, in a shell with the same OWNER_TOKEN:
     api /bills/1                         # one share so far: 120.00 to Terracotta's first firing, for work of 600
     api /months/2026-11/close -X POST    # 860.00 = 570.00 finished + 260.00 unfinished + 30.00 lost
     api /designs/1/real-cost             # 1.0556 a tile, or 1.1111 with the unusual loss
-    api '/designs/1/blanks?tiles=500'    # 556
+    api '/designs/1/blanks?tiles=500'    # 556 blanks, and a cost of 527.78, or 555.56 with the unusual loss
 
 ## Routes
 The roles are `foreman`, `bookkeeper` and `owner`, and each may do all that the ones before it may. Amounts are in euros. Entries, costs and bills may have a `note`. Lists take `limit` and `after`. A write that's repeated with the same `Idempotency-Key` header is done once, unless it makes a token.
@@ -40,7 +40,7 @@ The roles are `foreman`, `bookkeeper` and `owner`, and each may do all that the 
 | | `POST /designs/:id/counts` | `day`, `stage`, and all of its `piles`, each with `tiles` and `percent_done` |
 | | `GET /designs/:id/entries`, `DELETE /entries/:id` | Lists those five kinds of entry, or voids one |
 | | `GET /designs/:id/stock` | The tiles that each stage should hold |
-| | `GET /designs/:id/blanks?tiles=N` | The blanks to start for an order, each stage's yield, and whether they're `provisional` |
+| | `GET /designs/:id/blanks?tiles=N` | The blanks to start for an order, each stage's yield, and whether they're `provisional`. The bookkeeper and the owner also get its `cost` and `cost_with_unusual_loss` |
 | bookkeeper | `POST /designs/:id/costs` | `day`, `stage`, `kind` (`materials` or `wages`), `amount`. Materials are entered when they're used, and bought-in bisque as pressing's (see below) |
 | | `GET /designs/:id/costs`, `DELETE /costs/:id` | Lists the costs that were entered for the design, or voids one |
 | | `POST /bills` | `day`, `stages`, `kind`, `amount`, and the ids of its `designs` unless it covers them all |
@@ -74,6 +74,11 @@ If nothing that a bill covers had any work, it's in no balance. The month's repo
 
 ## When a suggestion is provisional
 Nobody can know how unfinished tiles will fare, so a yield leaves them out. A stage is marked `provisional` if it has passed on no tile, or holds more tiles than it has passed on, over all of the design's entries that aren't voided. The suggestion is marked too if any of its stages is, and may then be far too high or too low. If 20 of a new design's 1,000 tiles have broken and only 10 have gone on, an order of 500 gets 1,500 blanks. Once the rest have followed, it gets 511. The mark is about unfinished work, so a small batch that has all been finished doesn't get it.
+
+## What an order will cost
+A suggestion's `cost` is the tiles ordered, times the design's finished goods over its finished tiles in all of the closed months. `cost_with_unusual_loss` adds those months' unusual loss to the finished goods. Neither goes by the blanks, since the real cost already pays for ordinary breakage. Each is rounded once, to the nearest cent, so it can differ from the tiles times the four-place figure for one.
+
+Both are null until a closed month has finished a tile, and either is null if it's over 1,000,000,000,000.00. A foreman never sees money, so a foreman's suggestion has neither field.
 
 ## What's proved, checked and tested
 **Proved,** for every calculation that returns. The proofs of a sheet start from the sheet before it and the month's totals for each stage, which include its shares of bills. Those of a bill start from the work and the weight of each stage that it covers, and those of a suggestion from each stage's totals. They end where the result is handed over to be stored or sent, and can't see what any SQL does.

@@ -24,6 +24,20 @@ pub type Worker = SignedIn<Text>  // in any role
 pub type Bookkeeper = verbs.HasRole<Text, bookkeeper_rank>
 pub type Owner = Staff<Text>
 
+// The caller of a route that's open to every role, but shows money too. `keeper` is none for a
+// foreman.
+pub check MaybeBookkeeper { pub keeper: Bookkeeper? }
+
+pub MaybeBookkeeper is verbs.Caller<Text> {
+  checks = []
+  never_refuses = true
+
+  fn admit(take by: Worker, given: (), edit tx: verbs.NoDatabase) -> MaybeBookkeeper {
+    if by.role < bookkeeper_rank { return MaybeBookkeeper { keeper: none } }
+    MaybeBookkeeper { keeper: Bookkeeper.admit(by, given, edit tx) }
+  }
+}
+
 // The first migration adds this account, whose token is a setting.
 pub const first_owner_id = 1
 

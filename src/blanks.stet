@@ -1,12 +1,15 @@
-// How many blanks to start for a new order.
+// How many blanks to start for a new order, and what it will cost.
 import error
+import format
 import json { Json }
 import server/db { Tx }
 import server/http
 import server/verbs { Verbs }
-import ./access { Worker }
+import ./access { MaybeBookkeeper }
 import ./designs
 import ./entries { Tiles }
+import ./real_cost { OrderCost }
+import ./shares { Euros }
 import ./stages { Allowance, Route, Stage, Step }
 import ./stock { Totals }
 
@@ -26,9 +29,25 @@ data Suggestion is Json { tiles: Int, blanks: Int, stages: List<StagePlan>, prov
 // It's `provisional` while too few of the stage's tiles have come through to trust its yield.
 data StagePlan { stage: Stage, needs: Int, yield: Yield, provisional: Bool }
 
-fn suggest(_: Worker, edit tx: Tx, id: Int, order: Order) -> Suggestion {
+// A foreman's has neither amount. For anyone else, one that can't be given is null.
+data CostedSuggestion is Json {
+  suggestion: format.Flat<Suggestion>,
+  cost: Euros?? = none,
+  cost_with_unusual_loss: Euros?? = none,
+}
+
+fn suggest(caller: MaybeBookkeeper, edit tx: Tx, id: Int, order: Order) -> CostedSuggestion {
   design = designs.find(edit tx, id)
-  plan(order.tiles, design.stages, stock.totals(edit tx, design))
+  suggestion = format.Flat(plan(order.tiles, design.stages, stock.totals(edit tx, design)))
+  keeper = caller.keeper else return CostedSuggestion { suggestion }
+
+  OrderCost { cost, cost_with_unusual_loss } =
+    real_cost.of_order(edit tx, keeper, design, order.tiles)
+  CostedSuggestion {
+    suggestion,
+    cost: some(cost),
+    cost_with_unusual_loss: some(cost_with_unusual_loss),
+  }
 }
 
 // `totals` has an item for each stage of the route.

@@ -56,6 +56,7 @@ test "a foreman can't tell what was spent, or whether anything was" {
     book.kept_by(rui).do_a_foremans_work()
     worlds.also_get([
       "{book.path}/blanks?tiles=500",
+      "{book.path}/blanks?tiles=100000000",  // In one world, its cost is too large to show.
       "{book.path}/months/2027-01",
       "/months/2027-02",
       "/bills/1",

@@ -1,4 +1,4 @@
-// What a design's finished tiles really cost, going by the closed months.
+// What a design's finished tiles really cost in the closed months, and so what an order will.
 import error
 import json { Json }
 import sql { Row }
@@ -10,6 +10,7 @@ import server/verbs { Verbs }
 import ./access { Bookkeeper }
 import ./calendar { Month }
 import ./designs { Design }
+import ./entries { Tiles }
 import ./shares { Euros }
 import ./stages { Stage }
 import ./valuation { Source }
@@ -103,4 +104,30 @@ fn per_tile(amount: Euros, tiles: Size) -> PerTile? {
   if tiles == 0 { return none }
   PerTile.from_ratio(amount.units, tiles * 100, :half_up)
     else panic("no design costs hundreds of trillions")
+}
+
+// ## An order's cost
+
+pub data OrderCost { cost: Euros?, cost_with_unusual_loss: Euros? }
+
+const max_order_cost: Euros = 1_000_000_000_000
+
+pub fn of_order(edit tx: Tx, keeper: Bookkeeper, design: Design, order: Tiles) -> OrderCost {
+  order_cost(order, totals(edit tx, keeper, design, Period { from: none, to: none }))
+}
+
+fn order_cost(order: Tiles, closed: Totals) -> OrderCost {
+  Totals { finished_tiles, finished_goods, unusual_loss } = closed
+  OrderCost {
+    cost: scale(finished_goods, finished_tiles, order),
+    cost_with_unusual_loss: scale(finished_goods + unusual_loss, finished_tiles, order),
+  }
+}
+
+// Returns what the order costs, if `tiles` cost `amount`. It's none if there are no such tiles, or
+// the figure is too large to show.
+fn scale(amount: Euros, tiles: Size, order: Tiles) -> Euros? {
+  if tiles == 0 { return none }
+  cost = try amount.mul_div(order, tiles, :half_up)
+  if cost > max_order_cost { none } else { cost }
 }

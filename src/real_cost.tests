@@ -1,6 +1,7 @@
+import json
 import keys
 import server/scenarios
-import ./workshop { add_design, close, saved, server_keys, with_server }
+import ./workshop { Book, add_design, bill, close, hire, owner, saved, server_keys, with_server }
 
 with scenarios, Keys, keys.KeyChecks = server_keys()
 
@@ -42,4 +43,146 @@ test "the real cost can be for some of the months" {
     expect book.get("/real-cost?from=2027-01&to=2027-01").json_at("per_tile") == "2.0000"
     expect book.get("/real-cost?from=2027-02&to=2027-01").status() == 400
   })
+}
+
+// ## An order's cost
+
+// Returns the blanks for an order, its cost, and its cost with the unusual loss.
+fn Book.quote(self, tiles: Int) -> (Int, Euros?, Euros?) {
+  reply = @get("/blanks?tiles={tiles}")
+  (
+    reply.int_at("blanks"),
+    json.decode<Euros?>(reply.json_at("cost")),
+    json.decode<Euros?>(reply.json_at("cost_with_unusual_loss")),
+  )
+}
+
+fn add_painted(name: Str) -> Book { add_design(name, [:painting], allowance: 0) }
+
+// README.md's example, up to the close.
+fn record_terracotta() -> Book {
+  book = add_design("Terracotta", [:pressing, :first_firing])
+  expect owner().put("{book.path}/stages/pressing", `{"allowance_percent":2}`).status() == 200
+  for reply in [
+    book.start("2026-11-02", 1000),
+    book.transfer("2026-11-16", :pressing, 600),
+    book.breakage("2026-11-23", :first_firing, 60),
+    book.transfer("2026-11-23", :first_firing, 540),
+    book.count("2026-11-30", :pressing, [(400, 50)]),
+    book.spend("2026-11-02", :pressing, :materials, 500),
+    book.spend("2026-11-30", :pressing, :wages, 240),
+    bill("2026-11-30", [:first_firing, :second_firing], :materials, 120),
+  ] {
+    _ = saved(reply)
+  }
+
+  book
+}
+
+test "an order's cost goes by the tiles ordered, and is rounded once" {
+  with_server(() => {
+    book = record_terracotta()
+    expect book.quote(500) == (556, none, none)
+    expect close("2026-11").status() == 200
+
+    expect book.quote(500) == (556, 527.78, 555.56)
+    expect book.quote(1) == (2, 1.06, 1.11)
+    expect book.quote(540) == (600, 570.00, 600.00)
+    expect book.quote(100_000_000) == (111_111_112, 105_555_555.56, 111_111_111.11)
+  })
+}
+
+test "the bookkeeper sees an order's cost, and a foreman gets the suggestion without it" {
+  with_server(() => {
+    book = record_terracotta()
+    (ana, rui) = (book.kept_by(hire("Ana", :bookkeeper)), book.kept_by(hire("Rui", :foreman)))
+    pressing = `{"stage":"pressing","needs":556,"yield":{"basis":"observed","survive":600,"out_of":600},"provisional":false}`
+    firing = `{"stage":"first_firing","needs":556,"yield":{"basis":"observed","survive":540,"out_of":600},"provisional":false}`
+    fields = `"tiles":500,"blanks":556,"stages":[` + "{pressing},{firing}" + `],"provisional":false`
+
+    expect rui.get("/blanks?tiles=500").body == `{` + fields + `}`
+    expect ana.get("/blanks?tiles=500").body
+      == `{` + fields + `,"cost":null,"cost_with_unusual_loss":null}`
+
+    expect close("2026-11").status() == 200
+    expect rui.get("/blanks?tiles=500").body == `{` + fields + `}`
+    expect ana.get("/blanks?tiles=500").body
+      == `{` + fields + `,"cost":527.78,"cost_with_unusual_loss":555.56}`
+  })
+}
+
+test "an order's cost goes by all of the closed months, and no open one" {
+  with_server(() => {
+    book = add_painted("Plain")
+    book.make("2026-01-05", :painting, 100)
+    _ = saved(book.spend("2026-01-31", :painting, :wages, 100))
+    book.make("2026-02-02", :painting, 300)
+    _ = saved(bill("2026-02-28", [:painting], :wages, 900))
+
+    expect close("2026-01").status() == 200
+    expect book.quote(50) == (50, 50.00, 50.00)
+    expect close("2026-02").status() == 200
+    expect book.quote(50) == (50, 125.00, 125.00)
+    expect owner().delete("/months/2026-02/close").status() == 204
+    expect book.quote(50) == (50, 50.00, 50.00)
+  })
+}
+
+test "half a cent goes up, and tiles that cost nothing make an order of 0.00" {
+  with_server(() => {
+    (cheap, free) = (add_painted("Cheap"), add_painted("Free"))
+    cheap.make("2026-01-05", :painting, 8)
+    _ = saved(cheap.spend("2026-01-31", :painting, :wages, 1))
+    free.make("2026-01-05", :painting, 10)
+    expect close("2026-01").status() == 200
+
+    expect cheap.quote(1) == (1, 0.13, 0.13)
+    expect cheap.quote(3) == (3, 0.38, 0.38)
+    expect free.quote(5) == (5, 0.00, 0.00)
+  })
+}
+
+test "an order has no cost until a closed month finishes a tile, and then has the earlier loss too" {
+  with_server(() => {
+    book = add_painted("Slow")
+    _ = saved(book.start("2026-03-02", 100))
+    _ = saved(book.spend("2026-03-31", :painting, :wages, 100))
+    _ = saved(book.breakage("2026-03-16", :painting, 10))
+    _ = saved(book.count("2026-03-31", :painting, [(90, 100)]))
+    expect close("2026-03").status() == 200
+    expect book.get("/blanks?tiles=90").text_at("code") == "no_survivors"
+
+    _ = saved(book.transfer("2026-04-01", :painting, 90))
+    expect book.quote(90) == (100, none, none)
+    expect close("2026-04").status() == 200
+    expect book.quote(90) == (100, 90.00, 100.00)
+  })
+}
+
+test "a cost of over a trillion is null, and the blanks are still given" {
+  with_server(() => {
+    book = add_painted("Gilded")
+    book.make("2026-01-05", :painting, 1)
+    _ = saved(book.spend("2026-01-31", :painting, :wages, 100_000_000))
+    expect close("2026-01").status() == 200
+
+    expect book.quote(10_000) == (10_000, 1_000_000_000_000, 1_000_000_000_000)
+    expect book.quote(10_001) == (10_001, none, none)
+    expect book.quote(100_000_000) == (100_000_000, none, none)
+  })
+}
+
+test "each amount is held to the limit by itself, once it's rounded" {
+  // These come to a third of a cent over the limit, and two thirds.
+  closed = Totals { finished_tiles: 3, finished_goods: 3_000_000_000_000.01, unusual_loss: 0.01 }
+  expect order_cost(1, closed)
+    == OrderCost { cost: 1_000_000_000_000, cost_with_unusual_loss: none }
+}
+
+test "an order is costed exactly, even if its tiles times the cents wouldn't fit in an Int" {
+  closed = Totals { finished_tiles: 300_000_000, finished_goods: 1_000_000_000, unusual_loss: 1 }
+  expect order_cost(100_000_000, closed)
+    == OrderCost { cost: 333_333_333.33, cost_with_unusual_loss: 333_333_333.67 }
+  expect order_cost(100_000_000, Totals { ..closed, finished_tiles: 1 })
+    == OrderCost { cost: none, cost_with_unusual_loss: none }
 }
