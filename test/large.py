@@ -97,8 +97,12 @@ with server():
     assert timed("GET", "/months/2025-12") == december
     timed("DELETE", "/months/2025-02/close")
 
-    assert timed("GET", f"{largest}/real-cost")["finished_tiles"] == MOST
-    assert timed("GET", f"{largest}/blanks?tiles={MOST}")["blanks"] == 5 * MOST
+    real_cost = timed("GET", f"{largest}/real-cost")
+    assert real_cost["finished_tiles"] == MOST
+    order = timed("GET", f"{largest}/blanks?tiles={MOST}")
+    assert order["blanks"] == 5 * MOST
+    assert order["cost"] == real_cost["finished_goods"]
+    assert order["cost_with_unusual_loss"] == real_cost["finished_goods"] + real_cost["unusual_loss"]
     for path in ("entries", "costs", "stock", "months/2026-12", "blanks?tiles=1"):
         timed("GET", f"/designs/2/{path}")
 

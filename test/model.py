@@ -123,6 +123,7 @@ class Design(Books):
         provisional = [self.is_provisional(stage) for stage in self.stages]
         assert [stage["provisional"] for stage in plan["stages"]] == provisional, (self.path, plan)
         assert plan["provisional"] == any(provisional), (self.path, plan)
+        assert [plan["cost"], plan["cost_with_unusual_loss"]] == self.order_cost(order), (self.path, plan)
         for at, stage in enumerate(plan["stages"]):
             needs, rest = stage["needs"], self.stages[at:]
             assert self.survivors(needs, rest) >= order > self.survivors(needs - 1, rest), (self.path, plan)
@@ -137,6 +138,12 @@ class Design(Books):
         ]:
             shown = ok("GET", f"{self.path}/real-cost{query}")
             assert shown == self.real_cost(*period), (self.path, query, shown)
+
+    def check_order_for_all_that_was_finished(self):
+        real = ok("GET", f"{self.path}/real-cost")
+        if real["finished_tiles"]:
+            plan = ok("GET", f"{self.path}/blanks?tiles={real['finished_tiles']}")
+            assert plan["cost"] == real["finished_goods"], (self.path, real, plan)
 
 
 def enter_bill(designs, month):
@@ -268,6 +275,7 @@ def keep_a_year():
             design.check_stock()
             design.check_blanks(rng.choice([1, 500, rng.randint(1, 100_000_000)]))
             design.check_real_cost()
+            design.check_order_for_all_that_was_finished()
 
     for month in MONTHS:
         check_month(designs, month)

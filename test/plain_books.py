@@ -9,6 +9,7 @@ MONTHS = [f"2025-{month:02}" for month in range(1, 13)]
 KINDS = ["materials", "wages"]
 SHARES = ["passed_on", "unfinished", "unusual_loss", "ordinary_breakage", "repainting"]
 CENT = Fraction(1, 100)
+MAX_ORDER_COST = 1_000_000_000_000
 
 
 class Books:
@@ -246,6 +247,15 @@ class Books:
             per_tile_with_unusual_loss=per_tile(finished + lost),
             parts=parts,
         )
+
+    def order_cost(self, order):
+        """Returns the order's cost, and its cost with the unusual loss."""
+        real = self.real_cost(MONTHS[0], MONTHS[-1])
+        if not real["finished_tiles"]:
+            return [None, None]
+        amounts = [real["finished_goods"], real["finished_goods"] + real["unusual_loss"]]
+        costs = [nearest(Fraction(order * amount, real["finished_tiles"])) for amount in amounts]
+        return [cost if cost <= MAX_ORDER_COST else None for cost in costs]
 
 
 def share_bill(bill, designs):
