@@ -81,7 +81,7 @@ A suggestion's `cost` is the tiles ordered, times the design's finished goods ov
 Both are null until a closed month has finished a tile, and either is null if it's over 1,000,000,000,000.00. A foreman never sees money, so a foreman's suggestion has neither field.
 
 ## What's proved, checked and tested
-**Proved,** for every calculation that returns. The proofs of a sheet start from the sheet before it and the month's totals for each stage, which include its shares of bills. Those of a bill start from the work and the weight of each stage that it covers, and those of a suggestion from each stage's totals. They end where the result is handed over to be stored or sent, and can't see what any SQL does.
+**Proved,** for every calculation that returns. The proofs of a sheet start from the sheet before it and the month's totals for each stage, which include its shares of bills. Those of a bill start from the work and the weight of each stage that it covers, those of a suggestion from each stage's totals, and those of an order's cost from the closed months' totals. They end where the result is handed over to be stored or sent, and can't see what any SQL does.
 - On a design's sheet, opening value plus new costs equals finished goods, unfinished work and unusual loss, to the cent. Each line balances too, and the sheet opens with the unfinished value of the one before. The workshop's figures are the sums of the balances that it lists.
 - Nothing that a later stage spends, or has spent, changes an earlier stage's part of the sheet, so a tile that broke there bears none of it. Nor does anything done to later tiles, except that sending some back to be repainted takes a share of painting's costs and calls for a count there. This takes each stage's shares of bills as given, and those do depend on the work of every stage that the bill covers.
 - In an open month, no stage holds a cost of a later one, as long as none did in the last closed month.
@@ -96,6 +96,7 @@ Both are null until a closed month has finished a tile, and either is null if it
 - If every stage loses the share that it has been losing, a suggested number of blanks fills the order, and one fewer wouldn't. The same goes for the tiles that each stage needs.
 - A stage is provisional just when its totals say that it has passed on no tile or holds more than it has passed on, and a suggestion just when one of its stages is. So one that isn't marked rests on no allowance, and the tiles in a stage's hands couldn't more than halve its yield.
 - A real cost for one tile is its amount over its tiles, to the nearest of four places.
+- An order's cost is its tiles at the exact real cost, to the nearest cent with a half going up, and so is within half a cent of it. The same goes for the figure with unusual loss, which is never the smaller. Each is null just when no tile was finished or it's over 1,000,000,000,000.00. Up to that limit, an order for as many tiles as were finished costs just their finished goods.
 
 **Checked by the database,** whichever route or program writes:
 - No stage is left short of tiles on any day.
@@ -104,7 +105,7 @@ Both are null until a closed month has finished a tile, and either is null if it
 - At each close, every design, stage and line balances, and no stage holds a later one's cost. In total, the month opens with what the last one left, and its new costs are just its costs plus its bills. Each standing bill's shares add up to it.
 
 **Only tested:**
-- Adding up the entries and costs and giving each sheet its own month's, which line a cost goes on, how far along uncounted piles are, which count is a month's latest, when an idle or empty stage needs one, how the sound tiles share repainting and ordinary breakage, the real cost's totals, and storing and showing the sheets. test/model.py keeps a year of random books, with reopened months and changed allowances, and compares each sheet with a plain model's to the cent. It checks the stock, the blanks and the real cost too.
+- Adding up the entries and costs and giving each sheet its own month's, which line a cost goes on, how far along uncounted piles are, which count is a month's latest, when an idle or empty stage needs one, how the sound tiles share repainting and ordinary breakage, the closed months' totals behind the real cost and an order's cost, and storing and showing the sheets. test/model.py keeps a year of random books, with reopened months and changed allowances, and compares each sheet with a plain model's to the cent. It checks the stock, the blanks, the real cost and an order's cost too.
 - Which stages a bill covers and so marks for a count, giving it their work and weights, who gets its odd cents, and putting each share on the right sheet. The same model has bills and changed weights, and compares every share.
 - That a valid request is accepted, and an order gets a suggestion.
 - That a write which races a close is either in the month or refused. src/races.tests starts each of nine kinds of write at every point of a close.

@@ -117,6 +117,30 @@ pub fn of_order(edit tx: Tx, keeper: Bookkeeper, design: Design, order: Tiles) -
 }
 
 fn order_cost(order: Tiles, closed: Totals) -> OrderCost {
+  spec goods = closed.finished_goods.units
+  spec goods_and_loss = goods + closed.unusual_loss.units
+  claim is_rounded_once(result.cost, order * goods, closed.finished_tiles)
+  claim is_rounded_once(
+    result.cost_with_unusual_loss,
+    order * goods_and_loss,
+    closed.finished_tiles,
+  )
+
+  // It's within half a cent of the order's tiles at the exact real cost.
+  claim if result.cost is some(cost) {
+    (cost.units * closed.finished_tiles - order * goods).abs() * 2 <= closed.finished_tiles
+  }
+
+  // Ordering all that was finished costs just what it did.
+  claim if order == closed.finished_tiles and closed.finished_goods <= 1_000_000_000_000 {
+    result.cost == some(closed.finished_goods)
+  }
+
+  // Unusual loss never makes an order look cheaper.
+  claim if result.cost_with_unusual_loss is some(with_loss) {
+    result.cost is some(cost) and cost <= with_loss
+  }
+
   Totals { finished_tiles, finished_goods, unusual_loss } = closed
   OrderCost {
     cost: scale(finished_goods, finished_tiles, order),
@@ -130,4 +154,13 @@ fn scale(amount: Euros, tiles: Size, order: Tiles) -> Euros? {
   if tiles == 0 { return none }
   cost = try amount.mul_div(order, tiles, :half_up)
   if cost > max_order_cost { none } else { cost }
+}
+
+// The exact figure is `cents / tiles`. It's shown to the nearest cent, with a half going up, unless
+// there are no tiles or that would be over a trillion euros.
+spec fn is_rounded_once(shown: Euros?, cents: Int, tiles: Int) -> Bool {
+  if tiles == 0 { return shown is none }
+  nearest = (2 * cents + tiles) / (2 * tiles)
+  if nearest > 100 * 1_000_000_000_000 { return shown is none }
+  shown is some(amount) and amount.units == nearest
 }
