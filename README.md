@@ -81,22 +81,36 @@ A suggestion's `cost` is the tiles ordered, times the design's finished goods ov
 Both are null until a closed month has finished a tile, and either is null if it's over 1,000,000,000,000.00. A foreman never sees money, so a foreman's suggestion has neither field.
 
 ## What's proved, checked and tested
-**Proved,** for every calculation that returns. The proofs of a sheet start from the sheet before it and the month's totals for each stage, which include its shares of bills. Those of a bill start from the work and the weight of each stage that it covers, those of a suggestion from each stage's totals, and those of an order's cost from the closed months' totals. They end where the result is handed over to be stored or sent, and can't see what any SQL does.
-- On a design's sheet, opening value plus new costs equals finished goods, unfinished work and unusual loss, to the cent. Each line balances too, and the sheet opens with the unfinished value of the one before. The workshop's figures are the sums of the balances that it lists.
-- Nothing that a later stage spends, or has spent, changes an earlier stage's part of the sheet, so a tile that broke there bears none of it. Nor does anything done to later tiles, except that sending some back to be repainted takes a share of painting's costs and calls for a count there. This takes each stage's shares of bills as given, and those do depend on the work of every stage that the bill covers.
+**Proved,** for every calculation that returns. The proofs cover the calculations, and can't see what any SQL does. Gathering the figures that go in, and storing and sending the results, are only tested. Each heading below says which figures its proofs take as given.
+
+*A month's sheet,* given the sheet before it and each stage's totals for the month, with its shares of bills:
+- Opening value plus new costs equals finished goods, unfinished work and unusual loss, to the cent. Each line balances too. The workshop's figures are the sums of the designs' that it lists.
+- A sheet opens with the unfinished value of the one before, and its new costs are the month's. That's proved of the design's totals. Which stage and line each amount goes on is only tested.
+- Nothing that a later stage spends, or has spent, changes an earlier stage's figures, so a tile that broke there bears none of it. Nor does anything done to later tiles, except sending them back to be repainted. But a later stage's work can change an earlier one's share of a bill that covers both.
 - In an open month, no stage holds a cost of a later one, as long as none did in the last closed month.
-- Each stage shows the tiles that its totals say it received, passed on and broke, and none appears or vanishes. Broken tiles are ordinary up to that stage's allowance and no further, unless no tile survived.
-- On each line, the broken tiles bear their equivalent tiles' share to within a cent, with or without repainting. That's divided between ordinary breakage and unusual loss as the tiles are, to within a cent, so nothing is written off when all breakage is ordinary.
+- Each stage shows the tiles that it received, passed on and broke, and none appears or vanishes.
+- Broken tiles are ordinary up to the stage's allowance, and the rest are unusual. If no tile survived, all are unusual.
+- On each line, the broken tiles bear their equivalent tiles' share, to within a cent. It's divided between ordinary breakage and unusual loss as the tiles are, to within a cent, and nothing is written off when all breakage is ordinary.
 - The tiles passed on and the unfinished ones each bear at least their equivalent tiles' share, to within a cent.
-- If a stage holds piles and any of its cost is passed on or written off, either the piles are as a count on that month's last day found them, or the sheet says that they need a count.
-- A stage that holds piles, and where tiles came, left or broke that month, needs a count just as long as its latest isn't dated the last day or disagrees with the totals. So does painting after a repainting, and a stage that's marked as covered by a bill for its work.
-- A close stores no sheet that needs a count. With the two rules above, a month can't close with cost taken from piles that weren't counted on its last day.
-- A bill has a share for each stage that did work, and for no other. If there are any they add up to it, to the cent, and each is less than a cent from its exact part by work times weight. A close stores no month with a bill that was found to have no shares.
-- For pressing's materials, a stage's work is the tiles that it received. Otherwise it's the tiles passed on, plus the work in its breakage, repainting and piles, less the work in the piles that it opened with, and never under zero. No cost changes it.
-- If every stage loses the share that it has been losing, a suggested number of blanks fills the order, and one fewer wouldn't. The same goes for the tiles that each stage needs.
-- A stage is provisional just when its totals say that it has passed on no tile or holds more than it has passed on, and a suggestion just when one of its stages is. So one that isn't marked rests on no allowance, and the tiles in a stage's hands couldn't more than halve its yield.
+
+*Counts,* given the same:
+- If a stage holds piles and any of its cost is passed on or written off, either they were counted on the month's last day, or the sheet says that they need a count.
+- A stage that holds piles, and where tiles came, left or broke that month, needs a count until its latest is dated the last day and agrees with its totals. So does painting after a repainting, and a stage that's marked as covered by a bill for its work.
+- A close stores no sheet that needs a count. So a month can't close with cost taken from piles that weren't counted on its last day.
+
+*A bill,* given the stages that it covers, with their totals and weights:
+- It has a share for each stage that did work, and for no other. If there are any they add up to it, to the cent, and each is less than a cent from its exact part by work times weight. A close stores no month with a bill that was found to have no shares.
+- A stage's work is the tiles passed on, plus the work in its breakage, repainting and piles, less the work in the piles that it opened with, and never under zero. All repainting is painting's work, even for the second firing's tiles. For pressing's materials, work is the tiles received. No cost changes it.
+- **One case breaks that rule.** If painting passes on no tile in a month and has none left, the repainting of its own tiles isn't counted as work, and the bill's other stages pay for it. The proof has the same exception. REVIEWS.md has an example.
+
+*A suggestion,* given each stage's totals:
+- If every stage loses the share that it has been losing, the suggested blanks fill the order, and one fewer wouldn't. The same goes for the tiles that each stage needs. Each stage's survivors are rounded down, and a stage that has neither passed on nor broken a tile is taken to lose its allowance.
+- A stage is provisional just when it has passed on no tile or holds more than it has passed on, and a suggestion just when one of its stages is. So in one that isn't marked, no yield is a guess from an allowance, and the tiles still in a stage couldn't more than halve its yield. The mark says nothing about an order's cost.
+
+*The real cost and an order's cost,* given the closed months' totals:
 - A real cost for one tile is its amount over its tiles, to the nearest of four places.
-- An order's cost is its tiles at the exact real cost, to the nearest cent with a half going up, and so is within half a cent of it. The same goes for the figure with unusual loss, which is never the smaller. Each is null just when no tile was finished or it's over 1,000,000,000,000.00. Up to that limit, an order for as many tiles as were finished costs just their finished goods.
+- An order's cost is its tiles at the exact real cost, to the nearest cent with a half going up, and so is within half a cent of it. The same goes for the figure with unusual loss, which is never the smaller.
+- Each of those two amounts is null just when no tile was finished or it's over 1,000,000,000,000.00. Up to that limit, an order for as many tiles as were finished costs just their finished goods.
 
 **Checked by the database,** whichever route or program writes:
 - No stage is left short of tiles on any day.
@@ -105,7 +119,7 @@ Both are null until a closed month has finished a tile, and either is null if it
 - At each close, every design, stage and line balances, and no stage holds a later one's cost. In total, the month opens with what the last one left, and its new costs are just its costs plus its bills. Each standing bill's shares add up to it.
 
 **Only tested:**
-- Adding up the entries and costs and giving each sheet its own month's, which line a cost goes on, how far along uncounted piles are, which count is a month's latest, when an idle or empty stage needs one, how the sound tiles share repainting and ordinary breakage, the closed months' totals behind the real cost and an order's cost, and storing and showing the sheets. test/model.py keeps a year of random books, with reopened months and changed allowances, and compares each sheet with a plain model's to the cent. It checks the stock, the blanks, the real cost and an order's cost too.
+- Adding up the entries and costs and giving each sheet its own month's, which stage and line a cost goes on, how far along uncounted piles are, which count is a month's latest, when an idle or empty stage needs one, how the sound tiles share repainting and ordinary breakage, the closed months' totals behind the real cost and an order's cost, and storing and showing the sheets. test/model.py keeps a year of random books, with reopened months and changed allowances, and compares each sheet with a plain model's to the cent. It checks the stock, the blanks, the real cost and an order's cost too.
 - Which stages a bill covers and so marks for a count, giving it their work and weights, who gets its odd cents, and putting each share on the right sheet. The same model has bills and changed weights, and compares every share.
 - That a valid request is accepted, and an order gets a suggestion.
 - That a write which races a close is either in the month or refused. src/races.tests starts each of nine kinds of write at every point of a close.
