@@ -35,3 +35,48 @@ These follow the written rules, or are the server library's doing, but could mis
 - NUL, emoji and SQL in text, odd amounts, days from the year 1 to tomorrow, months up to 9999-12, and paging.
 - 2,000 designs with twelve open months and 360 bills, whose reports took under a second.
 - test/model.py with three other seeds. Its model treats repainting as the program does, so it can't see the bug above.
+
+## 2027-01-09, a second look, at e5463b8
+Read all of the program's code, and ran the built program on Postgres, looking where the review above didn't. Days are in 2026, allowances are 0% and weights are 1, unless it says otherwise.
+
+### Bug 1: a batch that all breaks at 0% isn't written off, and the next batch pays for it
+**Input.** A design has painting and a second firing.
+1. It starts 100 tiles on January 5th, and passes them on to the second firing on the 6th. That stage has 500.00 of materials in January, and counts the 100 at 100% on the 31st.
+2. On February 3rd they're all repainted at 100%, so they need firing again. On the 4th they all break, and the foreman records that in the second firing, at 0%.
+3. In March another 100 tiles are started and finished, with 500.00 of the second firing's materials. All three months are closed.
+
+**The right answer.** February has 500.00 of unusual loss and no unfinished work, and March's tiles cost 500.00. The 500.00 was the value of just those tiles, and none survived. Rule 3 in NOTES.md says that breakage beyond the allowance is never part of the good tiles' cost. NOTES.md does let "a cost that no tile can bear yet" wait, but January's closed sheet had already put this one on those tiles. The program gives the right figures if they break at 1%. Refusing the entry or the close, because 0% is less than the count found, would also keep the rule.
+
+**What it did.** February closed with no warning. It shows 100 tiles of unusual loss that are worth 0.00, and 500.00 of unfinished work in a stage with no tiles. March's finished goods are 1,000.00, so the real cost is 10.0000 a tile and not 5.0000. An order of 100 costs 1,000.00 and not 500.00, and no month has any unusual loss in euros.
+
+It needs no repainting. With only painting, 100 tiles that are counted at 50%, worth 500.00, and all break at 0% the next month, put that 500.00 on the next batch too.
+
+### Bug 2: the repainting bug above also gives a wrong cost with no bill at all
+So a cure for bills alone would miss it. README.md only mentions it under bills.
+
+**Input.** A design has painting and a second firing, and ends January with 100 tiles counted at 0% in the second firing, and no costs. In February:
+1. It starts 100 more, repaints them all at 100% in painting, and breaks them all there at 100%.
+2. The second firing's 100 are repainted at 100%, and finished.
+3. Painting has 3,000.00 of its own wages, and the month is closed.
+
+**The right answer.** Painting did 300 tiles' work, and 100 of that was on the finished tiles. So they cost 1,000.00, and 2,000.00 is unusual loss. NOTES.md says that repainting "takes its share of that stage's materials and wages". The finished tiles do cost 1,000.00 if only 99 of the others break, and the last is counted at 100%.
+
+**What it did.** Finished goods and unusual loss were 1,500.00 each, so the real cost is 15.0000 a tile and not 10.0000.
+
+### For the owner to decide
+These follow the written rules, or are the server library's doing, but could mislead or hold up a user.
+1. **Piles that go backward cancel work that was really done.** A second firing opens February with 100 tiles at 100%. They're repainted and counted at 0% on the 28th, while it fires and finishes 100 others. Its work is 0, so the close is refused with `unshared_bill` for the 1,000.00 gas bill. If another design fired 100, that one pays all 1,000.00. You settled that catching up later is work. Should the month of the setback lose as much?
+2. **Firing again within a month isn't work.** Two designs each fire 100 tiles, and one repaints its 100 and fires them again. A 300.00 gas bill is split 150/150 and not 200/100, even with counts of 100% and then 0% in between. No entry can record the extra firing.
+3. **Nothing compares a breakage's `percent_done` with the last count.** 200 painted tiles are counted at 100%, and are worth 2,000.00. Next month 100 break at 0% and the rest are finished. The unusual loss is 0.00, and the good tiles cost 20.0000 each and not 10.0000. Should that be refused or marked?
+4. **A pile that hasn't begun pays for repainting tiles that all broke.** 100 tiles are painted, repainted and broken, for 2,000.00, which is all unusual loss. If another 100 are only waiting in painting at 0%, the loss is 1,000.00. The other 1,000.00 goes on those, which end up at 20.0000 each after 1,000.00 of their own wages.
+5. **The month's end can make ordinary breakage unusual.** At 5%, a firing of 1,000 tiles for 1,000.00 passes on 960 on January 31st. The other 40 are found broken on February 1st, with nothing else in the stage. All 40.00 is unusual loss, though only 4% broke.
+6. **An `Idempotency-Key` lasts for a day,** and README.md gives no limit. With a key's stored row aged by 25 hours, the same request started the tiles a second time. A foreman's device that retries after a weekend would do that.
+7. **A misspelled query name is ignored.** `real-cost?form=2026-04` gives the cost over all of the closed months, and the reply doesn't say which period it covers. A misspelled name in a body is refused.
+
+### Also tried, with nothing wrong
+- Upgrading a database with a closed month from the first build (95d132e) and from the one before bills (199e5eb), and then billing, closing and reopening. The stored figures stayed, and 199e5eb refused to start on the upgraded database.
+- `pg_dump` and a restore, after which the figures were the same and closed months still refused entries. Cutting the database's connections.
+- Two copies of the server on one database. Sixteen foremen made 8,000 entries with no refusal. Then eight callers closed, reopened, billed, voided and changed weights at random for a minute, and each month's new costs were just what had been accepted.
+- A repeated key after the caller's token was replaced, on the other copy, and on a close of 2,000 designs.
+- 2,000 designs with up to 130 bills over all stages, which closed in 28 s and reopened in 11 s. With 60 open months the report took 3.4 s, and each of the 60 closes under 2 s. Stale statistics in the database didn't slow a close.
+- Unknown, repeated and null fields, half a surrogate pair, a name of 5,000 accents, and ids and months out of range.
