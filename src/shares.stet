@@ -71,7 +71,9 @@ pub fn share(cost: Euros, outcome: Outcome, basis: Basis, allowance: Allowance) 
 
   // Cost only moves on with tiles, and an empty stage keeps only what no tile could bear.
   claim if outcome.passed_on == 0 and outcome.repainted_for_next.work == 0 { result.passed_on == 0 }
-  claim if outcome.unfinished.tiles == 0 and outcome.passed_on > 0 { result.unfinished == 0 }
+  claim if outcome.unfinished.tiles == 0 and outcome.passed_on + borne(outcome.broken, basis) > 0 {
+    result.unfinished == 0
+  }
 
   // The broken tiles bear their equivalent tiles' share, and those beyond the allowance bear theirs
   // of that. With no breakage or repainting, what's passed on bears just its own.

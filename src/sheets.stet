@@ -114,7 +114,14 @@ pub fn next(route: Route, month: YearMonth, last: Sheet, activity: [Activity]) -
   }
 
   claim every at, stage in result.stages {
-    stage.costs.all(line => follows_tiles(line, stage, activity, at))
+    stage.costs.all(line => follows_tiles(line, stage, last.stages[at].tiles, activity, at))
+  }
+
+  // A stage that opens with work in its piles, and ends empty, leaves no cost for the next batch.
+  claim every at, stage in result.stages {
+    if last.stages[at].tiles.unfinished_equivalent > 0 and stage.tiles.unfinished == 0 {
+      stage.costs.all(line => line.shares.unfinished == 0)
+    }
   }
 
   // Piles never give up value unless they were counted on the month's last day, or the sheet says
@@ -313,11 +320,17 @@ spec fn keeps_allowance(tiles: TileFlow, allowance: Allowance) -> Bool {
 
 // Whether the sound and the broken tiles bear their shares of the line's cost, and the broken ones'
 // is divided between ordinary breakage and unusual loss as the stage's tiles are.
-spec fn follows_tiles(line: Line, stage: StageSheet, activity: [Activity], at: Int) -> Bool {
+spec fn follows_tiles(
+  line: Line,
+  stage: StageSheet,
+  last: TileFlow,
+  activity: [Activity],
+  at: Int,
+) -> Bool {
   done = activity.get(at) else return false
   tiles = stage.tiles
   is_whole = valuation.counts_whole(line.source, stage.stage)
-  broken = if is_whole { done.broken.tiles * 100 } else { done.broken.work }
+  broken = if is_whole { done.broken.tiles * 100 } else { breakage_work(done.broken, tiles, last) }
   unfinished = if is_whole { tiles.unfinished * 100 } else { tiles.unfinished_equivalent.units }
   repainted = if is_whole { 0 } else { repainting_work(stage, activity, at) }
   line.equivalent_tiles.units == tiles.passed_on * 100 + unfinished + broken + repainted
@@ -336,6 +349,13 @@ spec fn follows_tiles(line: Line, stage: StageSheet, activity: [Activity], at: I
       tiles.ordinary_breakage,
       tiles.ordinary_breakage + tiles.unusual_loss,
     )
+}
+
+// Breakage holds at least the work that has gone from the opening piles, if its tiles could.
+spec fn breakage_work(entered: Batch, tiles: TileFlow, last: TileFlow) -> Int {
+  gone =
+    last.unfinished_equivalent.units - tiles.passed_on * 100 - tiles.unfinished_equivalent.units
+  if gone <= entered.tiles * 100 { max(entered.work, gone) } else { entered.work }
 }
 
 // Painting's own repainting is lost with its tiles if they all broke.
@@ -361,7 +381,7 @@ pub proof fn work_is_what_was_done(
       and sheet.stages[at].work(last.stages[at], kind) returns work {
     stage = sheet.stages[at]
     done = activity[at].passed_on * 100
-      + activity[at].broken.work
+      + breakage_work(activity[at].broken, stage.tiles, last.stages[at].tiles)
       + repainting_work(stage, activity, at)
       + stage.tiles.unfinished_equivalent.units
       - last.stages[at].tiles.unfinished_equivalent.units

@@ -71,11 +71,14 @@ class Books:
         return stage in bill["stages"] and self.id in bill.get("designs", [self.id])
 
     def work(self, stage, month, kind):
-        tiles, last = self.tiles(stage, month), self.tiles(stage, month_before(month))
         if (stage, kind) == ("pressing", "materials"):
             return self.total("starts", stage, month)
-        opening = last["unfinished_equivalent"] if last else 0
-        return max(sum(self.weights(stage, month, tiles, stage, kind)) - opening, 0)
+        done = sum(self.weights(stage, month, self.tiles(stage, month), stage, kind))
+        return max(done - self.opening_work(stage, month), 0)
+
+    def opening_work(self, stage, month):
+        last = self.tiles(stage, month_before(month))
+        return last["unfinished_equivalent"] if last else 0
 
     def arrivals(self, stage, month=""):
         at = self.stages.index(stage)
@@ -185,6 +188,9 @@ class Books:
             repainted = self.total("repaintings", stage, month, equivalent) if passed or held else 0
             sent_back = self.total("repaintings", "second_firing", month, equivalent)
         broken = self.total("breakages", stage, month, equivalent)
+        missing = self.opening_work(stage, month) - passed - tiles["unfinished_equivalent"]
+        if broken < missing <= self.total("breakages", stage, month):
+            broken = missing
         return [passed, tiles["unfinished_equivalent"], broken, repainted, sent_back]
 
     def textbook(self, month):
