@@ -17,6 +17,7 @@
 11. Each share is within a cent of its exact part by work times weight, and a stage that did no work bears nothing.
 12. An order's cost is within half a cent of its tiles at the design's exact real cost.
 13. An order for just as many tiles as the closed months finished costs just their finished goods.
+14. A stage that opens a month with work in its piles, and ends it empty, keeps no cost.
 
 ## Other rules
 **Costs**
@@ -46,7 +47,7 @@
 - The allowance is a percentage of the tiles that a stage passed on or broke that month, plus its piles as equivalent finished tiles, rounded down to whole tiles.
 - If a stage has no sound tile that month, all of its breakage is unusual.
 - Sound tiles pay for ordinary breakage by how far through the stage they are, so a pile that's waiting pays nothing unless no sound tile has begun.
-- Ordinary and unusual tiles are valued alike, at the average `percent_done` of the month's breakage.
+- Ordinary and unusual tiles are valued alike, at the average `percent_done` of the month's breakage, or at the missing work that it holds by README.md's rule. That work counts toward a bill's shares too, and the entries stay as they were made.
 - A changed allowance applies to every open month, including one that's reopened.
 
 **Repainting**

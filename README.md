@@ -59,7 +59,11 @@ The roles are `foreman`, `bookkeeper` and `owner`, and each may do all that the 
 ## How a month is valued
 A stage pools its opening value with the month's costs, and shares them among equivalent finished tiles. A tile counts as a whole one for earlier stages' costs and for pressing's materials, and by its `percent_done` for the rest. Breakage is ordinary up to the stage's allowance, and the sound tiles pay for it. The rest is unusual loss. Repainting takes a share of painting's costs, and stays with the stage that holds the tiles.
 
-So enter materials when they're used, and not when they're bought. Enter bought-in bisque as pressing's materials, in a design that begins with pressing, so that each tile bears its price from the start.
+Nobody can tell which pile a broken tile came from, so there's one rule for breakage that's entered as less far along than the piles were. The missing work is that in the stage's opening piles, less the month's tiles passed on and the work in its closing piles. If the month's breakage was entered with less work than that, but has at least that many tiles, it holds that much work. Otherwise it stands as entered. So if 100 half-painted tiles all break at 0%, their whole value is written off.
+
+**That rule has a limit,** since it only sees a month's totals. If 10 of 200 painted tiles break at 0% and the other 190 are counted at 0%, ten tiles can't hold the missing work of 200, so the 190 keep all of the value. Work on other tiles in the same month hides what's missing too: if 100 painted tiles break at 0% and 100 new ones are painted and passed on, those pay for both. And a pile that was counted at 0% has no work to miss, so any of the stage's own cost that it held waits for the next tiles, if it all breaks at 0%. So enter how far along the tiles really were.
+
+Enter materials when they're used, and not when they're bought. Enter bought-in bisque as pressing's materials, in a design that begins with pressing, so that each tile bears its price from the start.
 
 Count the piles at the month's end. A stage that still holds tiles needs a count dated the month's last day if any came, left or broke there that month, and so does painting if any were repainted. Until it has one that agrees with its entries, its figures are an estimate and the month can't close. A count taken after the last working day is dated the month's last day, and is entered once that day has come. NOTES.md has the finer rules.
 
@@ -92,6 +96,7 @@ Both are null until a closed month has finished a tile, and either is null if it
 - Broken tiles are ordinary up to the stage's allowance, and the rest are unusual. If no tile survived, all are unusual.
 - On each line, the broken tiles bear their equivalent tiles' share, to within a cent. It's divided between ordinary breakage and unusual loss as the tiles are, to within a cent, and nothing is written off when all breakage is ordinary.
 - The tiles passed on and the unfinished ones each bear at least their equivalent tiles' share, to within a cent.
+- Breakage holds the work that's missing from the opening piles, by the rule above. A stage that opens a month with work in its piles, and ends it empty, keeps no cost.
 
 *Counts,* given the same:
 - If a stage holds piles and any of its cost is passed on or written off, either they were counted on the month's last day, or the sheet says that they need a count.

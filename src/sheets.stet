@@ -166,14 +166,14 @@ fn stage_months(
 ) -> List<StageMonth> {
   List.filled_by(route.size, at => StageMonth {
     step: route[at],
-    outcome: outcome(route[at].stage, activity[at..], stocks[at].piles),
+    outcome: outcome(route[at].stage, activity[at..], stocks[at]),
     opening: valuation.carried_forward(last.stages[at].costs),
     materials: activity[at].materials,
     wages: activity[at].wages,
   })
 }
 
-data Stock { opening: Size, received: Size, piles: Batch, needs_count: Bool }
+data Stock { opening: Size, received: Size, piles: Batch, broken: Batch, needs_count: Bool }
 
 fn take_stocks(route: [Step], month: YearMonth, last: Sheet, activity: [Activity]) -> List<Stock> {
   List.filled_by(activity.size, at => {
@@ -201,10 +201,9 @@ fn take_stock(
   received: Size,
   is_active: Bool,
 ) -> Stock {
-  opening = last.tiles.unfinished
-  on_hand: Size = opening + received - activity.passed_on - activity.broken.tiles
-  seen = activity.last_count?.piles
-    else Batch { tiles: opening, work: last.tiles.unfinished_equivalent.units }
+  opening = Batch { tiles: last.tiles.unfinished, work: last.tiles.unfinished_equivalent.units }
+  on_hand: Size = opening.tiles + received - activity.passed_on - activity.broken.tiles
+  seen = activity.last_count?.piles else opening
   work = if seen.tiles == 0 {
     0
   } else {
@@ -212,10 +211,21 @@ fn take_stock(
   }
 
   Stock {
-    opening,
+    opening: opening.tiles,
     received,
     piles: Batch { tiles: on_hand, work },
+    broken: holding(activity.broken, missing: opening.work - activity.passed_on * 100 - work),
     needs_count: needs_count(month, activity, on_hand, is_active, needed_before: last.needs_count),
+  }
+}
+
+// Nobody can tell which pile a broken tile came from. So work that's missing from the opening piles
+// is taken to have broken, unless too few tiles did to hold it.
+fn holding(broken: Batch, missing: Int) -> Batch {
+  if broken.work < missing <= broken.tiles * 100 {
+    Batch { ..broken, work: missing }
+  } else {
+    broken
   }
 }
 
@@ -244,9 +254,9 @@ fn needs_count(
 
 // `activity` is this stage's, and then the later ones'. All repainting is the painting stage's
 // work, wherever the tiles are.
-fn outcome(stage: Stage, activity: [Activity], unfinished: Batch) -> Outcome {
+fn outcome(stage: Stage, activity: [Activity], stock: Stock) -> Outcome {
   own = activity[0]
-  plain = Outcome { passed_on: own.passed_on, unfinished, broken: own.broken }
+  plain = Outcome { passed_on: own.passed_on, unfinished: stock.piles, broken: stock.broken }
   if stage != :painting { return plain }
   Outcome {
     ..plain,

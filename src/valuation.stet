@@ -218,13 +218,17 @@ pub spec fn adds_up(line: Line) -> Bool {
 }
 
 // Whether the line's cost is shared among the stage's equivalent tiles, with breakage written off
-// just as far as it's beyond the stage's allowance, and is only passed on with tiles.
+// just as far as it's beyond the stage's allowance. It's only passed on with tiles, and only stays
+// without them if none that left could bear it.
 pub spec fn is_fair(line: Line, month: StageMonth) -> Bool {
   outcome = month.outcome
   basis: Basis = if counts_whole(line.source, month.step.stage) { :whole_tiles } else { :work_done }
   adds_up(line)
     and line.equivalent_tiles.units == shares.all_borne(outcome, basis)
     and (line.shares.passed_on == 0 or outcome.passed_on > 0 or outcome.repainted_for_next.work > 0)
+    and (line.shares.unfinished == 0
+      or outcome.unfinished.tiles > 0
+      or outcome.passed_on + shares.borne(outcome.broken, basis) == 0)
     and shares.charges_sound_tiles(
       line.shares,
       line.opening.units + line.added.units,
