@@ -146,6 +146,49 @@ test "a month that once closed on an early count keeps its figures, until it's r
   })
 }
 
+test "a month that once closed without some repainting keeps its shares, until it's reopened" {
+  with_server(() => {
+    ornate = add_design("Ornate", [:painting], allowance: 0)
+    _ = saved(ornate.start("2026-01-05", 100))
+    _ = saved(ornate.repaint("2026-01-10", :painting, 100))
+    _ = saved(ornate.breakage("2026-01-20", :painting, 100))
+    add_design("Plain", [:painting], allowance: 0).make("2026-01-05", :painting, 100)
+    _ = saved(bill("2026-01-31", [:painting], :wages, 3000))
+
+    // These are the rows that such a close left.
+    closing = refusal("""
+      with month as (insert into closed_month values ('2026-01-01', 1)),
+        design as (insert into closed_design values
+          ('2026-01-01', 1, 0, 1500, 0, 0, 1500),
+          ('2026-01-01', 2, 0, 1500, 1500, 0, 0)),
+        stage as (insert into closed_stage values
+          ('2026-01-01', 1, 'painting', 0, 0, 100, 0, 0, 100, 0, 0, 100),
+          ('2026-01-01', 2, 'painting', 0, 0, 100, 100, 0, 0, 0, 0, 0)),
+        line as (insert into closed_line values
+          ('2026-01-01', 1, 'painting', 'painting', 'materials', 100, 0, 0, 0, 0, 0, 0, 0),
+          ('2026-01-01', 1, 'painting', 'painting', 'wages', 100, 0, 1500, 0, 0, 1500, 0, 0),
+          ('2026-01-01', 2, 'painting', 'painting', 'materials', 100, 0, 0, 0, 0, 0, 0, 0),
+          ('2026-01-01', 2, 'painting', 'painting', 'wages', 100, 0, 1500, 1500, 0, 0, 0, 0))
+      insert into closed_share values
+        ('2026-01-01', 1, 1, 'painting', 100, 1, 1500),
+        ('2026-01-01', 1, 2, 'painting', 100, 1, 1500)
+      """)
+    expect closing is none
+
+    expect_january(ornate: 1500, plain: 1500)
+    expect owner().delete("/months/2026-01/close").status() == 204
+    expect_january(ornate: 2000, plain: 1000)
+  })
+}
+
+fn expect_january(ornate: Euros, plain: Euros) {
+  payroll = owner().get("/bills/1")
+  expect payroll.json_at("shares.0.amount") == "{ornate}"
+  expect payroll.json_at("shares.1.amount") == "{plain}"
+  expect balance(owner().get("/months/2026-01"))
+    == Balance { new_costs: 3000, finished_goods: plain, unusual_loss: ornate }
+}
+
 // Tries to close January with these new costs, and this share of its only bill.
 fn close_by_hand(new_costs: Euros, share: Euros) -> Text? {
   refusal("""
