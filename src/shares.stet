@@ -65,7 +65,7 @@ pub fn share(cost: Euros, outcome: Outcome, basis: Basis, allowance: Allowance) 
 
   // Breakage within the allowance is never written off, and nor is work that wasn't done.
   claim if outcome.ordinary_breakage(allowance) == outcome.broken.tiles { result.unusual_loss == 0 }
-  claim if basis is :work_done and outcome.broken.work == 0 {
+  claim if borne_by_breakage(outcome, basis) == 0 {
     result.unusual_loss == 0 and result.ordinary_breakage == 0
   }
 
@@ -81,7 +81,7 @@ pub fn share(cost: Euros, outcome: Outcome, basis: Basis, allowance: Allowance) 
   claim charges_breakage(
     result,
     cost.units,
-    borne(outcome.broken, basis),
+    borne_by_breakage(outcome, basis),
     everything,
     outcome.ordinary_breakage(allowance),
     outcome.broken.tiles,
@@ -99,6 +99,16 @@ pub fn share(cost: Euros, outcome: Outcome, basis: Basis, allowance: Allowance) 
     borne(outcome.unfinished, basis),
     everything,
   )
+
+  // Neither the next stage's tiles nor a pile that's only waiting pays for repainting what broke,
+  // except as ordinary breakage.
+  claim if basis is :work_done and everything > 0 and outcome.passed_on == 0 {
+    is_share(result.passed_on.units, cost.units, outcome.repainted_for_next.work, everything)
+  }
+
+  claim if everything > 0 and borne(outcome.unfinished, basis) == 0 and outcome.broken.tiles > 0 {
+    result.unfinished <= result.ordinary_breakage
+  }
 
   by = weights(outcome, basis)
   if by.total() == 0 { return Shares { unfinished: cost } }
@@ -176,11 +186,16 @@ pub spec fn borne(batch: Batch, basis: Basis) -> Int {
   if basis is :whole_tiles { batch.tiles * 100 } else { batch.work }
 }
 
-// Repainting is work, and not tiles. A stage's own is lost with its tiles if they all broke.
+// Repainting is work, and not tiles. It counts whatever becomes of them.
 spec fn repainting_borne(outcome: Outcome, basis: Basis) -> Int {
-  if basis is :whole_tiles { return 0 }
-  survived = outcome.passed_on + outcome.unfinished.tiles
-  outcome.repainted_for_next.work + if survived > 0 { outcome.repainted.work } else { 0 }
+  if basis is :whole_tiles { 0 } else { outcome.repainted.work + outcome.repainted_for_next.work }
+}
+
+// Broken tiles bear the stage's own repainting too, if no sound tile has begun.
+pub spec fn borne_by_breakage(outcome: Outcome, basis: Basis) -> Int {
+  if basis is :whole_tiles { return outcome.broken.tiles * 100 }
+  is_only_work = outcome.broken.tiles > 0 and outcome.passed_on + outcome.unfinished.work == 0
+  outcome.broken.work + if is_only_work { outcome.repainted.work } else { 0 }
 }
 
 pub spec fn all_borne(outcome: Outcome, basis: Basis) -> Int {

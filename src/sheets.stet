@@ -354,7 +354,7 @@ spec fn follows_tiles(
     and shares.charges_breakage(
       line.shares,
       line.opening.units + line.added.units,
-      broken,
+      broken + if is_whole { 0 } else { repainting_broken(stage, done) },
       line.equivalent_tiles.units,
       tiles.ordinary_breakage,
       tiles.ordinary_breakage + tiles.unusual_loss,
@@ -368,12 +368,20 @@ spec fn breakage_work(entered: Batch, tiles: TileFlow, last: TileFlow) -> Int {
   if gone <= entered.tiles * 100 { max(entered.work, gone) } else { entered.work }
 }
 
-// Painting's own repainting is lost with its tiles if they all broke.
+// All repainting is painting's work, whatever becomes of the tiles.
 spec fn repainting_work(stage: StageSheet, activity: [Activity], at: Int) -> Int {
   if stage.stage != :painting { return 0 }
-  has_sound_tiles = stage.tiles.passed_on + stage.tiles.unfinished > 0
-  (if has_sound_tiles { activity.get(at)?.repainted.work else 0 } else { 0 })
-    + (activity.get(at + 1)?.repainted.work else 0)
+  (activity.get(at)?.repainted.work else 0) + (activity.get(at + 1)?.repainted.work else 0)
+}
+
+// Painting's own goes with its breakage, if it passed on no tile and none of its piles has begun.
+spec fn repainting_broken(stage: StageSheet, done: Activity) -> Int {
+  has_begun = stage.tiles.passed_on > 0 or stage.tiles.unfinished_equivalent > 0
+  if stage.stage is :painting and done.broken.tiles > 0 and not has_begun {
+    done.repainted.work
+  } else {
+    0
+  }
 }
 
 // A stage's work goes by its tiles alone. So no cost changes it, and a stage isn't charged again

@@ -239,7 +239,7 @@ pub spec fn is_fair(line: Line, month: StageMonth) -> Bool {
     and shares.charges_breakage(
       line.shares,
       line.opening.units + line.added.units,
-      shares.borne(outcome.broken, basis),
+      shares.borne_by_breakage(outcome, basis),
       line.equivalent_tiles.units,
       outcome.ordinary_breakage(month.step.allowance_percent),
       outcome.broken.tiles,

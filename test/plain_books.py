@@ -185,12 +185,14 @@ class Books:
             return [passed, held, self.total("breakages", stage, month), 0, 0]
         repainted = sent_back = 0
         if stage == "painting":
-            repainted = self.total("repaintings", stage, month, equivalent) if passed or held else 0
+            repainted = self.total("repaintings", stage, month, equivalent)
             sent_back = self.total("repaintings", "second_firing", month, equivalent)
         broken = self.total("breakages", stage, month, equivalent)
         missing = self.opening_work(stage, month) - passed - tiles["unfinished_equivalent"]
         if broken < missing <= self.total("breakages", stage, month):
             broken = missing
+        if not passed and not tiles["unfinished_equivalent"] and self.find("breakages", stage, month):
+            broken, repainted = broken + repainted, 0
         return [passed, tiles["unfinished_equivalent"], broken, repainted, sent_back]
 
     def textbook(self, month):
