@@ -18,6 +18,7 @@
 12. An order's cost is within half a cent of its tiles at the design's exact real cost.
 13. An order for just as many tiles as the closed months finished costs just their finished goods.
 14. A stage that opens a month with work in its piles, and ends it empty, keeps no cost.
+15. Repainting counts in painting's equivalent tiles, whatever becomes of the tiles.
 
 ## Other rules
 **Costs**
@@ -53,7 +54,8 @@
 **Repainting**
 - Only tiles in painting or the second firing can be repainted. They stay on that stage's books, so count them and record their breakage there.
 - It's work of the painting stage, and takes its share of that stage's materials and wages. For the second firing's tiles, that share is passed on to the second firing.
-- Painting's own is paid for by its sound tiles, however few are left. The second firing's joins the painting cost of all that stage's tiles, so it may be partly written off with that stage's unusual loss, even if those tiles broke before it.
+- Painting's own is paid for by its sound tiles, however few are left, unless it goes with the breakage by README.md's rule. Then it's rounded with the breakage, and a line shows it in `ordinary_breakage` and `unusual_loss`, and not in `repainting`.
+- The second firing's joins the painting cost of all that stage's tiles, so it may be partly written off with that stage's unusual loss, even if those tiles broke before it.
 
 **Rounding**
 - Each cost is shared in whole cents. The odd ones go to the shares that lost the most by rounding down, and in a tie to the tiles passed on, then the unfinished, then the broken.

@@ -57,7 +57,9 @@ The roles are `foreman`, `bookkeeper` and `owner`, and each may do all that the 
 | | `POST /accounts/:id/token`, `DELETE /accounts/:id/token` | Gives out a new token, or revokes it |
 
 ## How a month is valued
-A stage pools its opening value with the month's costs, and shares them among equivalent finished tiles. A tile counts as a whole one for earlier stages' costs and for pressing's materials, and by its `percent_done` for the rest. Breakage is ordinary up to the stage's allowance, and the sound tiles pay for it. The rest is unusual loss. Repainting takes a share of painting's costs, and stays with the stage that holds the tiles.
+A stage pools its opening value with the month's costs, and shares them among equivalent finished tiles. A tile counts as a whole one for earlier stages' costs and for pressing's materials, and by its `percent_done` for the rest. Breakage is ordinary up to the stage's allowance, and the sound tiles pay for it. The rest is unusual loss.
+
+Repainting is always painting's work, so it takes a share of painting's costs, which stays with the stage that holds the tiles. If painting passes on no tile in a month, and has no closing pile that has begun, its own repainting goes with that month's breakage, and is ordinary or unusual as those tiles are. If nothing broke, it stays with the piles.
 
 Nobody can tell which pile a broken tile came from, so there's one rule for breakage that's entered as less far along than the piles were. The missing work is that in the stage's opening piles, less the month's tiles passed on and the work in its closing piles. If the month's breakage was entered with less work than that, but has at least that many tiles, it holds that much work. Otherwise it stands as entered. So if 100 half-painted tiles all break at 0%, their whole value is written off.
 
@@ -97,6 +99,7 @@ Both are null until a closed month has finished a tile, and either is null if it
 - On each line, the broken tiles bear their equivalent tiles' share, to within a cent. It's divided between ordinary breakage and unusual loss as the tiles are, to within a cent, and nothing is written off when all breakage is ordinary.
 - The tiles passed on and the unfinished ones each bear at least their equivalent tiles' share, to within a cent.
 - Breakage holds the work that's missing from the opening piles, by the rule above. A stage that opens a month with work in its piles, and ends it empty, keeps no cost.
+- All repainting counts in painting's equivalent tiles, whatever becomes of the tiles. Painting's own counts as part of the broken tiles' share just when some broke, none was passed on and no closing pile has begun.
 
 *Counts,* given the same:
 - If a stage holds piles and any of its cost is passed on or written off, either they were counted on the month's last day, or the sheet says that they need a count.
@@ -106,7 +109,6 @@ Both are null until a closed month has finished a tile, and either is null if it
 *A bill,* given the stages that it covers, with their totals and weights:
 - It has a share for each stage that did work, and for no other. If there are any they add up to it, to the cent, and each is less than a cent from its exact part by work times weight. A close stores no month with a bill that was found to have no shares.
 - A stage's work is the tiles passed on, plus the work in its breakage, repainting and piles, less the work in the piles that it opened with, and never under zero. All repainting is painting's work, even for the second firing's tiles. For pressing's materials, work is the tiles received. No cost changes it.
-- **One case breaks that rule.** If painting passes on no tile in a month and has none left, the repainting of its own tiles isn't counted as work, and the bill's other stages pay for it. The proof has the same exception. REVIEWS.md has an example.
 
 *A suggestion,* given each stage's totals:
 - If every stage loses the share that it has been losing, the suggested blanks fill the order, and one fewer wouldn't. The same goes for the tiles that each stage needs. Each stage's survivors are rounded down, and a stage that has neither passed on nor broken a tile is taken to lose its allowance.

@@ -39,13 +39,17 @@ fn weights(outcome: Outcome, basis: Basis) -> Weights {
       repainted: 0,
       repainted_for_next: 0,
     }
-    // If every tile broke, the repainting was lost with them.
-    :work_done => Weights {
-      passed_on: outcome.passed_on * 100,
-      unfinished: outcome.unfinished.work,
-      broken: outcome.broken.work,
-      repainted: if outcome.has_sound_tiles() { outcome.repainted.work } else { 0 },
-      repainted_for_next: outcome.repainted_for_next.work,
+    :work_done => {
+      // If no sound tile has begun, it was the broken ones that were repainted.
+      has_begun = outcome.passed_on > 0 or outcome.unfinished.work > 0
+      lost = if outcome.broken.tiles > 0 and not has_begun { outcome.repainted.work } else { 0 }
+      Weights {
+        passed_on: outcome.passed_on * 100,
+        unfinished: outcome.unfinished.work,
+        broken: outcome.broken.work + lost,
+        repainted: outcome.repainted.work - lost,
+        repainted_for_next: outcome.repainted_for_next.work,
+      }
     }
   }
 }
@@ -123,7 +127,7 @@ pub fn share(cost: Euros, outcome: Outcome, basis: Basis, allowance: Allowance) 
   ordinary_tiles = outcome.ordinary_breakage(allowance)
   (ordinary, unusual_loss) = split(broken, ordinary_tiles, outcome.broken.tiles - ordinary_tiles)
 
-  // The sound tiles pay for ordinary breakage and repainting, by how far each has come.
+  // The sound tiles pay for ordinary breakage and their repainting, by how far each has come.
   (to_passed_on, to_unfinished) =
     split(ordinary + repainted, outcome.passed_on * 100, outcome.unfinished.work)
 

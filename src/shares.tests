@@ -41,6 +41,19 @@ test "when every tile breaks, all of the cost is lost, with its repainting" {
   expect share(30, outcome, :work_done, 50) == Shares { unusual_loss: 30 }
 }
 
+test "repainting goes with the breakage just when some tiles broke, and no sound one has begun" {
+  waiting = Outcome { unfinished: batch(100, 0), repainted: batch(10, 100) }
+  expect share(110, waiting, :work_done, 0) == Shares { unfinished: 110, repainting: 110 }
+
+  broke = Outcome { ..waiting, broken: batch(10, 0) }
+  expect share(110, broke, :work_done, 0) == Shares { unusual_loss: 110 }
+  expect share(110, broke, :work_done, 10)
+    == Shares { unfinished: 11, unusual_loss: 99, ordinary_breakage: 11 }
+
+  begun = Outcome { ..broke, unfinished: batch(100, 1) }
+  expect share(110, begun, :work_done, 0) == Shares { unfinished: 110, repainting: 100 }
+}
+
 test "a cost that no tile can bear waits in the stage" {
   expect share(70, Outcome {}, :whole_tiles, 5) == Shares { unfinished: 70 }
   expect share(70, Outcome { broken: batch(3, 0) }, :work_done, 5) == Shares { unfinished: 70 }

@@ -17,7 +17,7 @@ pub data Outcome {
   repainted_for_next: Batch = Batch {},
 }
 
-pub fn Outcome.has_sound_tiles(self) -> Bool { @passed_on > 0 or @unfinished.tiles > 0 }
+fn Outcome.has_sound_tiles(self) -> Bool { @passed_on > 0 or @unfinished.tiles > 0 }
 
 // Returns how many of the broken tiles are ordinary breakage. The rest are unusual loss.
 //
