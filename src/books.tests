@@ -266,3 +266,52 @@ test "a pile that's only waiting pays for repainting just as far as the breakage
       == Balance { new_costs: 2000, unfinished_work: 100, unusual_loss: 1900 }
   })
 }
+
+// ## A design's own costs call for a count too
+
+// Closes January with 100 tiles that haven't begun.
+fn idle_since_january(stage: Stage) -> Book {
+  idle = add_design("Idle", [stage], allowance: 0)
+  _ = saved(idle.start("2026-01-05", 100))
+  _ = saved(idle.count("2026-01-31", stage, [(100, 0)]))
+  expect close("2026-01").status() == 200
+  idle
+}
+
+test "painting that a design's own wages paid for takes no share of the next month's payroll" {
+  with_server(() => {
+    idle = idle_since_january(:painting)
+    _ = saved(idle.spend("2026-02-28", :painting, :wages, 1000))
+    expect close("2026-02").status() == 409 and close("2026-02").text_at("code") == "needs_count"
+    _ = saved(idle.count("2026-02-28", :painting, [(100, 100)]))
+    expect close("2026-02").status() == 200
+
+    _ = saved(idle.transfer("2026-03-01", :painting, 100))
+    busy = add_design("Busy", [:painting], allowance: 0)
+    busy.make("2026-03-02", :painting, 100)
+    expect shares(saved(bill("2026-03-31", [:painting], :wages, 1000)))
+      == [painting(2, 100, 1, 1000)]
+    expect close("2026-03").status() == 200
+    for book in [idle, busy] {
+      expect book.get("/real-cost").json_at("per_tile") == "10.0000"
+    }
+  })
+}
+
+test "a standing cost calls for a count of its stage's idle piles, except for pressing's materials" {
+  (stage, kind) = (each(Stage.pressing, Stage.painting), each(Kind.all))
+  with_server(() => {
+    idle = idle_since_january(stage)
+    cost = saved(idle.spend("2026-02-10", stage, kind, 1000))
+    if stage is :pressing and kind is :materials {
+      expect close("2026-02").status() == 200
+      return
+    }
+
+    expect owner().get("/months/2026-02").json_at("designs.0.needs_count") == "[\"{stage}\"]"
+    _ = saved(idle.count("2026-02-27", stage, [(100, 50)]))
+    expect close("2026-02").text_at("code") == "needs_count"
+    expect owner().delete("/costs/{cost}").status() == 204
+    expect close("2026-02").status() == 200
+  })
+}
