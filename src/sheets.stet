@@ -141,6 +141,14 @@ pub fn next(route: Route, month: YearMonth, last: Sheet, activity: [Activity]) -
     }
   }
 
+  // So does one whose work was paid for, however the cost was entered. Otherwise that work would be
+  // found in a later month, and paid for again.
+  claim every at, stage in result.stages {
+    if stage.tiles.unfinished > 0 and paid_for_work(stage.stage, activity[at]) {
+      stage.needs_count == not is_counted(stage.tiles, activity[at], month)
+    }
+  }
+
   stocks = take_stocks(route, month, last, activity)
   months = stage_months(route, last, activity, stocks)
   prove if costs_move_forward(last, route) { valuation.goes_forward(months) }
@@ -312,6 +320,11 @@ spec fn had_moves_or_repainting(stage: StageSheet, activity: [Activity], at: Int
   sent_back = activity.get(at + 1)?.repainted.tiles else 0
   received + passed_on + ordinary_breakage + unusual_loss > 0
     or (stage.stage is :painting and repainted + sent_back > 0)
+}
+
+// Whether the stage had any cost but pressing's materials, which go by the tiles started.
+spec fn paid_for_work(stage: Stage, done: Activity) -> Bool {
+  done.wages + done.materials > if stage is :pressing { done.materials } else { 0 }
 }
 
 spec fn keeps_its_costs(stage: StageSheet) -> Bool {

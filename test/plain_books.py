@@ -95,15 +95,15 @@ class Books:
         if stage == "painting" and held > 0:
             moves += self.find("repaintings", "painting") + self.find("repaintings", "second_firing")
         moves += [
-            dict(day=last_day(bill["day"][:7]))
-            for bill in self.covering(stage)
-            if (stage, bill["kind"]) != ("pressing", "materials") and self.held(stage, bill["day"][:7]) > 0
+            dict(day=last_day(cost["day"][:7]))
+            for cost in self.covering(stage) + self.find("costs", stage)
+            if (stage, cost["kind"]) != ("pressing", "materials") and self.held(stage, cost["day"][:7]) > 0
         ]
         moved = max((move["day"] for move in moves if move["day"] <= last_day(month)), default="")
         if count is None or count["day"] < moved:
             return held > 0
 
-        # Piles are counted on the last day of the month in which they last moved or were billed, or failing that, later.
+        # Piles are counted on the last day of the month in which they last moved or had a cost, or failing that, later.
         if held > 0 and count["day"] < last_day(moved[:7]):
             return True
         return sum(pile["tiles"] for pile in count["piles"]) != held
