@@ -63,7 +63,7 @@
 - The ordinary part of breakage is rounded to the nearest cent, with a half going up. So is the part of it, and of repainting, that goes on with the tiles.
 
 **Counts**
-- If a stage holds tiles when the month ends, and any came, left or broke there that month, the month can't close until it has a count that's dated the last day and agrees with the entries. The same goes for painting, if it holds tiles then and any were repainted that month, in either stage. So it does for a stage that a standing bill of that month covers, even if it had no entries, except that a bill for materials calls for no count in pressing. Other piles keep their last count, and may be counted on any day.
+- If a stage holds tiles when the month ends, and any came, left or broke there that month, the month can't close until it has a count that's dated the last day and agrees with the entries. The same goes for painting, if it holds tiles then and any were repainted that month, in either stage. So it does for a stage that has a standing cost in that month, or that a standing bill of that month covers, even if it had no entries, except that materials call for no count in pressing. Other piles keep their last count, and may be counted on any day.
 - The close's refusal for a missing count names the month's last day.
 - A stage that still needs a count in one open month shows that in the next too, unless it's counted or emptied there. A reopened month needs its counts like any other, even if it once closed without them.
 - A count that disagrees is accepted, and blocks the close until the missing entry is made or the count is voided or redone. It's also set aside if the stage's last tiles leave on a later day. The latest count of a month is the one that's used.

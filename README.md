@@ -67,14 +67,12 @@ Nobody can tell which pile a broken tile came from, so there's one rule for brea
 
 Enter materials when they're used, and not when they're bought. Enter bought-in bisque as pressing's materials, in a design that begins with pressing, so that each tile bears its price from the start.
 
-Count the piles at the month's end. A stage that still holds tiles needs a count dated the month's last day if any came, left or broke there that month, and so does painting if any were repainted. Until it has one that agrees with its entries, its figures are an estimate and the month can't close. A count taken after the last working day is dated the month's last day, and is entered once that day has come. NOTES.md has the finer rules.
+Count the piles at the month's end. A stage that still holds tiles needs a count dated the month's last day if any came, left or broke there that month, and so does painting if any were repainted. Painters can work on a pile all month without moving a tile, so it also needs one if it has a cost that month or a bill covers it. Only pressing's materials call for none, since they go by the tiles started. Until the stage has a count that agrees with its entries, its figures are an estimate and the month can't close. A count taken after the last working day is dated the month's last day, and is entered once that day has come. NOTES.md has the finer rules.
 
 ## How a bill is shared
 Enter a payroll or a gas bill once, as above, and **date it in the month that used it,** even if it comes or is paid later. It's shared among the stages that it covers by that month's work times their weights, and each share counts as a cost of that design and stage.
 
 A stage's work is the equivalent tiles that would share its own cost of that kind, less those that it opened the month with. Its weight is 1 unless the owner sets it. If painters finish 1,000 plain tiles, and do 250 tiles' work on an ornate design at weight 3, a payroll of 3,500.00 gives 2,000.00 to the first and 1,500.00 to the second. Shares follow the entries and the weights until the month closes.
-
-Painters can work on a pile all month without moving a tile. So a stage that a bill covers needs a count on the month's last day if it holds tiles then, even if it had no entries. Only a bill for pressing's materials calls for none there, since it goes by the tiles started.
 
 If nothing that a bill covers had any work, it's in no balance. The month's report lists it in `unshared_bills`, and the month can't close until the missing entries are made or the bill is voided.
 
@@ -103,7 +101,7 @@ Both are null until a closed month has finished a tile, and either is null if it
 
 *Counts,* given the same:
 - If a stage holds piles and any of its cost is passed on or written off, either they were counted on the month's last day, or the sheet says that they need a count.
-- A stage that holds piles, and where tiles came, left or broke that month, needs a count until its latest is dated the last day and agrees with its totals. So does painting after a repainting, and a stage that's marked as covered by a bill for its work.
+- A stage that holds piles, and where tiles came, left or broke that month, needs a count until its latest is dated the last day and agrees with its totals. So does painting after a repainting, a stage with any cost but pressing's materials, and one that's marked as covered by a bill for its work.
 - A close stores no sheet that needs a count. So a month can't close with cost taken from piles that weren't counted on its last day.
 
 *A bill,* given the stages that it covers, with their totals and weights:

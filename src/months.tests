@@ -183,8 +183,10 @@ test "a stage that moved tiles and still holds some has to be counted on the mon
     _ = saved(book.count("2024-02-29", :painting, [(990, 90)]))
     expect balance(close("2024-02")) == counted
 
-    // No tile moves in March, and none is left in April, so neither needs a count.
+    // No tile moves in March, but its wages call for a count. None is left in April to need one.
     _ = saved(book.spend("2024-03-31", :painting, :wages, 99))
+    book.expect_painting_uncounted("2024-03")
+    _ = saved(book.count("2024-03-31", :painting, [(990, 100)]))
     expect balance(close("2024-03"))
       == Balance { opening: 891, new_costs: 99, unfinished_work: 990 }
     _ = saved(book.transfer("2024-04-05", :painting, 990))

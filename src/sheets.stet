@@ -191,12 +191,17 @@ fn take_stocks(route: [Step], month: YearMonth, last: Sheet, activity: [Activity
     // Repainting shares painting's costs with its piles, even if none of their tiles moved.
     has_repainted =
       route[at].stage is :painting and activity[at..].any(done => done.repainted.tiles > 0)
+
+    // Piles can be worked on all month without a tile moving, at a bill's cost or the design's own.
+    is_paid_for = activity[at].is_billed_for_work
+      or activity[at].wages > 0
+      or (activity[at].materials > 0 and not route[at].stage.has_materials_from_start)
     take_stock(
       month,
       last.stages[at],
       activity[at],
       received,
-      is_active: has_moved or has_repainted or activity[at].is_billed_for_work,
+      is_active: has_moved or has_repainted or is_paid_for,
     )
   })
 }
