@@ -186,3 +186,67 @@ test "an order is costed exactly, even if its tiles times the cents wouldn't fit
   expect order_cost(100_000_000, Totals { ..closed, finished_tiles: 1 })
     == OrderCost { cost: none, cost_with_unusual_loss: none }
 }
+
+// ## When an order's cost is provisional
+
+fn Book.cost_is_provisional(self) -> Bool {
+  json.decode<Bool>(@get("/blanks?tiles=500").json_at("cost_is_provisional"))
+}
+
+test "an order's cost is provisional while most of the batch is unfinished, but not for a foreman" {
+  with_server(() => {
+    book = add_design("Blanks", [:pressing], allowance: 0)
+    rui = book.kept_by(hire("Rui", :foreman))
+    for reply in [
+      book.start("2026-01-05", 1000),
+      book.spend("2026-01-05", :pressing, :materials, 1000),
+      book.transfer("2026-01-20", :pressing, 1),
+      book.breakage("2026-01-20", :pressing, 100),
+      book.count("2026-01-31", :pressing, [(899, 100)]),
+      book.transfer("2026-02-02", :pressing, 899),
+    ] {
+      _ = saved(reply)
+    }
+
+    expect not book.cost_is_provisional()
+    for_foreman = rui.get("/blanks?tiles=500").body
+    expect for_foreman.ends_with(`"provisional":false}`) and not for_foreman.contains("cost")
+
+    expect close("2026-01").status() == 200
+    expect book.quote(500) == (556, 500.00, 50_500.00) and book.cost_is_provisional()
+    expect book.get("/blanks?tiles=500").json_at("provisional") == "false"
+    expect rui.get("/blanks?tiles=500").body == for_foreman
+
+    expect close("2026-02").status() == 200
+    expect book.quote(500) == (556, 500.00, 555.56) and not book.cost_is_provisional()
+    expect rui.get("/blanks?tiles=500").body == for_foreman
+
+    expect owner().delete("/months/2026-02/close").status() == 204
+    expect book.cost_is_provisional()
+  })
+}
+
+test "an order's cost is provisional just when unfinished work is worth more than finished goods" {
+  with_server(() => {
+    (late, even, over) = (add_painted("Late"), add_painted("Even"), add_painted("Over"))
+    (unfinished, unmade) = (add_painted("Unfinished"), add_painted("Never made"))
+    for book in [copy late, copy even, copy over] { book.make("2026-01-05", :painting, 100) }
+    for reply in [
+      late.spend("2026-02-02", :painting, :wages, 1000),
+      even.spend("2026-01-31", :painting, :wages, 100),
+      even.spend("2026-02-02", :painting, :wages, 100),
+      over.spend("2026-01-31", :painting, :wages, 100),
+      over.spend("2026-02-02", :painting, :wages, 100.01),
+      unfinished.spend("2026-01-31", :painting, :wages, 1),
+    ] {
+      _ = saved(reply)
+    }
+
+    expect close("2026-01").status() == 200 and not late.cost_is_provisional()
+    expect close("2026-02").status() == 200
+    expect late.quote(100) == (100, 0.00, 0.00) and late.cost_is_provisional()
+    expect not even.cost_is_provisional() and over.cost_is_provisional()
+    expect unfinished.quote(100) == (100, none, none) and unfinished.cost_is_provisional()
+    expect not unmade.cost_is_provisional()
+  })
+}
