@@ -124,6 +124,7 @@ class Design(Books):
         assert [stage["provisional"] for stage in plan["stages"]] == provisional, (self.path, plan)
         assert plan["provisional"] == any(provisional), (self.path, plan)
         assert [plan["cost"], plan["cost_with_unusual_loss"]] == self.order_cost(order), (self.path, plan)
+        assert plan["cost_is_provisional"] is self.cost_is_provisional(), (self.path, plan)
         for at, stage in enumerate(plan["stages"]):
             needs, rest = stage["needs"], self.stages[at:]
             assert self.survivors(needs, rest) >= order > self.survivors(needs - 1, rest), (self.path, plan)

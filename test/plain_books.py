@@ -265,6 +265,12 @@ class Books:
         costs = [nearest(Fraction(order * amount, real["finished_tiles"])) for amount in amounts]
         return [cost if cost <= MAX_ORDER_COST else None for cost in costs]
 
+    def cost_is_provisional(self):
+        """Whatever the closed months spent, and didn't finish or lose, is missing from an order's cost."""
+        real = self.real_cost(MONTHS[0], MONTHS[-1])
+        spent = sum(self.spent(stage, month, kind) for stage in self.stages for month in self.closed for kind in KINDS)
+        return spent - real["finished_goods"] - real["unusual_loss"] > real["finished_goods"]
+
 
 def share_bill(bill, designs):
     """Returns the bill's shares, as the entries stand. `designs` are in order of id."""
