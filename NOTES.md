@@ -1,7 +1,7 @@
 # Notes
 
 ## Open questions
-1. May a foreman see what an order will cost? The ticket adds the amounts to the suggestion, which foremen can ask for, and doesn't say who sees them. Rule 7 says that a foreman never sees money, so for now only the bookkeeper and the owner get them.
+None.
 
 ## Rules that must always hold
 1. No cent appears or vanishes. Opening value plus new costs equals finished goods, unfinished work and unusual loss, and a month opens with just what the last one left.
@@ -12,7 +12,7 @@
 6. A closed month's figures stay as they are, unless the owner reopens it.
 7. A foreman never sees or enters money.
 8. When a month closes, no cost has been passed on or written off from a stage that still holds tiles, unless its piles were counted on that month's last day.
-9. A suggestion is marked provisional whenever any of its yields is.
+9. A suggestion is marked `provisional` whenever any of its yields is.
 10. When a month closes, every standing bill's shares add up to it, to the cent, and the month's new costs are just its costs plus its bills.
 11. Each share is within a cent of its exact part by work times weight, and a stage that did no work bears nothing.
 12. An order's cost is within half a cent of its tiles at the design's exact real cost.
@@ -88,7 +88,8 @@
 - A suggestion's `cost` is the tiles ordered, and not the blanks, times finished goods over finished tiles, over all of the closed months. `cost_with_unusual_loss` adds those months' unusual loss to the finished goods.
 - Each is rounded once, to the nearest cent, with a half going up.
 - Both are null if no tile was finished in a closed month. Either is null if, once it's rounded, it's over 1,000,000,000,000.00, so `cost` may be given without the other. Rules 12 and 13 are about the amounts that are given. The rest of the suggestion is given all the same.
-- A foreman's suggestion has neither field, not even as null, since a null would tell him something about the costs.
+- `cost_is_provisional` is given even when the amounts are null, and changes no number or other mark.
+- A foreman's suggestion has none of the three fields, not even as null, since a null or the mark would tell him something about the costs.
 
 **Limits**
 - An entry or a pile has up to 100 million tiles, a cost or a bill is up to 100 million euros, a name has up to 100 characters, a note 500, and a request 64 KiB.

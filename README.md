@@ -40,7 +40,7 @@ The roles are `foreman`, `bookkeeper` and `owner`, and each may do all that the 
 | | `POST /designs/:id/counts` | `day`, `stage`, and all of its `piles`, each with `tiles` and `percent_done` |
 | | `GET /designs/:id/entries`, `DELETE /entries/:id` | Lists those five kinds of entry, or voids one |
 | | `GET /designs/:id/stock` | The tiles that each stage should hold |
-| | `GET /designs/:id/blanks?tiles=N` | The blanks to start for an order, each stage's yield, and whether they're `provisional`. The bookkeeper and the owner also get its `cost` and `cost_with_unusual_loss` |
+| | `GET /designs/:id/blanks?tiles=N` | The blanks to start for an order, each stage's yield, and whether they're `provisional`. The bookkeeper and the owner also get its `cost`, `cost_with_unusual_loss` and `cost_is_provisional` |
 | bookkeeper | `POST /designs/:id/costs` | `day`, `stage`, `kind` (`materials` or `wages`), `amount`. Materials are entered when they're used, and bought-in bisque as pressing's (see below) |
 | | `GET /designs/:id/costs`, `DELETE /costs/:id` | Lists the costs that were entered for the design, or voids one |
 | | `POST /bills` | `day`, `stages`, `kind`, `amount`, and the ids of its `designs` unless it covers them all |
@@ -82,7 +82,11 @@ Nobody can know how unfinished tiles will fare, so a yield leaves them out. A st
 ## What an order will cost
 A suggestion's `cost` is the tiles ordered, times the design's finished goods over its finished tiles in all of the closed months. `cost_with_unusual_loss` adds those months' unusual loss to the finished goods. Neither goes by the blanks, since the real cost already pays for ordinary breakage. Each is rounded once, to the nearest cent, so it can differ from the tiles times the four-place figure for one.
 
-Both are null until a closed month has finished a tile, and either is null if it's over 1,000,000,000,000.00. A foreman never sees money, so a foreman's suggestion has neither field.
+Both are null until a closed month has finished a tile, and either is null if it's over 1,000,000,000,000.00.
+
+Both leave out unfinished work, so they can be far off while most of a batch is unfinished, or if a cost is dated after the last tile. `cost_is_provisional` is true just when the design's unfinished work at the last close is worth more than its finished goods in all of the closed months, and is false if no month is closed.
+
+A foreman never sees money, so a foreman's suggestion has none of these three fields.
 
 ## What's proved, checked and tested
 **Proved,** for every calculation that returns. The proofs cover the calculations, and can't see what any SQL does. Gathering the figures that go in, and storing and sending the results, are only tested. Each heading below says which figures its proofs take as given.
@@ -124,7 +128,7 @@ Both are null until a closed month has finished a tile, and either is null if it
 - At each close, every design, stage and line balances, and no stage holds a later one's cost. In total, the month opens with what the last one left, and its new costs are just its costs plus its bills. Each standing bill's shares add up to it.
 
 **Only tested:**
-- Adding up the entries and costs and giving each sheet its own month's, which stage and line a cost goes on, how far along uncounted piles are, which count is a month's latest, when an idle or empty stage needs one, how the sound tiles share repainting and ordinary breakage, the closed months' totals behind the real cost and an order's cost, and storing and showing the sheets. test/model.py keeps a year of random books, with reopened months and changed allowances, and compares each sheet with a plain model's to the cent. It checks the stock, the blanks, the real cost and an order's cost too.
+- Adding up the entries and costs and giving each sheet its own month's, which stage and line a cost goes on, how far along uncounted piles are, which count is a month's latest, when an idle or empty stage needs one, how the sound tiles share repainting and ordinary breakage, the closed months' totals behind the real cost and an order's cost, when that cost is provisional, and storing and showing the sheets. test/model.py keeps a year of random books, with reopened months and changed allowances, and compares each sheet with a plain model's to the cent. It checks the stock, the blanks, the real cost and an order's cost and its mark too.
 - Which stages a bill covers and so marks for a count, giving it their work and weights, who gets its odd cents, and putting each share on the right sheet. The same model has bills and changed weights, and compares every share.
 - That a valid request is accepted, and an order gets a suggestion.
 - That a write which races a close is either in the month or refused. src/races.tests starts each of nine kinds of write at every point of a close.

@@ -8,7 +8,7 @@ import server/verbs { Verbs }
 import ./access { MaybeBookkeeper }
 import ./designs
 import ./entries { Tiles }
-import ./real_cost { OrderCost }
+import ./real_cost { Quote }
 import ./shares { Euros }
 import ./stages { Allowance, Route, Stage, Step }
 import ./stock { Totals }
@@ -29,11 +29,12 @@ data Suggestion is Json { tiles: Int, blanks: Int, stages: List<StagePlan>, prov
 // It's `provisional` while too few of the stage's tiles have come through to trust its yield.
 data StagePlan { stage: Stage, needs: Int, yield: Yield, provisional: Bool }
 
-// A foreman's has neither amount. For anyone else, one that can't be given is null.
+// A foreman's has only the suggestion. For anyone else, an amount that can't be given is null.
 data CostedSuggestion is Json {
   suggestion: format.Flat<Suggestion>,
   cost: Euros?? = none,
   cost_with_unusual_loss: Euros?? = none,
+  cost_is_provisional: Bool? = none,
 }
 
 fn suggest(caller: MaybeBookkeeper, edit tx: Tx, id: Int, order: Order) -> CostedSuggestion {
@@ -41,12 +42,12 @@ fn suggest(caller: MaybeBookkeeper, edit tx: Tx, id: Int, order: Order) -> Coste
   suggestion = format.Flat(plan(order.tiles, design.stages, stock.totals(edit tx, design)))
   keeper = caller.keeper else return CostedSuggestion { suggestion }
 
-  OrderCost { cost, cost_with_unusual_loss } =
-    real_cost.of_order(edit tx, keeper, design, order.tiles)
+  Quote { amounts, is_provisional } = real_cost.of_order(edit tx, keeper, design, order.tiles)
   CostedSuggestion {
     suggestion,
-    cost: some(cost),
-    cost_with_unusual_loss: some(cost_with_unusual_loss),
+    cost: some(amounts.cost),
+    cost_with_unusual_loss: some(amounts.cost_with_unusual_loss),
+    cost_is_provisional: is_provisional,
   }
 }
 

@@ -110,10 +110,26 @@ fn per_tile(amount: Euros, tiles: Size) -> PerTile? {
 
 pub data OrderCost { cost: Euros?, cost_with_unusual_loss: Euros? }
 
+// It's provisional while the amounts leave out more unfinished work than they have finished goods.
+pub data Quote { amounts: OrderCost, is_provisional: Bool }
+
 const max_order_cost: Euros = 1_000_000_000_000
 
-pub fn of_order(edit tx: Tx, keeper: Bookkeeper, design: Design, order: Tiles) -> OrderCost {
-  order_cost(order, totals(edit tx, keeper, design, Period { from: none, to: none }))
+pub fn of_order(edit tx: Tx, keeper: Bookkeeper, design: Design, order: Tiles) -> Quote {
+  closed = totals(edit tx, keeper, design, Period { from: none, to: none })
+  Quote {
+    amounts: order_cost(order, closed),
+    is_provisional: unfinished_at_last_close(edit tx, keeper, design) > closed.finished_goods,
+  }
+}
+
+// A design has no row if no month is closed, or if its sheet was blank.
+fn unfinished_at_last_close(edit tx: Tx, keeper: Bookkeeper, design: Design) -> Euros {
+  tx.one<Euros>("""
+    select unfinished_work from {access.closed_designs(keeper)}
+    where design_id = {design.id.value} and month = (select max(month) from {access.closed_months()})
+    """)
+    else 0
 }
 
 fn order_cost(order: Tiles, closed: Totals) -> OrderCost {

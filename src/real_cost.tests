@@ -102,12 +102,14 @@ test "the bookkeeper sees an order's cost, and a foreman gets the suggestion wit
 
     expect rui.get("/blanks?tiles=500").body == `{` + fields + `}`
     expect ana.get("/blanks?tiles=500").body
-      == `{` + fields + `,"cost":null,"cost_with_unusual_loss":null}`
+      == `{` + fields + `,"cost":null,"cost_with_unusual_loss":null,"cost_is_provisional":false}`
 
     expect close("2026-11").status() == 200
     expect rui.get("/blanks?tiles=500").body == `{` + fields + `}`
     expect ana.get("/blanks?tiles=500").body
-      == `{` + fields + `,"cost":527.78,"cost_with_unusual_loss":555.56}`
+      == `{`
+        + fields
+        + `,"cost":527.78,"cost_with_unusual_loss":555.56,"cost_is_provisional":false}`
   })
 }
 
