@@ -3,7 +3,9 @@
 import keys
 import tasks
 import server/scenarios { Reply, set_peer, wait }
-import ./workshop { Book, add_design, bill, close, owner, saved, server_keys, with_server }
+import ./workshop {
+  Book, add_design, bill, close, owner, post_design, saved, server_keys, with_server,
+}
 
 with scenarios, Keys, keys.KeyChecks = server_keys()
 
@@ -110,6 +112,18 @@ test "tiles can't be passed on while their start is being voided" {
     expect passing.status() == if is_voided { 409 } else { 201 }
     expect (if is_voided { passing } else { voiding }).text_at("code") == "too_few_tiles"
     expect book.get("/stock").int_at("stages.1.on_hand") == if is_voided { 0 } else { 10 }
+  })
+}
+
+test "of two names that look alike and are sent together, just one is added" {
+  (other, lag) = (each("sol", "Sol"), each(-12..=12))
+  with_server(() => {
+    (first, second) = race(lag, () => post_design("Sol"), () => post_design(other))
+    is_first = first.status() == 201
+    if lag.abs() == 12 { expect is_first == (lag > 0) }
+    expect second.status() == if is_first { 409 } else { 201 }
+    expect (if is_first { second } else { first }).text_at("code") == "name_taken"
+    expect owner().get("/designs").int_at("items.size") == 1
   })
 }
 

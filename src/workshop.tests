@@ -43,9 +43,12 @@ pub fn add_design(
   route: [Stage] = Stage.all,
   allowance: Allowance = 5,
 ) -> Book {
+  Book { path: "/designs/{post_design(name, route, allowance).int_at("id")}", client: owner() }
+}
+
+pub fn post_design(name: Str, route: [Stage] = Stage.all, allowance: Allowance = 5) -> Reply {
   steps = route.map(stage => Step { stage, allowance_percent: allowance })
-  body = json.object().put("name", name).put("stages", steps).finish()
-  Book { path: "/designs/{owner().post("/designs", body).int_at("id")}", client: owner() }
+  owner().post("/designs", json.object().put("name", name).put("stages", steps).finish())
 }
 
 pub fn Book.kept_by(self, client: TestClient) -> Book { Book { path: @path, client } }
