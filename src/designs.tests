@@ -1,4 +1,5 @@
 import keys
+import sim
 import server/scenarios
 import server/test_db
 import ./database
@@ -111,5 +112,51 @@ test "only an owner sets a weight, with the allowance or without it" {
 
     expect owner().put(path, `{}`).status() == 400
     expect owner().put(path, `{"allowance_percent":null,"weight":2}`).status() == 400
+  })
+}
+
+// ## Names, however they're typed
+
+// Each row has the ways to type one letter.
+const letters: List<List<Text>> = [
+  ["a", "A"],
+  ["ã", "Ã", "a\u{303}", "A\u{303}"],
+  ["ç", "Ç", "c\u{327}", "C\u{327}"],
+  ["ậ", "Ậ", "â\u{323}", "a\u{323}\u{302}", "A\u{302}\u{323}"],
+  ["σ", "ς", "Σ"],
+]
+
+const gaps: List<Text> = [" ", "  ", "\t", " \n", "\u{a0}", "\u{2003} "]
+
+type Letter = Size where it < letters.size
+type Word = List<Letter> where 1 <= it.size <= 3
+type Words = List<Word> where it.size <= 3
+
+fn typed_any_way(words: Words) -> Text {
+  var name: Text = sim.one_of(gaps + [""])
+  for at, word in words {
+    for letter in word { name.add(sim.one_of(letters[letter])) }
+    name.add(sim.one_of(if at + 1 < words.size { gaps } else { gaps + [""] }))
+  }
+
+  name
+}
+
+test "a name is added just when it has words, and no design has the same ones" (names: [Words; 6]) {
+  with_server(() => {
+    var taken = Set<Words>()
+    for words in names {
+      for _ in 0..3 {
+        name = typed_any_way(words)
+        reply = post_design(name, [:painting])
+        if words.is_empty() {
+          expect reply.status() == 400
+        } else if taken.add(words) {
+          expect reply.status() == 201 and reply.text_at("name") == name
+        } else {
+          expect reply.status() == 409 and reply.text_at("code") == "name_taken"
+        }
+      }
+    }
   })
 }
