@@ -94,4 +94,9 @@ None.
 **Limits**
 - An entry or a pile has up to 100 million tiles, a cost or a bill is up to 100 million euros, a name has up to 100 characters, a note 500, and a request 64 KiB.
 - The owner accepts the limits on size that README.md gives for bills.
-- A design's name and its list of stages can't be changed. Names that differ only in capitals, spaces or how an accent is typed are different designs.
+- A design's name and its list of stages can't be changed.
+
+**Names**
+- In comparing names, any run of white space between words is one space, even a single tab or no-break space. Capitals go by Unicode's rules, so "Straße" and "STRASSE" are one name.
+- Accents count, and so do other characters, even an invisible one such as a zero-width space.
+- The limit of 100 characters is on the name as it's typed.

@@ -56,6 +56,8 @@ The roles are `foreman`, `bookkeeper` and `owner`, and each may do all that the 
 | | `POST /accounts`, `GET /accounts` | `name`, `role` |
 | | `POST /accounts/:id/token`, `DELETE /accounts/:id/token` | Gives out a new token, or revokes it |
 
+A design's name is kept as it's typed. One that's all white space gets 400. One gets `name_taken` if it differs from another design's only in capitals, in white space that's repeated or at its ends, or in how an accent is typed. Older designs stay and work, even if their names clash.
+
 ## How a month is valued
 A stage pools its opening value with the month's costs, and shares them among equivalent finished tiles. A tile counts as a whole one for earlier stages' costs and for pressing's materials, and by its `percent_done` for the rest. Breakage is ordinary up to the stage's allowance, and the sound tiles pay for it. The rest is unusual loss.
 
@@ -131,6 +133,7 @@ A foreman never sees money, so a foreman's suggestion has none of these three fi
 - Adding up the entries and costs and giving each sheet its own month's, which stage and line a cost goes on, how far along uncounted piles are, which count is a month's latest, when an idle or empty stage needs one, how the sound tiles share repainting and ordinary breakage, the closed months' totals behind the real cost and an order's cost, when that cost is provisional, and storing and showing the sheets. test/model.py keeps a year of random books, with reopened months and changed allowances, and compares each sheet with a plain model's to the cent. It checks the stock, the blanks, the real cost and an order's cost and its mark too.
 - Which stages a bill covers and so marks for a count, giving it their work and weights, who gets its odd cents, and putting each share on the right sheet. The same model has bills and changed weights, and compares every share.
 - That a valid request is accepted, and an order gets a suggestion.
+- That a new design's name isn't blank and doesn't look like another's, even if both are sent at once. The database itself only refuses the very same name.
 - That a write which races a close is either in the month or refused. src/races.tests starts each of nine kinds of write at every point of a close.
 - The roles, and that a foreman learns nothing about money. src/privacy.tests plays the same scene with large costs and bills and with none, and a foreman's replies and refusals have to be the same. It doesn't compare how long they take.
 - That the database's rules leave no way to change a closed month. test/closed.py, which needs psql, tries each kind of statement on every table that has a month.

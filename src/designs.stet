@@ -2,19 +2,23 @@
 import error
 import json { Json }
 import sql { Row }
+import unicode
 import server/db { Page, Tx }
 import server/http { Created }
 import server/owned
+import server/row
 import server/row_ids { Id }
 import server/verbs { Verbs }
 import ./access { Designs, Owner, Worker }
 import ./stages { Allowance, Route, Stage, Step, Weight }
 
 pub fn add_routes(edit router: http.Router<Text>) {
-  router.change("POST /designs", add_design)
   router.query("GET /designs", list_designs)
   router.query("GET /designs/:id", show_design)
   router.change("PUT /designs/:id/stages/:stage", change_step)
+
+  // This works through every design's name.
+  router.with(http.Options { cpu: 2s }, group => group.change("POST /designs", add_design))
 }
 
 pub data Design is Json { id: Id<Designs>, name: Text, stages: Route }
@@ -66,14 +70,28 @@ fn with_routes(edit tx: Tx, designs: [Named]) -> List<Design> {
 }
 
 type Name = Text where 1 <= it.char_count() <= 100
-data NewDesign is Json { name: Name, stages: Route }
+type NewName = Name where not unicode.trim(it).is_empty(), "can't be all white space"
+data NewDesign is Json { name: NewName, stages: Route }
+
+// Names that differ only in capitals, white space or how an accent is typed have the same key.
+fn key_of(name: Str) -> Text { unicode.name_key(unicode.words(name).join(" ")) }
+
+// Older designs may share a key, so it can't have a unique index. The transaction is serializable,
+// so this still sees a name that's added at the same moment.
+fn check_is_free(edit tx: Tx, name: Str) {
+  key = key_of(name)
+  if tx.all<Text>("select name from {access.designs()}").any(other => key_of(other) == key) {
+    fail error.conflict("Another design has that name.", code: "name_taken")
+  }
+}
 
 fn add_design(owner: Owner, edit tx: Tx, new: NewDesign) -> Created<Design> {
-  added = tx.execute_one<Named>("""
-    insert into {access.designs_to_change(owner)} (name) values ({new.name})
-    on conflict (name) do nothing returning *
-    """)
-    else fail error.conflict("Another design has that name.", code: "name_taken")
+  check_is_free(edit tx, new.name)
+  added = row.required(
+    tx.execute_one<Named>(
+      "insert into {access.designs_to_change(owner)} (name) values ({new.name}) returning *"
+    )
+  )
 
   for step in new.stages {
     tx.insert(access.design_stages_to_change(owner), StoredStep { design_id: added.id.value, step })

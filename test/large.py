@@ -82,6 +82,17 @@ def share_a_year_of_bills(largest):
     timed("DELETE", "/bills/2")
 
 
+def add_longest_names():
+    """Eight requests at once have the same name, typed in eight ways."""
+    stages = [{"stage": "painting", "allowance_percent": 0}]
+    timed("POST", "/designs", {"name": "ã" * 100, "stages": stages})
+    names = [gap + letter * 49 for gap in ("", " ") for letter in ("ã", "Ã", "a\u0303", "A\u0303")]
+    with ThreadPoolExecutor(8) as owners:
+        replies = owners.map(lambda name: call("POST", "/designs", {"name": name, "stages": stages}), names)
+        statuses = sorted(status for status, _ in replies)
+    assert statuses == [201] + [409] * 7, statuses
+
+
 with server():
     largest = record_largest()
     fill_books()
@@ -116,3 +127,4 @@ with server():
 
     ok("DELETE", "/months/2025-01/close")
     share_a_year_of_bills(largest)
+    add_longest_names()
