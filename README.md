@@ -103,7 +103,7 @@ A foreman never sees money, so a foreman's suggestion has none of these three fi
 - On each line, the broken tiles bear their equivalent tiles' share, to within a cent. It's divided between ordinary breakage and unusual loss as the tiles are, to within a cent, and nothing is written off when all breakage is ordinary.
 - The tiles passed on and the unfinished ones each bear at least their equivalent tiles' share, to within a cent.
 - Breakage holds the work that's missing from the opening piles, by the rule above. A stage that opens a month with work in its piles, and ends it empty, keeps no cost.
-- All repainting counts in painting's equivalent tiles, whatever becomes of the tiles. Painting's own counts as part of the broken tiles' share just when some broke, none was passed on and no closing pile has begun.
+- All repainting counts in the equivalent tiles that share painting's own costs, whatever becomes of the tiles. Painting's own counts as part of the broken tiles' share just when some broke, none was passed on and no closing pile has begun.
 
 *Counts,* given the same:
 - If a stage holds piles and any of its cost is passed on or written off, either they were counted on the month's last day, or the sheet says that they need a count.
