@@ -103,7 +103,7 @@ test "one provisional stage makes the suggestion provisional"
     with scenarios, Keys, keys.KeyChecks = server_keys() {
   with_server(() => {
     book = add_design("Terracotta", [:pressing, :first_firing])
-    expect owner().put("{book.path}/stages/pressing", `{"allowance_percent":2}`).status() == 200
+    book.allow(:pressing, 2)
     _ = saved(book.start("2027-01-04", 1000))
     _ = saved(book.breakage("2027-01-05", :pressing, 20))
     _ = saved(book.transfer("2027-01-06", :pressing, 980))

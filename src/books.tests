@@ -6,7 +6,9 @@ import ./shares { Euros }
 import ./stages { Stage, Weight }
 import ./tiles { EquivalentTiles }
 import ./valuation { Balance, Kind }
-import ./workshop { Book, add_design, balance, bill, close, owner, saved, server_keys, with_server }
+import ./workshop {
+  Book, add_design, add_painted, balance, bill, close, owner, saved, server_keys, with_server,
+}
 
 with scenarios, Keys, keys.KeyChecks = server_keys()
 
@@ -22,9 +24,9 @@ fn painting(design_id: Int, work: EquivalentTiles, weight: Weight, amount: Euros
 
 // Closes January with bill 1, and returns the two designs.
 fn paint_in_january() -> (Book, Book) {
-  plain = add_design("Plain", [:painting], allowance: 0)
+  plain = add_painted("Plain")
   _ = saved(bill("2024-01-31", [:painting], :wages, 3500))
-  ornate = add_design("Ornate", [:painting], allowance: 0)  // The bill covers it all the same.
+  ornate = add_painted("Ornate")  // The bill covers it all the same.
   ornate.weigh(:painting, 3)
   plain.make("2024-01-08", :painting, 1000)
   _ = saved(ornate.start("2024-01-08", 400))
@@ -142,7 +144,7 @@ test "repainting the kiln's tiles is painting's work, and its share stays with t
     expect close("2023-12").status() == 200
 
     _ = saved(fired.repaint("2024-01-08", :second_firing, 40, percent: 50))
-    add_design("Painted", [:painting], allowance: 0).make("2024-01-08", :painting, 80)
+    add_painted("Painted").make("2024-01-08", :painting, 80)
     payroll = saved(bill("2024-01-31", [:painting], :wages, 200))
     expect shares(payroll) == [painting(1, 20, 1, 40), painting(2, 80, 1, 160)]
     expect fired.get("/months/2024-01").json_at("stages.1.costs.1.shares.unfinished") == "40.00"
@@ -216,16 +218,16 @@ fn Book.repaint_and_break(self, day: Str, tiles: Int) {
 
 test "repainting bears its share of a bill, even if all of its tiles break" {
   with_server(() => {
-    ornate = add_design("Ornate", [:painting], allowance: 0)
+    ornate = add_painted("Ornate")
     _ = saved(ornate.start("2026-01-05", 100))
     ornate.repaint_and_break("2026-01-20", 100)
-    add_design("Plain", [:painting], allowance: 0).make("2026-01-05", :painting, 100)
+    add_painted("Plain").make("2026-01-05", :painting, 100)
     january = saved(bill("2026-01-31", [:painting], :wages, 3000))
     expect shares(january) == [painting(1, 200, 1, 2000), painting(2, 100, 1, 1000)]
     expect balance(close("2026-01"))
       == Balance { new_costs: 3000, finished_goods: 1000, unusual_loss: 2000 }
 
-    third = add_design("Third", [:painting], allowance: 0)
+    third = add_painted("Third")
     _ = saved(third.start("2026-02-02", 100))
     _ = saved(third.count("2026-02-28", :painting, [(100, 100)]))
     expect close("2026-02").status() == 200
@@ -254,14 +256,14 @@ test "the kiln's tiles don't pay for repainting others that broke" {
 
 test "a pile that's only waiting pays for repainting just as far as the breakage is ordinary" {
   with_server(() => {
-    book = add_design("Painted", [:painting], allowance: 0)
+    book = add_painted("Painted")
     _ = saved(book.start("2026-01-05", 200))
     book.repaint_and_break("2026-01-20", 100)
     _ = saved(book.count("2026-01-31", :painting, [(100, 0)]))
     _ = saved(book.spend("2026-01-31", :painting, :wages, 2000))
     expect balance(book.get("/months/2026-01")) == Balance { new_costs: 2000, unusual_loss: 2000 }
 
-    expect owner().put("{book.path}/stages/painting", `{"allowance_percent":5}`).status() == 200
+    book.allow(:painting, 5)
     expect balance(close("2026-01"))
       == Balance { new_costs: 2000, unfinished_work: 100, unusual_loss: 1900 }
   })
@@ -287,7 +289,7 @@ test "painting that a design's own wages paid for takes no share of the next mon
     expect close("2026-02").status() == 200
 
     _ = saved(idle.transfer("2026-03-01", :painting, 100))
-    busy = add_design("Busy", [:painting], allowance: 0)
+    busy = add_painted("Busy")
     busy.make("2026-03-02", :painting, 100)
     expect shares(saved(bill("2026-03-31", [:painting], :wages, 1000)))
       == [painting(2, 100, 1, 1000)]

@@ -7,7 +7,9 @@ import server/test_db
 import ./shares { Euros }
 import ./stages { Stage }
 import ./valuation { Balance }
-import ./workshop { add_design, balance, bill, close, owner, saved, server_keys, with_server }
+import ./workshop {
+  add_design, add_painted, balance, bill, close, owner, saved, server_keys, with_server,
+}
 
 with scenarios, Keys, keys.KeyChecks = server_keys()
 
@@ -39,12 +41,14 @@ test "the database itself refuses books that don't add up" {
   })
 }
 
-fn start_on(day: Str) -> Text? {
+fn enter(kind: Str, day: Str, stage: Stage, tiles: Int) -> Text? {
   refusal("""
-    insert into entry (design_id, kind, day, stage, tiles, recorded_by)
-    values (1, 'start', {day}::text::date, 'pressing', 1, 1)
+    insert into entry (design_id, kind, day, stage, tiles, percent_done, recorded_by)
+    values (1, {kind}, {day}::text::date, {stage}, {tiles}, 100, 1)
     """)
 }
+
+fn start_on(day: Str) -> Text? { enter("start", day, :pressing, 1) }
 
 fn spend_on(day: Str) -> Text? {
   refusal("""
@@ -116,7 +120,7 @@ test "the database itself keeps a closed month's sheets as they are" {
 
 test "a month that once closed on an early count keeps its figures, until it's reopened" {
   with_server(() => {
-    book = add_design("Painted", [:painting], allowance: 0)
+    book = add_painted("Painted")
     _ = saved(book.start("2024-02-01", 1000))
     _ = saved(book.transfer("2024-02-05", :painting, 10))
     _ = saved(book.count("2024-02-05", :painting, [(990, 0)]))
@@ -148,11 +152,11 @@ test "a month that once closed on an early count keeps its figures, until it's r
 
 test "a month that once closed without some repainting keeps its shares, until it's reopened" {
   with_server(() => {
-    ornate = add_design("Ornate", [:painting], allowance: 0)
+    ornate = add_painted("Ornate")
     _ = saved(ornate.start("2026-01-05", 100))
     _ = saved(ornate.repaint("2026-01-10", :painting, 100))
     _ = saved(ornate.breakage("2026-01-20", :painting, 100))
-    add_design("Plain", [:painting], allowance: 0).make("2026-01-05", :painting, 100)
+    add_painted("Plain").make("2026-01-05", :painting, 100)
     _ = saved(bill("2026-01-31", [:painting], :wages, 3000))
 
     // These are the rows that such a close left.
@@ -241,13 +245,6 @@ test "the database itself refuses to empty the costs of a closed month" {
     expect refusal("truncate cost") is not none
     expect owner().get("/designs/1/costs").int_at("items.size") == 1
   })
-}
-
-fn enter(kind: Str, day: Str, stage: Stage, tiles: Int) -> Text? {
-  refusal("""
-    insert into entry (design_id, kind, day, stage, tiles, percent_done, recorded_by)
-    values (1, {kind}, {day}::text::date, {stage}, {tiles}, 100, 1)
-    """)
 }
 
 test "the database itself refuses to leave a stage short on any day" {

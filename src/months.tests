@@ -1,7 +1,9 @@
 import keys
 import tasks
 import server/scenarios { kill, start }
-import ./workshop { Book, add_design, balance, close, hire, owner, saved, server_keys, with_server }
+import ./workshop {
+  Book, add_design, add_painted, balance, close, hire, owner, saved, server_keys, with_server,
+}
 
 with scenarios, Keys, keys.KeyChecks = server_keys()
 
@@ -100,8 +102,8 @@ test "a closed month keeps its figures, and the next one opens with what it left
     expect balance(close("2027-01")) == january
     expect balance(book.get("/months/2027-02")) == february
 
-    change = `{"allowance_percent":50,"weight":2}`
-    expect owner().put("{book.path}/stages/first_firing", change).status() == 200
+    book.allow(:first_firing, 50)
+    book.weigh(:first_firing, 2)
     kill()
     start([])
     after = book.get("/months/2027-01")
@@ -164,7 +166,7 @@ fn Book.expect_painting_uncounted(self, month: Str) {
 
 test "a stage that moved tiles and still holds some has to be counted on the month's last day" {
   with_server(() => {
-    book = add_design("Painted", [:painting], allowance: 0)
+    book = add_painted("Painted")
     _ = saved(book.start("2024-02-01", 1000))
     _ = saved(book.transfer("2024-02-05", :painting, 10))
     _ = saved(book.count("2024-02-05", :painting, [(990, 0)]))
@@ -313,7 +315,7 @@ test "breakage holds the work that's missing from the piles, if it has enough ti
       (100, 100, 200, 0, 0, Balance { finished_goods: 2000 }),
       (0, 10, 0, 190, 0, Balance { unfinished_work: 2000 }),
     ] {
-      book = add_design("Design {at}", [:painting], allowance: 0)
+      book = add_painted("Design {at}")
       _ = saved(book.start("2026-01-05", 200))
       _ = saved(book.spend("2026-01-31", :painting, :wages, 2000))
       _ = saved(book.count("2026-01-31", :painting, [(200, 100)]))

@@ -1,7 +1,9 @@
 import json
 import keys
 import server/scenarios
-import ./workshop { Book, add_design, bill, close, hire, owner, saved, server_keys, with_server }
+import ./workshop {
+  Book, add_design, add_painted, bill, close, hire, owner, saved, server_keys, with_server,
+}
 
 with scenarios, Keys, keys.KeyChecks = server_keys()
 
@@ -57,12 +59,10 @@ fn Book.quote(self, tiles: Int) -> (Int, Euros?, Euros?) {
   )
 }
 
-fn add_painted(name: Str) -> Book { add_design(name, [:painting], allowance: 0) }
-
 // README.md's example, up to the close.
 fn record_terracotta() -> Book {
   book = add_design("Terracotta", [:pressing, :first_firing])
-  expect owner().put("{book.path}/stages/pressing", `{"allowance_percent":2}`).status() == 200
+  book.allow(:pressing, 2)
   for reply in [
     book.start("2026-11-02", 1000),
     book.transfer("2026-11-16", :pressing, 600),

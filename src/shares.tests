@@ -1,4 +1,4 @@
-fn batch(tiles: Size, percent: Size) -> Batch { Batch { tiles, work: tiles * percent } }
+import ./samples { batch }
 
 test "a half-done tile bears half of the work, and all of the clay" {
   outcome = Outcome { passed_on: 600, unfinished: batch(400, 50) }

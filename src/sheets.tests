@@ -1,3 +1,5 @@
+import ./samples { batch }
+
 const route: List<Step> = [
   Step { stage: :painting, allowance_percent: 5 },
   Step { stage: :second_firing, allowance_percent: 5 },
@@ -8,7 +10,6 @@ const february = YearMonth { year: 2027, month: 2 }
 const march = YearMonth { year: 2027, month: 3 }
 
 fn on(day: Int) -> Date { Date.of(2027, 1, day) else panic("it's a day in January") }
-fn batch(tiles: Size, percent: Size) -> Batch { Batch { tiles, work: tiles * percent } }
 fn count(day: Int, piles: Batch) -> Count { Count { day: on(day), piles } }
 
 // 600 tiles are painted and wait for the kiln, and 400 are half painted. Each takes 2.00 to paint.

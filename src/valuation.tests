@@ -1,7 +1,6 @@
-import ./tiles { Batch }
+import ./samples { batch }
 
 fn step(stage: Stage) -> Step { Step { stage, allowance_percent: 5 } }
-fn batch(tiles: Size, percent: Size) -> Batch { Batch { tiles, work: tiles * percent } }
 
 // Each blank takes 0.50 of clay and 0.30 of wages, and each firing 0.20 of fuel.
 fn pressed_and_fired() -> List<StageMonth> {

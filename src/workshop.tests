@@ -46,6 +46,9 @@ pub fn add_design(
   Book { path: "/designs/{post_design(name, route, allowance).int_at("id")}", client: owner() }
 }
 
+// Adds a design that has only painting, and allows no breakage.
+pub fn add_painted(name: Str) -> Book { add_design(name, [:painting], allowance: 0) }
+
 pub fn post_design(name: Str, route: [Stage] = Stage.all, allowance: Allowance = 5) -> Reply {
   steps = route.map(stage => Step { stage, allowance_percent: allowance })
   owner().post("/designs", json.object().put("name", name).put("stages", steps).finish())
@@ -147,6 +150,11 @@ pub fn Book.record_february(self) {
 pub fn Book.make(self, day: Str, stage: Stage, tiles: Int) {
   _ = saved(@start(day, tiles))
   _ = saved(@transfer(day, stage, tiles))
+}
+
+pub fn Book.allow(self, stage: Stage, allowance: Allowance) {
+  body = json.object().put("allowance_percent", allowance).finish()
+  expect @client.put("{@path}/stages/{stage}", body).status() == 200
 }
 
 pub fn Book.weigh(self, stage: Stage, weight: Weight) {
