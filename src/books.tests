@@ -1,26 +1,17 @@
-import json
 import keys
 import server/scenarios
 import ./allocation { Share }
 import ./shares { Euros }
-import ./stages { Stage, Weight }
-import ./tiles { EquivalentTiles }
-import ./valuation { Balance, Kind }
+import ./stages { Stage }
+import ./valuation { Balance }
 import ./workshop {
-  Book, add_design, add_painted, balance, bill, close, owner, saved, server_keys, with_server,
+  Book, add_design, add_painted, balance, bill, bill_shares, close, owner, painting, saved,
+  server_keys, with_server,
 }
 
 with scenarios, Keys, keys.KeyChecks = server_keys()
 
-fn shares(id: Int) -> List<Share> {
-  json.decode<List<Share>>(owner().get("/bills/{id}").json_at("shares"))
-}
-
-fn amounts(id: Int) -> List<Euros> { shares(id).map(share => share.amount) }
-
-fn painting(design_id: Int, work: EquivalentTiles, weight: Weight, amount: Euros) -> Share {
-  Share { design_id, stage: :painting, work, weight, amount }
-}
+fn amounts(id: Int) -> List<Euros> { bill_shares(id).map(share => share.amount) }
 
 // Closes January with bill 1, and returns the two designs.
 fn paint_in_january() -> (Book, Book) {
@@ -33,7 +24,7 @@ fn paint_in_january() -> (Book, Book) {
   _ = saved(ornate.transfer("2024-01-22", :painting, 100))
   _ = saved(ornate.count("2024-01-31", :painting, [(300, 50)]))
 
-  expect shares(1) == [painting(1, 1000, 1, 2000), painting(2, 250, 3, 1500)]
+  expect bill_shares(1) == [painting(1, 1000, 1, 2000), painting(2, 250, 3, 1500)]
   expect balance(ornate.get("/months/2024-01"))
     == Balance { new_costs: 1500, finished_goods: 600, unfinished_work: 900 }
   expect balance(ornate.get("/months/2024-03")) == Balance { opening: 900, unfinished_work: 900 }
@@ -58,29 +49,29 @@ test "shares follow the counts and the weights while a month is open, and stay o
     plain.make("2024-02-05", :painting, 300)
     expect owner().get("/months/2024-02").json_at("designs.1.needs_count") == "[]"
     february = saved(bill("2024-02-29", [:painting], :wages, 1200))
-    expect shares(february) == [painting(1, 300, 1, 1200)]
+    expect bill_shares(february) == [painting(1, 300, 1, 1200)]
     expect owner().get("/months/2024-02").json_at("designs.1.needs_count") == `["painting"]`
     expect close("2024-02").text_at("error").contains("2024-02-29")
 
     _ = saved(ornate.count("2024-02-29", :painting, [(300, 100)]))
     counted = [painting(1, 300, 1, 480), painting(2, 150, 3, 720)]
-    expect shares(february) == counted
+    expect bill_shares(february) == counted
     expect balance(close("2024-02"))
       == Balance { opening: 900, new_costs: 1200, finished_goods: 480, unfinished_work: 1620 }
 
     ornate.weigh(:painting, 1)
-    expect shares(february) == counted
+    expect bill_shares(february) == counted
     expect owner().delete("/months/2024-02/close").status() == 204
-    expect shares(february) == [painting(1, 300, 1, 800), painting(2, 150, 1, 400)]
+    expect bill_shares(february) == [painting(1, 300, 1, 800), painting(2, 150, 1, 400)]
     expect balance(close("2024-02"))
       == Balance { opening: 900, new_costs: 1200, finished_goods: 800, unfinished_work: 1300 }
-    expect shares(1) == [painting(1, 1000, 1, 2000), painting(2, 250, 3, 1500)]
+    expect bill_shares(1) == [painting(1, 1000, 1, 2000), painting(2, 250, 3, 1500)]
 
     // A count that goes backward is no work.
     _ = saved(ornate.count("2024-03-31", :painting, [(300, 80)]))
     march = saved(bill("2024-03-31", [:painting], :wages, 500))
     idle = Balance { opening: 1300, unfinished_work: 1300 }
-    expect shares(march).is_empty() and balance(owner().get("/months/2024-03")) == idle
+    expect bill_shares(march).is_empty() and balance(owner().get("/months/2024-03")) == idle
     expect owner().get("/months/2024-03").json_at("unshared_bills") == "[{march}]"
     expect close("2024-03").text_at("code") == "unshared_bill"
     expect owner().delete("/bills/{march}").status() == 204
@@ -106,10 +97,10 @@ test "one bill covers both firings, and broken tiles bear only the first one's s
       Share { design_id: 2, stage: :first_firing, work: 200, weight: 1, amount: 60 },
     ]
 
-    expect shares(gas) == expected
+    expect bill_shares(gas) == expected
     expect balance(glazed.get("/months/2024-01"))
       == Balance { new_costs: 840, finished_goods: 810, unusual_loss: 30 }
-    expect close("2024-01").status() == 200 and shares(gas) == expected
+    expect close("2024-01").status() == 200 and bill_shares(gas) == expected
   })
 }
 
@@ -123,14 +114,14 @@ test "pressing's materials are shared by the tiles started, among the designs th
 
     expect amounts(saved(bill("2024-01-31", [:pressing], :materials, 100))) == [33.34, 33.33, 33.33]
     named = saved(bill("2024-01-31", [:pressing], :materials, 10, designs: some([3, 2])))
-    expect shares(named).map(share => (share.design_id, share.amount)) == [(2, 5), (3, 5)]
+    expect bill_shares(named).map(share => (share.design_id, share.amount)) == [(2, 5), (3, 5)]
     _ = saved(books[0].spend("2024-01-31", :pressing, :materials, 7))
     expect books.map(book => balance(book.get("/months/2024-01")).new_costs)
       == [40.34, 38.33, 38.33]
 
     _ = saved(books[2].start("2024-02-05", 50))
     _ = saved(books[2].count("2024-02-29", :pressing, [(150, 50)]))
-    expect shares(saved(bill("2024-02-29", [:pressing], :materials, 20)))
+    expect bill_shares(saved(bill("2024-02-29", [:pressing], :materials, 20)))
       == [Share { design_id: 3, stage: :pressing, work: 50, weight: 1, amount: 20 }]
     expect close("2024-01").status() == 200 and close("2024-02").status() == 200
   })
@@ -146,7 +137,7 @@ test "repainting the kiln's tiles is painting's work, and its share stays with t
     _ = saved(fired.repaint("2024-01-08", :second_firing, 40, percent: 50))
     add_painted("Painted").make("2024-01-08", :painting, 80)
     payroll = saved(bill("2024-01-31", [:painting], :wages, 200))
-    expect shares(payroll) == [painting(1, 20, 1, 40), painting(2, 80, 1, 160)]
+    expect bill_shares(payroll) == [painting(1, 20, 1, 40), painting(2, 80, 1, 160)]
     expect fired.get("/months/2024-01").json_at("stages.1.costs.1.shares.unfinished") == "40.00"
     expect balance(close("2024-01"))
       == Balance { new_costs: 200, finished_goods: 160, unfinished_work: 40 }
@@ -175,40 +166,6 @@ test "a bill with no work is in no balance, and holds up its month once no count
   })
 }
 
-test "a bill calls for a count of the idle piles that it covers, except for pressing's materials" {
-  (stage, kind) = (each(Stage.pressing, Stage.first_firing), each(Kind.all))
-  with_server(() => {
-    (idle, other) = (add_design("Idle", [stage]), add_design("Not covered", [stage]))
-    for book in [copy idle, copy other] {
-      _ = saved(book.start("2024-01-08", 300))
-      _ = saved(book.count("2024-01-31", stage, [(300, 50)]))
-    }
-
-    expect close("2024-01").status() == 200
-    add_design("Busy", [stage]).make("2024-02-05", stage, 300)
-    voided = saved(bill("2024-02-10", [stage], :wages, 1))
-    expect owner().delete("/bills/{voided}").status() == 204
-    expect owner().get("/months/2024-02").json_at("designs.0.needs_count") == "[]"
-
-    _ = saved(bill("2024-02-10", [stage], kind, 1200, designs: some([3, 1])))
-    expect other.get("/months/2024-02").json_at("stages.0.needs_count") == "false"
-    if stage is :pressing and kind is :materials {
-      expect close("2024-02").status() == 200
-      return
-    }
-
-    // Neither an earlier count nor one that disagrees will do.
-    for (day, tiles) in [("2024-02-28", 300), ("2024-02-29", 299), ("2024-02-29", 300)] {
-      expect idle.get("/months/2024-02").json_at("stages.0.needs_count") == "true"
-      expect close("2024-02").text_at("error")
-        == "Design 1 needs a count of its piles in {stage}, dated 2024-02-29, that agrees with its entries."
-      _ = saved(idle.count(day, stage, [(tiles, 100)]))
-    }
-
-    expect close("2024-02").json_at("designs.0.balance.new_costs") == "400.00"
-  })
-}
-
 // ## Repainting tiles that then break
 
 fn Book.repaint_and_break(self, day: Str, tiles: Int) {
@@ -223,7 +180,7 @@ test "repainting bears its share of a bill, even if all of its tiles break" {
     ornate.repaint_and_break("2026-01-20", 100)
     add_painted("Plain").make("2026-01-05", :painting, 100)
     january = saved(bill("2026-01-31", [:painting], :wages, 3000))
-    expect shares(january) == [painting(1, 200, 1, 2000), painting(2, 100, 1, 1000)]
+    expect bill_shares(january) == [painting(1, 200, 1, 2000), painting(2, 100, 1, 1000)]
     expect balance(close("2026-01"))
       == Balance { new_costs: 3000, finished_goods: 1000, unusual_loss: 2000 }
 
@@ -232,7 +189,8 @@ test "repainting bears its share of a bill, even if all of its tiles break" {
     _ = saved(third.count("2026-02-28", :painting, [(100, 100)]))
     expect close("2026-02").status() == 200
     third.repaint_and_break("2026-03-02", 100)
-    expect shares(saved(bill("2026-03-31", [:painting], :wages, 500))) == [painting(3, 100, 1, 500)]
+    expect bill_shares(saved(bill("2026-03-31", [:painting], :wages, 500)))
+      == [painting(3, 100, 1, 500)]
     expect balance(close("2026-03")) == Balance { new_costs: 500, unusual_loss: 500 }
   })
 }
@@ -266,54 +224,5 @@ test "a pile that's only waiting pays for repainting just as far as the breakage
     book.allow(:painting, 5)
     expect balance(close("2026-01"))
       == Balance { new_costs: 2000, unfinished_work: 100, unusual_loss: 1900 }
-  })
-}
-
-// ## A design's own costs call for a count too
-
-// Closes January with 100 tiles that haven't begun.
-fn idle_since_january(stage: Stage) -> Book {
-  idle = add_design("Idle", [stage], allowance: 0)
-  _ = saved(idle.start("2026-01-05", 100))
-  _ = saved(idle.count("2026-01-31", stage, [(100, 0)]))
-  expect close("2026-01").status() == 200
-  idle
-}
-
-test "painting that a design's own wages paid for takes no share of the next month's payroll" {
-  with_server(() => {
-    idle = idle_since_january(:painting)
-    _ = saved(idle.spend("2026-02-28", :painting, :wages, 1000))
-    expect close("2026-02").status() == 409 and close("2026-02").text_at("code") == "needs_count"
-    _ = saved(idle.count("2026-02-28", :painting, [(100, 100)]))
-    expect close("2026-02").status() == 200
-
-    _ = saved(idle.transfer("2026-03-01", :painting, 100))
-    busy = add_painted("Busy")
-    busy.make("2026-03-02", :painting, 100)
-    expect shares(saved(bill("2026-03-31", [:painting], :wages, 1000)))
-      == [painting(2, 100, 1, 1000)]
-    expect close("2026-03").status() == 200
-    for book in [idle, busy] {
-      expect book.get("/real-cost").json_at("per_tile") == "10.0000"
-    }
-  })
-}
-
-test "a standing cost calls for a count of its stage's idle piles, except for pressing's materials" {
-  (stage, kind) = (each(Stage.pressing, Stage.painting), each(Kind.all))
-  with_server(() => {
-    idle = idle_since_january(stage)
-    cost = saved(idle.spend("2026-02-10", stage, kind, 1000))
-    if stage is :pressing and kind is :materials {
-      expect close("2026-02").status() == 200
-      return
-    }
-
-    expect owner().get("/months/2026-02").json_at("designs.0.needs_count") == "[\"{stage}\"]"
-    _ = saved(idle.count("2026-02-27", stage, [(100, 50)]))
-    expect close("2026-02").text_at("code") == "needs_count"
-    expect owner().delete("/costs/{cost}").status() == 204
-    expect close("2026-02").status() == 200
   })
 }

@@ -2,7 +2,7 @@ import keys
 import tasks
 import server/scenarios { kill, start }
 import ./workshop {
-  Book, add_design, add_painted, balance, close, hire, owner, saved, server_keys, with_server,
+  add_design, add_painted, balance, close, hire, owner, saved, server_keys, with_server,
 }
 
 with scenarios, Keys, keys.KeyChecks = server_keys()
@@ -153,94 +153,6 @@ test "months close in order, once they've ended and their piles are counted" {
     expect close("2027-01").text_at("code") == "needs_count"
     _ = saved(book.breakage("2027-01-31", :pressing, 2))
     expect balance(close("2027-01")) == Balance { opening: 50, unfinished_work: 50 }
-  })
-}
-
-// Expects painting, and no other stage, to hold up the close of the workshop's only design.
-fn Book.expect_painting_uncounted(self, month: Str) {
-  expect @get("/months/{month}").json_at("stages.0.needs_count") == "true"
-  expect owner().get("/months/{month}").json_at("designs.0.needs_count") == `["painting"]`
-  refused = close(month)
-  expect refused.status() == 409 and refused.text_at("code") == "needs_count"
-}
-
-test "a stage that moved tiles and still holds some has to be counted on the month's last day" {
-  with_server(() => {
-    book = add_painted("Painted")
-    _ = saved(book.start("2024-02-01", 1000))
-    _ = saved(book.transfer("2024-02-05", :painting, 10))
-    _ = saved(book.count("2024-02-05", :painting, [(990, 0)]))
-    _ = saved(book.spend("2024-02-29", :painting, :wages, 901))
-    expect balance(book.get("/months/2024-02")) == Balance { new_costs: 901, finished_goods: 901 }
-    book.expect_painting_uncounted("2024-02")
-
-    // It's a leap year, so this count only serves for the estimate.
-    counted = Balance { new_costs: 901, finished_goods: 10, unfinished_work: 891 }
-    _ = saved(book.count("2024-02-28", :painting, [(990, 90)]))
-    expect balance(book.get("/months/2024-02")) == counted
-    book.expect_painting_uncounted("2024-02")
-
-    _ = saved(book.count("2024-02-29", :painting, [(989, 90)]))
-    book.expect_painting_uncounted("2024-02")
-    _ = saved(book.count("2024-02-29", :painting, [(990, 90)]))
-    expect balance(close("2024-02")) == counted
-
-    // No tile moves in March, but its wages call for a count. None is left in April to need one.
-    _ = saved(book.spend("2024-03-31", :painting, :wages, 99))
-    book.expect_painting_uncounted("2024-03")
-    _ = saved(book.count("2024-03-31", :painting, [(990, 100)]))
-    expect balance(close("2024-03"))
-      == Balance { opening: 891, new_costs: 99, unfinished_work: 990 }
-    _ = saved(book.transfer("2024-04-05", :painting, 990))
-    expect balance(close("2024-04")) == Balance { opening: 990, finished_goods: 990 }
-  })
-}
-
-test "a repainting in either stage calls for a count of painting alone, on the month's last day" {
-  held_in = each(Stage.painting, Stage.second_firing)
-  with_server(() => {
-    book = add_design("Painted and fired", [:painting, :second_firing])
-    _ = saved(book.start("2026-12-01", 1010))
-    _ = saved(book.transfer("2026-12-02", :painting, 10))
-    _ = saved(book.count("2026-12-31", :painting, [(1000, 0)]))
-    _ = saved(book.count("2026-12-31", :second_firing, [(10, 0)]))
-    expect close("2026-12").status() == 200
-
-    _ = saved(book.repaint("2027-01-05", held_in, 10))
-    _ = saved(book.count("2027-01-20", :painting, [(1000, 50)]))
-    book.expect_painting_uncounted("2027-01")
-
-    _ = saved(book.count("2027-01-31", :painting, [(1000, 90)]))
-    expect owner().get("/months/2027-01").json_at("designs.0.needs_count") == "[]"
-    expect close("2027-01").status() == 200
-  })
-}
-
-test "painting's piles have to be counted again once they share its costs with the kiln's tiles" {
-  with_server(() => {
-    book = add_design("Bisque bought in", [:painting, :second_firing])
-    _ = saved(book.start("2027-01-05", 1100))
-    _ = saved(book.transfer("2027-01-20", :painting, 100))
-    _ = saved(book.count("2027-01-31", :painting, [(1000, 0)]))
-    _ = saved(book.count("2027-01-31", :second_firing, [(100, 0)]))
-    expect close("2027-01").status() == 200
-
-    // No tile enters or leaves painting, where the piles are brought to 90%. That's 1.00 a tile.
-    _ = saved(book.repaint("2027-02-10", :second_firing, 10))
-    _ = saved(book.transfer("2027-02-20", :second_firing, 100))
-    _ = saved(book.spend("2027-02-28", :painting, :wages, 910))
-    expect owner().get("/months/2027-02").json_at("designs.0.needs_count") == `["painting"]`
-    expect close("2027-02").text_at("code") == "needs_count"
-
-    _ = saved(book.count("2027-02-09", :painting, [(1000, 20)]))
-    expect close("2027-02").text_at("code") == "needs_count"
-
-    _ = saved(book.count("2027-02-10", :painting, [(1000, 30)]))
-    expect close("2027-02").text_at("code") == "needs_count"
-
-    _ = saved(book.count("2027-02-28", :painting, [(1000, 90)]))
-    expect balance(close("2027-02"))
-      == Balance { new_costs: 910, finished_goods: 10, unfinished_work: 900 }
   })
 }
 

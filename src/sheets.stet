@@ -244,7 +244,7 @@ fn holding(broken: Batch, missing: Int) -> Batch {
 
 // Work goes on after the last tiles move, so only a count on the month's last day can say what
 // share of an active stage's costs is its piles'.
-fn needs_count(
+pub fn needs_count(
   month: YearMonth,
   activity: Activity,
   on_hand: Size,

@@ -6,11 +6,13 @@ import server/db { Schema }
 import server/scenarios { Reply, TestClient, as_user }
 import server/test_db
 import ./access { Role }
+import ./allocation { Share }
 import ./database
 import ./entries { Pile }
 import ./main
 import ./shares { Euros }
 import ./stages { Allowance, Stage, Step, Weight }
+import ./tiles { EquivalentTiles }
 import ./valuation { Balance, Kind }
 
 const owner_token: Str = "the owner's token for tests"
@@ -165,3 +167,11 @@ pub fn Book.weigh(self, stage: Stage, weight: Weight) {
 pub fn balance(reply: Reply) -> Balance { json.decode<Balance>(reply.json_at("balance")) }
 
 pub fn close(month: Str) -> Reply { owner().post("/months/{month}/close", "") }
+
+pub fn bill_shares(id: Int) -> List<Share> {
+  json.decode<List<Share>>(owner().get("/bills/{id}").json_at("shares"))
+}
+
+pub fn painting(design_id: Int, work: EquivalentTiles, weight: Weight, amount: Euros) -> Share {
+  Share { design_id, stage: :painting, work, weight, amount }
+}
