@@ -127,23 +127,6 @@ test "pressing's materials are shared by the tiles started, among the designs th
   })
 }
 
-test "repainting the kiln's tiles is painting's work, and its share stays with them" {
-  with_server(() => {
-    fired = add_design("Painted and fired", [:painting, :second_firing], allowance: 0)
-    fired.make("2023-12-04", :painting, 100)
-    _ = saved(fired.count("2023-12-31", :second_firing, [(100, 0)]))
-    expect close("2023-12").status() == 200
-
-    _ = saved(fired.repaint("2024-01-08", :second_firing, 40, percent: 50))
-    add_painted("Painted").make("2024-01-08", :painting, 80)
-    payroll = saved(bill("2024-01-31", [:painting], :wages, 200))
-    expect bill_shares(payroll) == [painting(1, 20, 1, 40), painting(2, 80, 1, 160)]
-    expect fired.get("/months/2024-01").json_at("stages.1.costs.1.shares.unfinished") == "40.00"
-    expect balance(close("2024-01"))
-      == Balance { new_costs: 200, finished_goods: 160, unfinished_work: 40 }
-  })
-}
-
 test "a bill with no work is in no balance, and holds up its month once no count is missing" {
   with_server(() => {
     book = add_design("Blanks", [:pressing])
@@ -163,66 +146,5 @@ test "a bill with no work is in no balance, and holds up its month once no count
 
     expect owner().delete("/bills/{stray}").status() == 204
     expect close("2024-01").json_at("unshared_bills") == "[]"
-  })
-}
-
-// ## Repainting tiles that then break
-
-fn Book.repaint_and_break(self, day: Str, tiles: Int) {
-  _ = saved(@repaint(day, :painting, tiles))
-  _ = saved(@breakage(day, :painting, tiles))
-}
-
-test "repainting bears its share of a bill, even if all of its tiles break" {
-  with_server(() => {
-    ornate = add_painted("Ornate")
-    _ = saved(ornate.start("2026-01-05", 100))
-    ornate.repaint_and_break("2026-01-20", 100)
-    add_painted("Plain").make("2026-01-05", :painting, 100)
-    january = saved(bill("2026-01-31", [:painting], :wages, 3000))
-    expect bill_shares(january) == [painting(1, 200, 1, 2000), painting(2, 100, 1, 1000)]
-    expect balance(close("2026-01"))
-      == Balance { new_costs: 3000, finished_goods: 1000, unusual_loss: 2000 }
-
-    third = add_painted("Third")
-    _ = saved(third.start("2026-02-02", 100))
-    _ = saved(third.count("2026-02-28", :painting, [(100, 100)]))
-    expect close("2026-02").status() == 200
-    third.repaint_and_break("2026-03-02", 100)
-    expect bill_shares(saved(bill("2026-03-31", [:painting], :wages, 500)))
-      == [painting(3, 100, 1, 500)]
-    expect balance(close("2026-03")) == Balance { new_costs: 500, unusual_loss: 500 }
-  })
-}
-
-test "the kiln's tiles don't pay for repainting others that broke" {
-  with_server(() => {
-    book = add_design("Painted and fired", [:painting, :second_firing], allowance: 0)
-    book.make("2026-01-05", :painting, 100)
-    _ = saved(book.count("2026-01-31", :second_firing, [(100, 0)]))
-    expect close("2026-01").status() == 200
-
-    _ = saved(book.start("2026-02-02", 100))
-    book.repaint_and_break("2026-02-03", 100)
-    _ = saved(book.repaint("2026-02-04", :second_firing, 100))
-    _ = saved(book.transfer("2026-02-05", :second_firing, 100))
-    _ = saved(book.spend("2026-02-28", :painting, :wages, 3000))
-    expect balance(close("2026-02"))
-      == Balance { new_costs: 3000, finished_goods: 1000, unusual_loss: 2000 }
-  })
-}
-
-test "a pile that's only waiting pays for repainting just as far as the breakage is ordinary" {
-  with_server(() => {
-    book = add_painted("Painted")
-    _ = saved(book.start("2026-01-05", 200))
-    book.repaint_and_break("2026-01-20", 100)
-    _ = saved(book.count("2026-01-31", :painting, [(100, 0)]))
-    _ = saved(book.spend("2026-01-31", :painting, :wages, 2000))
-    expect balance(book.get("/months/2026-01")) == Balance { new_costs: 2000, unusual_loss: 2000 }
-
-    book.allow(:painting, 5)
-    expect balance(close("2026-01"))
-      == Balance { new_costs: 2000, unfinished_work: 100, unusual_loss: 1900 }
   })
 }

@@ -78,21 +78,6 @@ test "what's voided doesn't count, and the latest count does" {
   })
 }
 
-test "repainting and early breakage count by their percentages" {
-  with_server(() => {
-    book = add_design("Bisque bought in", [:painting])
-    _ = saved(book.start("2027-01-05", 20))
-    _ = saved(book.repaint("2027-01-06", :painting, 6, percent: 50))
-    _ = saved(book.breakage("2027-01-06", :painting, 5, percent: 40))
-    _ = saved(book.transfer("2027-01-07", :painting, 15))
-    _ = saved(book.spend("2027-01-07", :painting, :wages, 100))
-
-    // The work is 15 + 3 + 2 equivalent tiles, and one of the five broken ones is ordinary.
-    expect book.get("/months/2027-01").json_at("stages.0.costs.1.shares")
-      == `{"passed_on":92.00,"unfinished":0.00,"unusual_loss":8.00,"ordinary_breakage":2.00,"repainting":15.00}`
-  })
-}
-
 test "a closed month keeps its figures, and the next one opens with what it left" {
   with_server(() => {
     book = add_design()

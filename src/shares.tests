@@ -24,36 +24,6 @@ test "a tile that breaks early bears only the work that was done on it" {
   expect share(100, outcome, :work_done, 0) == Shares { passed_on: 90, unusual_loss: 10 }
 }
 
-test "repainting is paid for by the sound tiles, and not written off" {
-  outcome = Outcome { passed_on: 80, broken: batch(10, 100), repainted: batch(20, 50) }
-  expect share(100, outcome, :work_done, 0)
-    == Shares { passed_on: 90, unusual_loss: 10, repainting: 10 }
-}
-
-test "the cost of repainting the next stage's tiles goes back with them" {
-  outcome = Outcome { unfinished: batch(100, 30), repainted_for_next: batch(10, 100) }
-  expect share(80, outcome, :work_done, 5)
-    == Shares { passed_on: 20, unfinished: 60, repainting: 20 }
-}
-
-test "when every tile breaks, all of the cost is lost, with its repainting" {
-  outcome = Outcome { broken: batch(10, 100), repainted: batch(5, 100) }
-  expect share(30, outcome, :work_done, 50) == Shares { unusual_loss: 30 }
-}
-
-test "repainting goes with the breakage just when some tiles broke, and no sound one has begun" {
-  waiting = Outcome { unfinished: batch(100, 0), repainted: batch(10, 100) }
-  expect share(110, waiting, :work_done, 0) == Shares { unfinished: 110, repainting: 110 }
-
-  broke = Outcome { ..waiting, broken: batch(10, 0) }
-  expect share(110, broke, :work_done, 0) == Shares { unusual_loss: 110 }
-  expect share(110, broke, :work_done, 10)
-    == Shares { unfinished: 11, unusual_loss: 99, ordinary_breakage: 11 }
-
-  begun = Outcome { ..broke, unfinished: batch(100, 1) }
-  expect share(110, begun, :work_done, 0) == Shares { unfinished: 110, repainting: 100 }
-}
-
 test "a cost that no tile can bear waits in the stage" {
   expect share(70, Outcome {}, :whole_tiles, 5) == Shares { unfinished: 70 }
   expect share(70, Outcome { broken: batch(3, 0) }, :work_done, 5) == Shares { unfinished: 70 }

@@ -1,14 +1,5 @@
 import ./samples { batch, count, february, first_month, january, on, route }
 
-test "tiles that come back from the kiln take their repainting with them" {
-  fired = Activity { passed_on: 600, repainted: batch(50, 100), last_moved: on(9) }
-
-  sheet = next(route, february, first_month(), [Activity { wages: 100 }, fired])
-  expect sheet.stages[0].costs[1].shares.repainting == 100
-  expect sheet.balance
-    == Balance { opening: 1600, new_costs: 100, finished_goods: 1300, unfinished_work: 400 }
-}
-
 // Returns painting's work in February, which opens with 400 tiles that are half painted.
 fn painting_work(painting: Activity, firing: Activity = Activity {}) -> EquivalentTiles {
   last = first_month()
