@@ -39,42 +39,6 @@ test "a design needs a name of its own and a route that goes forward" {
   })
 }
 
-test "a name that only looks like another design's is taken, and a blank one is refused" {
-  with_server(() => {
-    _ = saved(post_design("Padrão Azul"))
-    for name in ["PADRÃO AZUL", " Padrão Azul ", "Padrão  Azul", "Padra\u{303}o Azul"] {
-      refused = post_design(name)
-      expect refused.status() == 409 and refused.text_at("code") == "name_taken"
-    }
-
-    for name in ["Padrao Azul", "Padrão Azul 2", "PadrãoAzul", " Padra\u{303}o  VERDE "] {
-      expect owner().get("/designs/{saved(post_design(name))}").text_at("name") == name
-    }
-
-    for name in ["", " ", " \t", "\u{a0}\u{3000}"] { expect post_design(name).status() == 400 }
-  })
-}
-
-test "older designs stay and work, even if their names clash or are blank" {
-  older: Sql = """
-    insert into design (name) values ('Padrão'), ('padrão'), (' ');
-    insert into design_stage select id, 'painting', 0 from design
-    """
-
-  test_db.run(main.main, database.Migrations.steps, inserts: [older], () => {
-    for at, name in ["Padrão", "padrão", " "] {
-      expect owner().get("/designs").text_at("items.{at}.name") == name
-      book = Book { path: "/designs/{at + 1}", client: owner() }
-      book.make("2026-01-05", :painting, 100)
-      book.weigh(:painting, 2)
-    }
-
-    expect workshop.close("2026-01").int_at("designs.size") == 3
-    expect post_design("PADRÃO").text_at("code") == "name_taken"
-    _ = saved(post_design("Sol"))
-  })
-}
-
 test "only an owner adds a design or changes an allowance" {
   with_server(() => {
     (design, ines) =
@@ -115,7 +79,43 @@ test "only an owner sets a weight, with the allowance or without it" {
   })
 }
 
-// ## Names, however they're typed
+// ## Names
+
+test "a name that only looks like another design's is taken, and a blank one is refused" {
+  with_server(() => {
+    _ = saved(post_design("Padrão Azul"))
+    for name in ["PADRÃO AZUL", " Padrão Azul ", "Padrão  Azul", "Padra\u{303}o Azul"] {
+      refused = post_design(name)
+      expect refused.status() == 409 and refused.text_at("code") == "name_taken"
+    }
+
+    for name in ["Padrao Azul", "Padrão Azul 2", "PadrãoAzul", " Padra\u{303}o  VERDE "] {
+      expect owner().get("/designs/{saved(post_design(name))}").text_at("name") == name
+    }
+
+    for name in ["", " ", " \t", "\u{a0}\u{3000}"] { expect post_design(name).status() == 400 }
+  })
+}
+
+test "older designs stay and work, even if their names clash or are blank" {
+  older: Sql = """
+    insert into design (name) values ('Padrão'), ('padrão'), (' ');
+    insert into design_stage select id, 'painting', 0 from design
+    """
+
+  test_db.run(main.main, database.Migrations.steps, inserts: [older], () => {
+    for at, name in ["Padrão", "padrão", " "] {
+      expect owner().get("/designs").text_at("items.{at}.name") == name
+      book = Book { path: "/designs/{at + 1}", client: owner() }
+      book.make("2026-01-05", :painting, 100)
+      book.weigh(:painting, 2)
+    }
+
+    expect workshop.close("2026-01").int_at("designs.size") == 3
+    expect post_design("PADRÃO").text_at("code") == "name_taken"
+    _ = saved(post_design("Sol"))
+  })
+}
 
 // Each row has the ways to type one letter.
 const letters: List<List<Text>> = [

@@ -1,5 +1,4 @@
 import keys
-import tasks
 import server/scenarios { kill, start }
 import ./workshop {
   add_design, add_painted, balance, close, hire, owner, saved, server_keys, with_server,
@@ -138,24 +137,6 @@ test "months close in order, once they've ended and their piles are counted" {
     expect close("2027-01").text_at("code") == "needs_count"
     _ = saved(book.breakage("2027-01-31", :pressing, 2))
     expect balance(close("2027-01")) == Balance { opening: 50, unfinished_work: 50 }
-  })
-}
-
-test "a write that races a close is either in the month or refused" {
-  with_server(() => {
-    book = add_design()
-    book.record_january()
-    statuses = simulate(only: [], () => tasks.map_index(4, who => match who {
-      0 | 1 => close("2027-01").status()
-      2 => book.spend("2027-01-31", :painting, :wages, 7).status()
-      else => owner().delete("/costs/1").status()
-    }))
-
-    expect statuses[..2].sorted() == [200, 409]
-    expect statuses[2] is 201 | 409 and statuses[3] is 204 | 409
-    expected =
-      1700 + (if statuses[2] == 201 { 7 } else { 0 }) - (if statuses[3] == 204 { 500 } else { 0 })
-    expect balance(owner().get("/months/2027-01")).new_costs.units == expected * 100
   })
 }
 

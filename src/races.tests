@@ -4,7 +4,7 @@ import keys
 import tasks
 import server/scenarios { Reply, set_peer, wait }
 import ./workshop {
-  Book, add_design, bill, close, owner, post_design, saved, server_keys, with_server,
+  Book, add_design, balance, bill, close, owner, post_design, saved, server_keys, with_server,
 }
 
 with scenarios, Keys, keys.KeyChecks = server_keys()
@@ -93,6 +93,24 @@ test "wherever a write meets a close, the month closes with just what was saved"
     expect (closed != before) == is_saved
     expect owner().delete("/months/2027-01/close").status() == 204
     expect january(book) == closed
+  })
+}
+
+test "a write that races a close is either in the month or refused" {
+  with_server(() => {
+    book = add_design()
+    book.record_january()
+    statuses = simulate(only: [], () => tasks.map_index(4, who => match who {
+      0 | 1 => close("2027-01").status()
+      2 => book.spend("2027-01-31", :painting, :wages, 7).status()
+      else => owner().delete("/costs/1").status()
+    }))
+
+    expect statuses[..2].sorted() == [200, 409]
+    expect statuses[2] is 201 | 409 and statuses[3] is 204 | 409
+    expected =
+      1700 + (if statuses[2] == 201 { 7 } else { 0 }) - (if statuses[3] == 204 { 500 } else { 0 })
+    expect balance(owner().get("/months/2027-01")).new_costs.units == expected * 100
   })
 }
 

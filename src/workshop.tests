@@ -2,7 +2,8 @@
 // 2027-03-01.
 import json
 import keys { FakeKeys }
-import server/db { Schema }
+import sql
+import server/db { Db, Schema }
 import server/scenarios { Reply, TestClient, as_user }
 import server/test_db
 import ./access { Role }
@@ -174,4 +175,16 @@ pub fn bill_shares(id: Int) -> List<Share> {
 
 pub fn painting(design_id: Int, work: EquivalentTiles, weight: Weight, amount: Euros) -> Share {
   Share { design_id, stage: :painting, work, weight, amount }
+}
+
+// Sends a statement straight to the database, and returns the name of the constraint or the rule
+// that refuses it.
+pub fn refusal(statement: sql.Statement) -> Text? {
+  with db.Pool = db.new_pool(), Db = test_db.of_scene() {
+    _ = db.execute(statement) catch e {
+      return if e.cause is :constraint(name) { name } else { "{e.log_tag()}" }
+    }
+  }
+
+  none
 }
