@@ -13,6 +13,13 @@ test "the owner adds accounts, and a stranger can't" {
   })
 }
 
+test "accounts may have the same name" {
+  with_server(() => {
+    for name in ["Rui", "rui", "Rui"] { _ = hire(name, :foreman) }
+    expect owner().get("/accounts").int_at("items.size") == 4
+  })
+}
+
 test "only an owner manages accounts" {
   with_server(() => {
     ines = hire("Inês", :bookkeeper)

@@ -127,6 +127,22 @@ test "pressing's materials are shared by the tiles started, among the designs th
   })
 }
 
+test "a share that rounds to 0.00 is listed, before the close and after it" {
+  with_server(() => {
+    slow = add_painted("Slow")
+    _ = saved(slow.start("2026-01-05", 100))
+    _ = saved(slow.count("2026-01-31", :painting, [(100, 50)]))
+    expect close("2026-01").status() == 200
+
+    _ = saved(slow.count("2026-02-28", :painting, [(100, 51)]))
+    add_painted("Busy").make("2026-02-02", :painting, 1000)
+    payroll = saved(bill("2026-02-28", [:painting], :wages, 0.01))
+    expected = [painting(1, 1, 1, 0), painting(2, 1000, 1, 0.01)]
+    expect bill_shares(payroll) == expected
+    expect close("2026-02").status() == 200 and bill_shares(payroll) == expected
+  })
+}
+
 test "a bill with no work is in no balance, and holds up its month once no count is missing" {
   with_server(() => {
     book = add_design("Blanks", [:pressing])

@@ -170,6 +170,34 @@ test "a bill calls for a count of the idle piles that it covers, except for pres
   })
 }
 
+test "a count that a bill calls for is still needed the next month, and a later one won't close it" {
+  with_server(() => {
+    idle = add_design("Idle", [:pressing, :painting], allowance: 0)
+    _ = saved(idle.start("2026-01-05", 200))
+    _ = saved(idle.transfer("2026-01-12", :pressing, 100))
+    for stage in [Stage.pressing, :painting] {
+      _ = saved(idle.count("2026-01-31", stage, [(100, 50)]))
+    }
+
+    expect close("2026-01").status() == 200
+    add_painted("Busy").make("2026-02-02", :painting, 50)
+    materials = saved(bill("2026-02-28", [:pressing, :painting], :materials, 100))
+    for month in ["2026-02", "2026-03"] {
+      expect owner().get("/months/{month}").json_at("designs.0.needs_count") == `["painting"]`
+    }
+
+    expect bill_shares(materials) == [painting(2, 50, 1, 100)]
+
+    _ = saved(idle.count("2026-03-10", :painting, [(100, 100)]))
+    expect owner().get("/months/2026-03").json_at("designs.0.needs_count") == "[]"
+    expect close("2026-02").text_at("code") == "needs_count"
+
+    _ = saved(idle.count("2026-02-28", :painting, [(100, 100)]))
+    expect close("2026-02").status() == 200
+    expect bill_shares(materials) == [painting(1, 50, 1, 50), painting(2, 50, 1, 50)]
+  })
+}
+
 // ## Which count will do
 
 test "piles that nobody touches keep their value, and needn't be counted again" {

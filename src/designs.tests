@@ -97,6 +97,15 @@ test "a name that only looks like another design's is taken, and a blank one is 
   })
 }
 
+test "capitals go by Unicode's rules, and a name's length is as it's typed" {
+  with_server(() => {
+    _ = saved(post_design("Straße"))
+    expect post_design("STRASSE").text_at("code") == "name_taken"
+    _ = saved(post_design("a".repeat(100)))
+    expect post_design("b".repeat(100) + " ").status() == 400
+  })
+}
+
 test "older designs stay and work, even if their names clash or are blank" {
   older: Sql = """
     insert into design (name) values ('Padrão'), ('padrão'), (' ');

@@ -3,9 +3,12 @@ import server/access_test { Customer }
 import server/request_search { Seed }
 import server/scenarios { day, kill, start, wait }
 import server/test_db
+import ./shares { Euros }
 import ./stages { Stage }
 import ./valuation { Balance }
-import ./workshop { add_design, balance, bill, close, hire, owner, saved, server_keys, with_server }
+import ./workshop {
+  add_design, add_painted, balance, bill, close, hire, owner, saved, server_keys, with_server,
+}
 
 with scenarios, Keys, keys.KeyChecks = server_keys()
 
@@ -100,5 +103,22 @@ test "a month ends at midnight in Lisbon, which in summer is before UTC's" {
     expect close("2027-03").text_at("code") == "month_not_over"
     wait(15m)
     expect close("2027-03").status() == 200
+  })
+}
+
+test "an unknown name is ignored in a query, and refused in a body" {
+  with_server(() => {
+    book = add_painted("Painted")
+    for (month, wages) in [("2026-01", 100), ("2026-02", 300)] {
+      book.make("{month}-05", :painting, 100)
+      _ = saved(book.spend("{month}-05", :painting, :wages, Euros(wages)))
+      expect close(month).status() == 200
+    }
+
+    expect book.get("/real-cost?from=2026-02").json_at("per_tile") == "3.0000"
+    expect book.get("/real-cost?form=2026-02").json_at("per_tile") == "2.0000"
+    misspelled = `{"day":"2026-03-02","tiles":100,"noet":"For the chapel"}`
+    expect owner().post("{book.path}/starts", misspelled).status() == 400
+    _ = saved(owner().post("{book.path}/starts", misspelled.replace("noet", "note")))
   })
 }

@@ -1,7 +1,7 @@
 import keys
 import server/scenarios { kill, start }
 import ./workshop {
-  add_design, add_painted, balance, close, hire, owner, saved, server_keys, with_server,
+  add_design, add_painted, balance, bill, close, hire, owner, saved, server_keys, with_server,
 }
 
 with scenarios, Keys, keys.KeyChecks = server_keys()
@@ -121,6 +121,24 @@ test "nothing can be added to a closed month or voided in it, or in any before i
   })
 }
 
+test "voiding something again changes nothing, even once its month is closed" {
+  with_server(() => {
+    (book, ines) = (add_painted("Painted"), hire("Inês", :bookkeeper))
+    paths = [
+      "/entries/{saved(book.start("2026-01-05", 100))}",
+      "/costs/{saved(book.spend("2026-01-31", :painting, :wages, 7))}",
+      "/bills/{saved(bill("2026-01-31", [:painting], :wages, 9))}",
+    ]
+
+    for path in paths { expect ines.delete(path).status() == 204 }
+    expect close("2026-01").status() == 200
+    for path in paths { expect owner().delete(path).status() == 204 }
+    for list in [book.get("/entries"), book.get("/costs"), owner().get("/bills")] {
+      expect list.int_at("items.0.voided_by") == 2
+    }
+  })
+}
+
 test "months close in order, once they've ended and their piles are counted" {
   with_server(() => {
     book = add_design()
@@ -207,5 +225,41 @@ test "breakage holds the work that's missing from the piles, if it has enough ti
 
       expect balance(book.get("/months/2026-02")) == Balance { ..expected, opening: 2000 }
     }
+  })
+}
+
+test "breakage that holds missing work is still ordinary up to the allowance" {
+  with_server(() => {
+    book = add_design("Painted", [:painting], allowance: 5)
+    _ = saved(book.start("2026-01-05", 200))
+    _ = saved(book.spend("2026-01-31", :painting, :wages, 2000))
+    _ = saved(book.count("2026-01-31", :painting, [(200, 100)]))
+    expect close("2026-01").status() == 200
+
+    _ = saved(book.breakage("2026-02-04", :painting, 100, percent: 0))
+    _ = saved(book.count("2026-02-28", :painting, [(100, 100)]))
+    sheet = book.get("/months/2026-02")
+    expect sheet.int_at("stages.0.tiles.ordinary_breakage") == 10
+    expect sheet.int_at("stages.0.tiles.unusual_loss") == 90
+    expect balance(sheet) == Balance { opening: 2000, unfinished_work: 1100, unusual_loss: 900 }
+  })
+}
+
+test "no work is missing if new tiles make up for it, or if the pile was counted at 0%" {
+  with_server(() => {
+    (replaced, unbegun) = (add_painted("Replaced"), add_painted("Not begun"))
+    for (book, percent) in [(copy replaced, 100), (copy unbegun, 0)] {
+      _ = saved(book.start("2026-01-05", 100))
+      _ = saved(book.spend("2026-01-31", :painting, :wages, 1000))
+      _ = saved(book.count("2026-01-31", :painting, [(100, percent)]))
+      _ = saved(book.breakage("2026-02-04", :painting, 100, percent: 0))
+    }
+
+    replaced.make("2026-02-09", :painting, 100)
+    _ = saved(replaced.spend("2026-02-28", :painting, :wages, 1000))
+    expect balance(replaced.get("/months/2026-02"))
+      == Balance { opening: 1000, new_costs: 1000, finished_goods: 2000 }
+    expect balance(unbegun.get("/months/2026-02"))
+      == Balance { opening: 1000, unfinished_work: 1000 }
   })
 }

@@ -70,6 +70,25 @@ test "repainting the kiln's tiles is painting's work, and its share stays with t
   })
 }
 
+test "repainting the kiln's tiles is work, but firing them again in the same month isn't" {
+  with_server(() => {
+    twice = add_design("Fired twice", [:painting, :second_firing], allowance: 0)
+    once = add_design("Fired once", [:painting, :second_firing], allowance: 0)
+    for book in [copy twice, once] {
+      book.make("2026-01-05", :painting, 100)
+      _ = saved(book.transfer("2026-01-20", :second_firing, 100))
+    }
+
+    _ = saved(twice.count("2026-01-10", :second_firing, [(100, 100)]))
+    _ = saved(twice.count("2026-01-12", :second_firing, [(100, 0)]))
+    _ = saved(twice.repaint("2026-01-12", :second_firing, 100))
+    gas = saved(bill("2026-01-31", [:second_firing], :materials, 300))
+    expect bill_shares(gas).map(share => share.amount) == [150, 150]
+    payroll = saved(bill("2026-01-31", [:painting], :wages, 300))
+    expect bill_shares(payroll) == [painting(1, 200, 1, 200), painting(2, 100, 1, 100)]
+  })
+}
+
 // ## Tiles that then break
 
 test "when every tile breaks, all of the cost is lost, with its repainting" {
