@@ -89,23 +89,33 @@ class Books:
         counts = [count for count in self.find("counts", stage) if count["day"][:7] <= month]
         return max(reversed(counts), key=lambda count: count["day"], default=None)
 
+    def moves(self, stage, month):
+        """Returns the entries by which tiles came, left or broke that month."""
+        gone = self.find("transfers", stage, month) + self.find("breakages", stage, month)
+        return self.arrivals(stage, month) + gone
+
+    def calls_for_count(self, stage, month):
+        """Whether what happened in the month calls for a count of the stage's piles on its last day."""
+        repainted = stage == "painting" and any(self.find("repaintings", each, month) for each in self.stages)
+        bills = [bill for bill in self.covering(stage) if bill["day"].startswith(month)]
+        paid_for = any(
+            (stage, cost["kind"]) != ("pressing", "materials") for cost in self.find("costs", stage, month) + bills
+        )
+        return bool(self.moves(stage, month)) or repainted or paid_for
+
     def needs_count(self, stage, month):
         count, held = self.last_count(stage, month), self.held(stage, month)
-        moves = self.arrivals(stage) + self.find("transfers", stage) + self.find("breakages", stage)
-        if stage == "painting" and held > 0:
-            moves += self.find("repaintings", "painting") + self.find("repaintings", "second_firing")
-        moves += [
-            dict(day=last_day(cost["day"][:7]))
-            for cost in self.covering(stage) + self.find("costs", stage)
-            if (stage, cost["kind"]) != ("pressing", "materials") and self.held(stage, cost["day"][:7]) > 0
-        ]
-        moved = max((move["day"] for move in moves if move["day"] <= last_day(month)), default="")
-        if count is None or count["day"] < moved:
-            return held > 0
-
-        # Piles are counted on the last day of the month in which they last moved or had a cost, or failing that, later.
-        if held > 0 and count["day"] < last_day(moved[:7]):
-            return True
+        so_far = [each for each in MONTHS if each <= month]
+        if held > 0:
+            # Piles are counted on the last day of the latest month that called for it, or failing that, later.
+            due = last_day(max(each for each in so_far if self.calls_for_count(stage, each)))
+            if count is None or count["day"] < due:
+                return True
+        else:
+            # An empty stage needn't be counted, and a count is set aside if its last tiles left afterward.
+            moves = [move for each in so_far for move in self.moves(stage, each)]
+            if count is None or any(count["day"] < move["day"] for move in moves):
+                return False
         return sum(pile["tiles"] for pile in count["piles"]) != held
 
     def sheet(self, month):
