@@ -6,11 +6,10 @@ import server/db { Tx }
 import ./access { Bookkeeper }
 import ./allocation { Bill }
 import ./calendar { Period }
-import ./entries { Pile }
-import ./shares { Euros }
+import ./money { Euros }
 import ./sheets { Activity, Count }
 import ./stages { Stage }
-import ./tiles { Batch }
+import ./tiles { Batch, Pile }
 
 pub data Scope { period: Period, design_ids: List<Int> }
 

@@ -2,7 +2,7 @@
 import json { Json }
 import sql { Row }
 import time { Date, YearMonth }
-import ./shares { Euros }
+import ./money { Euros }
 import ./stages { Stage, Step, Weight }
 import ./tiles { EquivalentTiles }
 import ./valuation { Kind }
@@ -51,7 +51,7 @@ pub fn share(amount: Euros, covered: [Effort]) -> List<Share> {
 
   spec everything = working.sum(effort => effort.work.units * effort.weight.units)
   claim every each in result {
-    shares.is_share(
+    money.is_fraction(
       each.amount.units,
       amount.units,
       each.work.units * each.weight.units,

@@ -1,7 +1,7 @@
 // Months that an older build closed, under rules that have since changed.
 import keys
 import server/scenarios
-import ./shares { Euros }
+import ./money { Euros }
 import ./valuation { Balance }
 import ./workshop {
   add_painted, balance, bill, close, owner, refusal, saved, server_keys, with_server,

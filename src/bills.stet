@@ -15,10 +15,9 @@ import ./allocation { Bill, Share }
 import ./archive
 import ./books
 import ./calendar { Day }
-import ./costs { Amount }
 import ./designs
-import ./entries { Note }
-import ./shares { Euros }
+import ./money { Amount, Euros }
+import ./notes { Note }
 import ./stages { Stage }
 import ./valuation { Kind }
 

@@ -7,11 +7,11 @@ import server/http
 import server/verbs { Verbs }
 import ./access { MaybeBookkeeper }
 import ./designs
-import ./entries { Tiles }
+import ./money { Euros }
 import ./real_cost { Quote }
-import ./shares { Euros }
 import ./stages { Allowance, Route, Stage, Step }
 import ./stock { Totals }
+import ./tiles { Tiles }
 
 pub fn add_routes(edit router: http.Router<Text>) {
   router.query("GET /designs/:id/blanks", suggest)

@@ -1,7 +1,7 @@
 import keys
 import server/scenarios
 import ./allocation { Share }
-import ./shares { Euros }
+import ./money { Euros }
 import ./stages { Stage }
 import ./valuation { Balance }
 import ./workshop {

@@ -12,8 +12,8 @@ import server/verbs { Verbs }
 import ./access { Bookkeeper, Costs }
 import ./calendar { Day }
 import ./designs
-import ./entries { Note }
-import ./shares { Euros }
+import ./money { Amount, Euros }
+import ./notes { Note }
 import ./stages { Stage }
 import ./valuation { Kind }
 
@@ -22,8 +22,6 @@ pub fn add_routes(edit router: http.Router<Text>) {
   router.query("GET /designs/:id/costs", list_costs)
   router.change("DELETE /costs/:id", void_cost)
 }
-
-pub type Amount = Euros where 0.01 <= it <= 100_000_000
 
 data NewCost is Json { day: Day, stage: Stage, kind: Kind, amount: Amount, note: Note? }
 

@@ -1,8 +1,8 @@
 // When a stage needs a count.
 import keys
 import server/scenarios
+import ./money { Euros }
 import ./samples { batch, count, february, first_month, january, march, on, route }
-import ./shares { Euros }
 import ./sheets { Activity, TileFlow }
 import ./stages { Stage }
 import ./valuation { Balance, Kind }

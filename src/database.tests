@@ -1,7 +1,7 @@
 // These send statements straight to the database, as a handler that forgot its checks would.
 import keys
 import server/scenarios { wait }
-import ./shares { Euros }
+import ./money { Euros }
 import ./stages { Stage }
 import ./workshop { add_design, bill, close, owner, refusal, saved, server_keys, with_server }
 

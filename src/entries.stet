@@ -12,8 +12,10 @@ import server/verbs { Verbs }
 import ./access { Entries, Worker }
 import ./calendar { Day }
 import ./designs { Design }
+import ./notes { Note }
 import ./stages { Stage }
 import ./stock
+import ./tiles { Percent, Pile, Tiles }
 
 pub fn add_routes(edit router: http.Router<Text>) {
   router.change("POST /designs/:id/starts", record_start)
@@ -24,12 +26,6 @@ pub fn add_routes(edit router: http.Router<Text>) {
   router.query("GET /designs/:id/entries", list_entries)
   router.change("DELETE /entries/:id", void_entry)
 }
-
-pub type Tiles = Int where 1 <= it <= 100_000_000
-type Percent = Int where 0 <= it <= 100
-pub type Note = Text where it.char_count() <= 500
-
-pub data Pile is Json { tiles: Tiles, percent_done: Percent }
 
 type Kind = start | transfer | breakage | repainting | count
 Kind is Json

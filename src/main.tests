@@ -3,7 +3,7 @@ import server/access_test { Customer }
 import server/request_search { Seed }
 import server/scenarios { day, kill, start, wait }
 import server/test_db
-import ./shares { Euros }
+import ./money { Euros }
 import ./stages { Stage }
 import ./valuation { Balance }
 import ./workshop {

@@ -10,9 +10,9 @@ import server/verbs { Verbs }
 import ./access { Bookkeeper }
 import ./calendar { Month }
 import ./designs { Design }
-import ./entries { Tiles }
-import ./shares { Euros }
+import ./money { Euros }
 import ./stages { Stage }
+import ./tiles { Tiles }
 import ./valuation { Source }
 
 pub fn add_routes(edit router: http.Router<Text>) {

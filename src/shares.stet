@@ -1,10 +1,9 @@
 // Shares one cost among a stage's tiles, by the weighted-average method.
 import json { Json }
 import sql { Row }
+import ./money { Euros, is_fraction }
 import ./stages { Allowance }
 import ./tiles { Batch, EquivalentTiles, Outcome }
-
-pub type Euros = Decimal(2) where it >= 0
 
 // A tile bears a cost either whole, however far along it is, or in step with the work done on it.
 pub type Basis = whole_tiles | work_done
@@ -92,7 +91,7 @@ pub fn share(cost: Euros, outcome: Outcome, basis: Basis, allowance: Allowance) 
   )
 
   claim if everything > 0 and outcome.broken.tiles == 0 and repainting_borne(outcome, basis) == 0 {
-    is_share(result.passed_on.units, cost.units, outcome.passed_on * 100, everything)
+    is_fraction(result.passed_on.units, cost.units, outcome.passed_on * 100, everything)
   }
 
   // Whatever breaks or is repainted, the sound tiles keep their own shares.
@@ -107,7 +106,7 @@ pub fn share(cost: Euros, outcome: Outcome, basis: Basis, allowance: Allowance) 
   // Neither the next stage's tiles nor a pile that's only waiting pays for repainting what broke,
   // except as ordinary breakage.
   claim if basis is :work_done and everything > 0 and outcome.passed_on == 0 {
-    is_share(result.passed_on.units, cost.units, outcome.repainted_for_next.work, everything)
+    is_fraction(result.passed_on.units, cost.units, outcome.repainted_for_next.work, everything)
   }
 
   claim if everything > 0 and borne(outcome.unfinished, basis) == 0 and outcome.broken.tiles > 0 {
@@ -145,7 +144,7 @@ fn split(amount: Euros, first: Size, second: Size) -> (Euros, Euros) {
   claim result.0 + result.1 == amount
   claim if first == 0 { result.0 == 0 } else if second == 0 { result.1 == 0 }
   claim if first + second > 0 {
-    is_share(result.0.units, amount.units, first, first + second)
+    is_fraction(result.0.units, amount.units, first, first + second)
   }
 
   if first == 0 { return (0, amount) }
@@ -168,8 +167,8 @@ pub spec fn charges_breakage(
 ) -> Bool {
   breakage = shares.ordinary_breakage.units + shares.unusual_loss.units
   if weight == 0 { return breakage == 0 }
-  is_share(breakage, cost, weight, everything)
-    and is_share(shares.ordinary_breakage.units, breakage, ordinary, broken)
+  is_fraction(breakage, cost, weight, everything)
+    and is_fraction(shares.ordinary_breakage.units, breakage, ordinary, broken)
 }
 
 // Whether the tiles passed on and the unfinished ones each bear at least their share of the cost,
@@ -207,9 +206,4 @@ pub spec fn all_borne(outcome: Outcome, basis: Basis) -> Int {
     + borne(outcome.unfinished, basis)
     + borne(outcome.broken, basis)
     + repainting_borne(outcome, basis)
-}
-
-// Whether `cents` is less than a cent away from `part / whole` of `of`.
-pub spec fn is_share(cents: Int, of: Int, part: Int, whole: Int) -> Bool {
-  (cents - 1) * whole < of * part < (cents + 1) * whole
 }

@@ -2,7 +2,8 @@
 import json { Json }
 import sql { Row }
 import time { Date, YearMonth }
-import ./shares { Euros }
+import ./money { Euros }
+import ./shares
 import ./stages { Allowance, Route, Stage, Step, Weight }
 import ./tiles { Batch, EquivalentTiles, Outcome }
 import ./valuation { Balance, Kind, Line, Source, StageMonth }

@@ -1,5 +1,12 @@
-// What became of a stage's tiles in a month, and how much of its breakage is ordinary.
+// Numbers of tiles, what became of a stage's in a month, and how much of its breakage is ordinary.
+import json { Json }
 import ./stages { Allowance }
+
+// How many tiles an entry, a pile or an order may have.
+pub type Tiles = Int where 1 <= it <= 100_000_000
+
+pub type Percent = Int where 0 <= it <= 100
+pub data Pile is Json { tiles: Tiles, percent_done: Percent }
 
 // Some tiles, and how far through their stage they are. `work` adds up each tile's percentage, so
 // 100 of it makes one equivalent finished tile.

@@ -2,7 +2,8 @@
 // that spent it, so a report can show what a broken or a finished tile is made of.
 import json { Json }
 import sql { Row }
-import ./shares { Basis, Euros, Shares }
+import ./money { Euros }
+import ./shares { Basis, Shares }
 import ./stages { Stage, Step }
 import ./tiles { EquivalentTiles, Outcome }
 

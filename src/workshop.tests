@@ -9,11 +9,10 @@ import server/test_db
 import ./access { Role }
 import ./allocation { Share }
 import ./database
-import ./entries { Pile }
 import ./main
-import ./shares { Euros }
+import ./money { Euros }
 import ./stages { Allowance, Stage, Step, Weight }
-import ./tiles { EquivalentTiles }
+import ./tiles { EquivalentTiles, Pile }
 import ./valuation { Balance, Kind }
 
 const owner_token: Str = "the owner's token for tests"
