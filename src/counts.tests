@@ -212,7 +212,7 @@ test "until piles are counted again, they're taken to be as far along as they we
   moved = Activity { passed_on: 100, last_moved: on(9), wages: 100 }
   sheet = sheets.next(route, february, first_month(), [moved, Activity { last_moved: on(9) }])
   expect sheet.stages[0].tiles.unfinished_equivalent == 150
-  expect sheet.stages[0].costs[1].shares.passed_on == 200
+  expect sheet.stages[0].costs[1].split.passed_on == 200
   expect sheet.stages.all(stage => stage.needs_count)
   expect sheets.next(route, march, sheet, [Activity {}, Activity {}]).stages
     .all(stage => stage.needs_count)

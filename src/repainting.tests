@@ -2,8 +2,8 @@
 import keys
 import server/scenarios
 import ./samples { batch, february, first_month, on, route }
-import ./shares { Shares }
 import ./sheets { Activity }
+import ./splits { Split }
 import ./tiles { Outcome }
 import ./valuation { Balance }
 import ./workshop {
@@ -17,8 +17,8 @@ with scenarios, Keys, keys.KeyChecks = server_keys()
 
 test "repainting is paid for by the sound tiles, and not written off" {
   outcome = Outcome { passed_on: 80, broken: batch(10, 100), repainted: batch(20, 50) }
-  expect shares.share(100, outcome, :work_done, 0)
-    == Shares { passed_on: 90, unusual_loss: 10, repainting: 10 }
+  expect splits.split(100, outcome, :work_done, 0)
+    == Split { passed_on: 90, unusual_loss: 10, repainting: 10 }
 }
 
 test "repainting and early breakage count by their percentages" {
@@ -40,15 +40,15 @@ test "repainting and early breakage count by their percentages" {
 
 test "the cost of repainting the next stage's tiles goes back with them" {
   outcome = Outcome { unfinished: batch(100, 30), repainted_for_next: batch(10, 100) }
-  expect shares.share(80, outcome, :work_done, 5)
-    == Shares { passed_on: 20, unfinished: 60, repainting: 20 }
+  expect splits.split(80, outcome, :work_done, 5)
+    == Split { passed_on: 20, unfinished: 60, repainting: 20 }
 }
 
 test "tiles that come back from the kiln take their repainting with them" {
   fired = Activity { passed_on: 600, repainted: batch(50, 100), last_moved: on(9) }
 
   sheet = sheets.next(route, february, first_month(), [Activity { wages: 100 }, fired])
-  expect sheet.stages[0].costs[1].shares.repainting == 100
+  expect sheet.stages[0].costs[1].split.repainting == 100
   expect sheet.balance
     == Balance { opening: 1600, new_costs: 100, finished_goods: 1300, unfinished_work: 400 }
 }
@@ -93,20 +93,20 @@ test "repainting the kiln's tiles is work, but firing them again in the same mon
 
 test "when every tile breaks, all of the cost is lost, with its repainting" {
   outcome = Outcome { broken: batch(10, 100), repainted: batch(5, 100) }
-  expect shares.share(30, outcome, :work_done, 50) == Shares { unusual_loss: 30 }
+  expect splits.split(30, outcome, :work_done, 50) == Split { unusual_loss: 30 }
 }
 
 test "repainting goes with the breakage just when some tiles broke, and no sound one has begun" {
   waiting = Outcome { unfinished: batch(100, 0), repainted: batch(10, 100) }
-  expect shares.share(110, waiting, :work_done, 0) == Shares { unfinished: 110, repainting: 110 }
+  expect splits.split(110, waiting, :work_done, 0) == Split { unfinished: 110, repainting: 110 }
 
   broke = Outcome { ..waiting, broken: batch(10, 0) }
-  expect shares.share(110, broke, :work_done, 0) == Shares { unusual_loss: 110 }
-  expect shares.share(110, broke, :work_done, 10)
-    == Shares { unfinished: 11, unusual_loss: 99, ordinary_breakage: 11 }
+  expect splits.split(110, broke, :work_done, 0) == Split { unusual_loss: 110 }
+  expect splits.split(110, broke, :work_done, 10)
+    == Split { unfinished: 11, unusual_loss: 99, ordinary_breakage: 11 }
 
   begun = Outcome { ..broke, unfinished: batch(100, 1) }
-  expect shares.share(110, begun, :work_done, 0) == Shares { unfinished: 110, repainting: 100 }
+  expect splits.split(110, begun, :work_done, 0) == Split { unfinished: 110, repainting: 100 }
 }
 
 fn Book.repaint_and_break(self, day: Str, tiles: Int) {

@@ -3,7 +3,7 @@ import json { Json }
 import sql { Row }
 import time { Date, YearMonth }
 import ./money { Euros }
-import ./shares
+import ./splits
 import ./stages { Allowance, Route, Stage, Step, Weight }
 import ./tiles { Batch, EquivalentTiles, Outcome }
 import ./valuation { Balance, Kind, Line, Source, StageMonth }
@@ -121,7 +121,7 @@ pub fn next(route: Route, month: YearMonth, last: Sheet, activity: [Activity]) -
   // A stage that opens with work in its piles, and ends empty, leaves no cost for the next batch.
   claim every at, stage in result.stages {
     if last.stages[at].tiles.unfinished_equivalent > 0 and stage.tiles.unfinished == 0 {
-      stage.costs.all(line => line.shares.unfinished == 0)
+      stage.costs.all(line => line.split.unfinished == 0)
     }
   }
 
@@ -334,7 +334,7 @@ spec fn paid_for_work(stage: Stage, done: Activity) -> Bool {
 }
 
 spec fn keeps_its_costs(stage: StageSheet) -> Bool {
-  stage.costs.all(line => line.shares.passed_on == 0 and line.shares.unusual_loss == 0)
+  stage.costs.all(line => line.split.passed_on == 0 and line.split.unusual_loss == 0)
 }
 
 // Whether as many broken tiles are ordinary as the allowance covers, and no more.
@@ -363,15 +363,15 @@ spec fn follows_tiles(
   unfinished = if is_whole { tiles.unfinished * 100 } else { tiles.unfinished_equivalent.units }
   repainted = if is_whole { 0 } else { repainting_work(stage, activity, at) }
   line.equivalent_tiles.units == tiles.passed_on * 100 + unfinished + broken + repainted
-    and shares.charges_sound_tiles(
-      line.shares,
+    and splits.charges_sound_tiles(
+      line.split,
       line.opening.units + line.added.units,
       tiles.passed_on * 100,
       unfinished,
       line.equivalent_tiles.units,
     )
-    and shares.charges_breakage(
-      line.shares,
+    and splits.charges_breakage(
+      line.split,
       line.opening.units + line.added.units,
       broken + if is_whole { 0 } else { repainting_broken(stage, done) },
       line.equivalent_tiles.units,

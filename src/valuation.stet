@@ -3,7 +3,7 @@
 import json { Json }
 import sql { Row }
 import ./money { Euros }
-import ./shares { Basis, Shares }
+import ./splits { Basis, Split }
 import ./stages { Stage, Step }
 import ./tiles { EquivalentTiles, Outcome }
 
@@ -25,13 +25,15 @@ pub data StageMonth {
 }
 
 // What one stage did with the costs from one source. `added` was spent there, or came with tiles.
-pub data Line is Json, Row {
+pub data Line is Row {
   source: Source,
   equivalent_tiles: EquivalentTiles,
   opening: Euros,
   added: Euros,
-  shares: Shares,
+  split: Split,
 }
+
+pub Line is Json { split as "shares" }
 
 pub data Balance is Json, Row {
   opening: Euros = 0,
@@ -88,8 +90,8 @@ pub fn value(route: [StageMonth]) -> Valuation {
       opening: route.sum(month => total(month.opening)),
       new_costs: route.sum(month => month.materials + month.wages),
       finished_goods: total(leaving(lines)),
-      unfinished_work: lines.sum(stage => stage.sum(line => line.shares.unfinished)),
-      unusual_loss: lines.sum(stage => stage.sum(line => line.shares.unusual_loss)),
+      unfinished_work: lines.sum(stage => stage.sum(line => line.split.unfinished)),
+      unusual_loss: lines.sum(stage => stage.sum(line => line.split.unusual_loss)),
     },
     lines,
   }
@@ -129,14 +131,14 @@ fn leaving(stages: [List<Line>]) -> List<Cost> {
   claim cents(result) == cents_leaving(stages)
 
   last = stages.last() else return []
-  last.map(line => Cost { source: line.source, amount: line.shares.passed_on })
+  last.map(line => Cost { source: line.source, amount: line.split.passed_on })
 }
 
 // Returns the `opening` of the stage's next month.
 pub fn carried_forward(lines: [Line]) -> List<Cost> {
   claim cents(result) == cents_unfinished(lines)
 
-  lines.map(line => Cost { source: line.source, amount: line.shares.unfinished })
+  lines.map(line => Cost { source: line.source, amount: line.split.unfinished })
 }
 
 fn value_stage(month: StageMonth, received: [Cost]) -> List<Line> {
@@ -158,10 +160,10 @@ fn value_stage(month: StageMonth, received: [Cost]) -> List<Line> {
     basis = basis_of(source, month.step.stage)
     lines.push(Line {
       source,
-      equivalent_tiles: shares.equivalent_tiles(month.outcome, basis),
+      equivalent_tiles: splits.equivalent_tiles(month.outcome, basis),
       opening,
       added,
-      shares: shares.share(opening + added, month.outcome, basis, month.step.allowance_percent),
+      split: splits.split(opening + added, month.outcome, basis, month.step.allowance_percent),
     })
   }
 
@@ -214,7 +216,7 @@ pub spec fn is_even(sums: Balance) -> Bool {
 }
 
 pub spec fn adds_up(line: Line) -> Bool {
-  Shares { passed_on, unfinished, unusual_loss, .. } = line.shares
+  Split { passed_on, unfinished, unusual_loss, .. } = line.split
   line.opening + line.added == passed_on + unfinished + unusual_loss
 }
 
@@ -225,22 +227,22 @@ pub spec fn is_fair(line: Line, month: StageMonth) -> Bool {
   outcome = month.outcome
   basis: Basis = if counts_whole(line.source, month.step.stage) { :whole_tiles } else { :work_done }
   adds_up(line)
-    and line.equivalent_tiles.units == shares.all_borne(outcome, basis)
-    and (line.shares.passed_on == 0 or outcome.passed_on > 0 or outcome.repainted_for_next.work > 0)
-    and (line.shares.unfinished == 0
+    and line.equivalent_tiles.units == splits.all_borne(outcome, basis)
+    and (line.split.passed_on == 0 or outcome.passed_on > 0 or outcome.repainted_for_next.work > 0)
+    and (line.split.unfinished == 0
       or outcome.unfinished.tiles > 0
-      or outcome.passed_on + shares.borne(outcome.broken, basis) == 0)
-    and shares.charges_sound_tiles(
-      line.shares,
+      or outcome.passed_on + splits.borne(outcome.broken, basis) == 0)
+    and splits.charges_sound_tiles(
+      line.split,
       line.opening.units + line.added.units,
       outcome.passed_on * 100,
-      shares.borne(outcome.unfinished, basis),
+      splits.borne(outcome.unfinished, basis),
       line.equivalent_tiles.units,
     )
-    and shares.charges_breakage(
-      line.shares,
+    and splits.charges_breakage(
+      line.split,
       line.opening.units + line.added.units,
-      shares.borne_by_breakage(outcome, basis),
+      splits.borne_by_breakage(outcome, basis),
       line.equivalent_tiles.units,
       outcome.ordinary_breakage(month.step.allowance_percent),
       outcome.broken.tiles,
@@ -272,13 +274,13 @@ spec fn cents_pooled(pools: [Pool]) -> Int {
   pools.sum(pool => pool.opening.units + pool.added.units)
 }
 
-pub spec fn cents_passed_on(lines: [Line]) -> Int { lines.sum(line => line.shares.passed_on.units) }
+pub spec fn cents_passed_on(lines: [Line]) -> Int { lines.sum(line => line.split.passed_on.units) }
 
 pub spec fn cents_unfinished(lines: [Line]) -> Int {
-  lines.sum(line => line.shares.unfinished.units)
+  lines.sum(line => line.split.unfinished.units)
 }
 
-pub spec fn cents_lost(lines: [Line]) -> Int { lines.sum(line => line.shares.unusual_loss.units) }
+pub spec fn cents_lost(lines: [Line]) -> Int { lines.sum(line => line.split.unusual_loss.units) }
 
 spec fn cents_leaving(stages: [List<Line>]) -> Int {
   if stages.last() is some(last) { cents_passed_on(last) } else { 0 }

@@ -39,7 +39,7 @@ test "a tile that broke in the kiln bears no painting" {
 
   valued = value(pressed_and_fired() + [painting])
   expect valued.balance.unusual_loss == 30 and valued.balance.finished_goods == 6570
-  expect valued.lines[1].map(line => line.shares.unusual_loss) == [15, 9, 6, 0]
+  expect valued.lines[1].map(line => line.split.unusual_loss) == [15, 9, 6, 0]
 }
 
 test "last month's unfinished value is averaged with this month's costs" {

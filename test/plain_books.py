@@ -7,7 +7,7 @@ from client import STAGES
 
 MONTHS = [f"2025-{month:02}" for month in range(1, 13)]
 KINDS = ["materials", "wages"]
-SHARES = ["passed_on", "unfinished", "unusual_loss", "ordinary_breakage", "repainting"]
+SPLIT = ["passed_on", "unfinished", "unusual_loss", "ordinary_breakage", "repainting"]
 CENT = Fraction(1, 100)
 MAX_ORDER_COST = 1_000_000_000_000
 
@@ -73,7 +73,7 @@ class Books:
     def work(self, stage, month, kind):
         if (stage, kind) == ("pressing", "materials"):
             return self.total("starts", stage, month)
-        done = sum(self.weights(stage, month, self.tiles(stage, month), stage, kind))
+        done = sum(self.bearers(stage, month, self.tiles(stage, month), stage, kind))
         return max(done - self.opening_work(stage, month), 0)
 
     def opening_work(self, stage, month):
@@ -132,13 +132,13 @@ class Books:
             costs = []
             for place, (spent_in, kind, amount) in enumerate(added):
                 opening = last["costs"][place]["shares"]["unfinished"] if last else 0
-                weights = self.weights(stage, month, tiles, spent_in, kind)
+                bearers = self.bearers(stage, month, tiles, spent_in, kind)
                 costs.append(dict(
                     source=dict(spent_in=spent_in, kind=kind),
-                    equivalent_tiles=sum(weights),
+                    equivalent_tiles=sum(bearers),
                     opening=opening,
                     added=amount,
-                    shares=share(opening + amount, weights, tiles),
+                    shares=split(opening + amount, bearers, tiles),
                 ))
             received = [(*line["source"].values(), line["shares"]["passed_on"]) for line in costs]
             stages.append(dict(
@@ -188,7 +188,7 @@ class Books:
             repainted=self.total("repaintings", stage, month),
         )
 
-    def weights(self, stage, month, tiles, spent_in, kind):
+    def bearers(self, stage, month, tiles, spent_in, kind):
         """Returns the equivalent tiles passed on, unfinished, broken, repainted, and repainted for the kiln."""
         passed, held = tiles["passed_on"], tiles["unfinished"]
         if spent_in != stage or (stage, kind) == ("pressing", "materials"):
@@ -219,9 +219,9 @@ class Books:
             carried = 0
             for kind, amount in added.items():
                 pool = left.get((stage, kind), 0) + amount
-                weights = self.weights(stage, month, tiles, None if kind == "earlier" else stage, kind)
-                passed, _, spoiled, redone, sent_back = weights
-                rate = Fraction(pool, sum(weights)) if any(weights) else 0
+                bearers = self.bearers(stage, month, tiles, None if kind == "earlier" else stage, kind)
+                passed, _, spoiled, redone, sent_back = bearers
+                rate = Fraction(pool, sum(bearers)) if any(bearers) else 0
                 unusual = rate * spoiled * ratio(tiles["unusual_loss"], tiles["ordinary_breakage"])
                 absorbed = rate * (spoiled + redone) - unusual
                 passed_on = rate * (passed + sent_back) + absorbed * ratio(passed, tiles["unfinished_equivalent"])
@@ -294,9 +294,9 @@ def share_bill(bill, designs):
     return [dict(share, amount=amount) for share, amount in zip(shares, amounts)]
 
 
-def in_cents(cost, weights):
+def in_cents(cost, ratios):
     """The odd cents go to the shares that lose the most by rounding down."""
-    exact = [Fraction(cost * weight, sum(weights)) for weight in weights]
+    exact = [Fraction(cost * each, sum(ratios)) for each in ratios]
     parts = [round_down(part) for part in exact]
     for at in sorted(range(len(parts)), key=lambda at: parts[at] - exact[at]):
         if sum(parts) < cost:
@@ -304,11 +304,11 @@ def in_cents(cost, weights):
     return parts
 
 
-def share(cost, weights, tiles):
-    if not any(weights):
-        return {**dict.fromkeys(SHARES, 0), "unfinished": cost}
+def split(cost, bearers, tiles):
+    if not any(bearers):
+        return {**dict.fromkeys(SPLIT, 0), "unfinished": cost}
 
-    passed, unfinished, broken, repainted, sent_back = in_cents(cost, weights)
+    passed, unfinished, broken, repainted, sent_back = in_cents(cost, bearers)
     ordinary = nearest(broken * ratio(tiles["ordinary_breakage"], tiles["unusual_loss"]))
     absorbed = ordinary + repainted
     leaving = nearest(absorbed * ratio(tiles["passed_on"], tiles["unfinished_equivalent"]))

@@ -1,4 +1,4 @@
-// Shares one cost among a stage's tiles, by the weighted-average method.
+// Splits one cost among a stage's tiles, by the weighted-average method.
 import json { Json }
 import sql { Row }
 import ./money { Euros, is_fraction }
@@ -9,7 +9,7 @@ import ./tiles { Batch, EquivalentTiles, Outcome }
 pub type Basis = whole_tiles | work_done
 
 // Where a cost ended up.
-pub data Shares is Json, Row {
+pub data Split is Json, Row {
   passed_on: Euros = 0,
   unfinished: Euros = 0,
   unusual_loss: Euros = 0,
@@ -20,7 +20,7 @@ pub data Shares is Json, Row {
 }
 
 // The equivalent finished tiles that bear a cost, in hundredths.
-data Weights {
+data Bearers {
   passed_on: Size,
   unfinished: Size,
   broken: Size,
@@ -28,10 +28,10 @@ data Weights {
   repainted_for_next: Size,
 }
 
-fn weights(outcome: Outcome, basis: Basis) -> Weights {
+fn bearers(outcome: Outcome, basis: Basis) -> Bearers {
   match basis {
     // Repainting is more work, but not more tiles.
-    :whole_tiles => Weights {
+    :whole_tiles => Bearers {
       passed_on: outcome.passed_on * 100,
       unfinished: outcome.unfinished.tiles * 100,
       broken: outcome.broken.tiles * 100,
@@ -42,7 +42,7 @@ fn weights(outcome: Outcome, basis: Basis) -> Weights {
       // If no sound tile has begun, it was the broken ones that were repainted.
       has_begun = outcome.passed_on > 0 or outcome.unfinished.work > 0
       lost = if outcome.broken.tiles > 0 and not has_begun { outcome.repainted.work } else { 0 }
-      Weights {
+      Bearers {
         passed_on: outcome.passed_on * 100,
         unfinished: outcome.unfinished.work,
         broken: outcome.broken.work + lost,
@@ -53,17 +53,17 @@ fn weights(outcome: Outcome, basis: Basis) -> Weights {
   }
 }
 
-fn Weights.total(self) -> Size {
+fn Bearers.total(self) -> Size {
   @passed_on + @unfinished + @broken + @repainted + @repainted_for_next
 }
 
 pub fn equivalent_tiles(outcome: Outcome, basis: Basis) -> EquivalentTiles {
   claim result.units == all_borne(outcome, basis)
 
-  EquivalentTiles.units(weights(outcome, basis).total())
+  EquivalentTiles.units(bearers(outcome, basis).total())
 }
 
-pub fn share(cost: Euros, outcome: Outcome, basis: Basis, allowance: Allowance) -> Shares {
+pub fn split(cost: Euros, outcome: Outcome, basis: Basis, allowance: Allowance) -> Split {
   claim result.passed_on + result.unfinished + result.unusual_loss == cost
 
   // Breakage within the allowance is never written off, and nor is work that wasn't done.
@@ -113,8 +113,8 @@ pub fn share(cost: Euros, outcome: Outcome, basis: Basis, allowance: Allowance) 
     result.unfinished <= result.ordinary_breakage
   }
 
-  by = weights(outcome, basis)
-  if by.total() == 0 { return Shares { unfinished: cost } }
+  by = bearers(outcome, basis)
+  if by.total() == 0 { return Split { unfinished: cost } }
   [passed_on, unfinished, broken, repainted, repainted_for_next] = cost.split_by_weights([
     by.passed_on,
     by.unfinished,
@@ -124,13 +124,14 @@ pub fn share(cost: Euros, outcome: Outcome, basis: Basis, allowance: Allowance) 
   ]) else never
 
   ordinary_tiles = outcome.ordinary_breakage(allowance)
-  (ordinary, unusual_loss) = split(broken, ordinary_tiles, outcome.broken.tiles - ordinary_tiles)
+  (ordinary, unusual_loss) =
+    split_in_two(broken, ordinary_tiles, outcome.broken.tiles - ordinary_tiles)
 
   // The sound tiles pay for ordinary breakage and their repainting, by how far each has come.
   (to_passed_on, to_unfinished) =
-    split(ordinary + repainted, outcome.passed_on * 100, outcome.unfinished.work)
+    split_in_two(ordinary + repainted, outcome.passed_on * 100, outcome.unfinished.work)
 
-  Shares {
+  Split {
     passed_on: passed_on + to_passed_on + repainted_for_next,
     unfinished: unfinished + to_unfinished,
     unusual_loss,
@@ -139,8 +140,9 @@ pub fn share(cost: Euros, outcome: Outcome, basis: Basis, allowance: Allowance) 
   }
 }
 
-// Splits an amount in two, to the nearest cent. If neither part has any weight, it's the second's.
-fn split(amount: Euros, first: Size, second: Size) -> (Euros, Euros) {
+// Splits an amount as `first` is to `second`, to the nearest cent. If both are zero, it's all the
+// second's.
+fn split_in_two(amount: Euros, first: Size, second: Size) -> (Euros, Euros) {
   claim result.0 + result.1 == amount
   claim if first == 0 { result.0 == 0 } else if second == 0 { result.1 == 0 }
   claim if first + second > 0 {
@@ -155,34 +157,34 @@ fn split(amount: Euros, first: Size, second: Size) -> (Euros, Euros) {
 // ## What the claims mean
 // Amounts are in cents, and equivalent tiles in hundredths.
 
-// Whether tiles that make up `weight` of `everything` bear that share of the cost, and whether it's
+// Whether tiles that make up `part` of `everything` bear that share of the cost, and whether it's
 // ordinary for `ordinary` of those `broken` tiles, and unusual loss for the rest.
 pub spec fn charges_breakage(
-  shares: Shares,
+  split: Split,
   cost: Int,
-  weight: Int,
+  part: Int,
   everything: Int,
   ordinary: Int,
   broken: Int,
 ) -> Bool {
-  breakage = shares.ordinary_breakage.units + shares.unusual_loss.units
-  if weight == 0 { return breakage == 0 }
-  is_fraction(breakage, cost, weight, everything)
-    and is_fraction(shares.ordinary_breakage.units, breakage, ordinary, broken)
+  breakage = split.ordinary_breakage.units + split.unusual_loss.units
+  if part == 0 { return breakage == 0 }
+  is_fraction(breakage, cost, part, everything)
+    and is_fraction(split.ordinary_breakage.units, breakage, ordinary, broken)
 }
 
 // Whether the tiles passed on and the unfinished ones each bear at least their share of the cost,
 // to within a cent. That leaves only ordinary breakage and repainting to go to either.
 pub spec fn charges_sound_tiles(
-  shares: Shares,
+  split: Split,
   cost: Int,
   passed_on: Int,
   unfinished: Int,
   everything: Int,
 ) -> Bool {
-  if everything == 0 { return shares.unfinished.units == cost }
-  cost * passed_on < (shares.passed_on.units + 1) * everything
-    and cost * unfinished < (shares.unfinished.units + 1) * everything
+  if everything == 0 { return split.unfinished.units == cost }
+  cost * passed_on < (split.passed_on.units + 1) * everything
+    and cost * unfinished < (split.unfinished.units + 1) * everything
 }
 
 pub spec fn borne(batch: Batch, basis: Basis) -> Int {
