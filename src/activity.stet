@@ -5,13 +5,13 @@ import time { Date, YearMonth }
 import server/db { Tx }
 import ./access { Bookkeeper }
 import ./allocation { Bill }
-import ./calendar { Period }
+import ./calendar { OpenMonths }
 import ./money { Euros }
 import ./sheets { Activity, Count }
 import ./stages { Stage }
 import ./tiles { Batch, Pile }
 
-pub data Scope { period: Period, design_ids: List<Int> }
+pub data Scope { open: OpenMonths, design_ids: List<Int> }
 
 // One design's activity. Months and stages that had none are left out.
 pub type Months = Map<YearMonth, Map<Stage, Activity>>
@@ -57,13 +57,13 @@ fn at(edit designs: Map<Int, Months>, place: Place) -> edit Activity {
     .get_or_insert(place.stage, Activity {})
 }
 
-fn is_in(period: Period) -> sql.Fragment<Period> {
-  after = period.after.map(month => month.last_day())
-  "day <= {period.through.last_day()} and day > coalesce({after}::date, '-infinity')"
+fn is_in(open: OpenMonths) -> sql.Fragment<OpenMonths> {
+  after = open.after.map(month => month.last_day())
+  "day <= {open.through.last_day()} and day > coalesce({after}::date, '-infinity')"
 }
 
 fn Scope.condition(self) -> sql.Fragment<Scope> {
-  "{is_in(@period)} and design_id = any({@design_ids})"
+  "{is_in(@open)} and design_id = any({@design_ids})"
 }
 
 data Moved is Row {
@@ -120,9 +120,9 @@ fn load_costs(edit tx: Tx, keeper: Bookkeeper, scope: Scope) -> List<Spent> {
 }
 
 // Leaves out those that are voided.
-pub fn load_bills(edit tx: Tx, keeper: Bookkeeper, period: Period) -> List<Bill> {
+pub fn load_bills(edit tx: Tx, keeper: Bookkeeper, open: OpenMonths) -> List<Bill> {
   tx.all<Bill>(
-    "select * from {access.bills(keeper)} where voided_by is null and {is_in(period)} order by id"
+    "select * from {access.bills(keeper)} where voided_by is null and {is_in(open)} order by id"
   )
 }
 

@@ -93,7 +93,7 @@ fn show_bill(keeper: Bookkeeper, edit tx: Tx, id: Int) -> BillReport {
   EnteredBill { day, stages, kind, amount, .. } = entered
   bill = Bill { id, day, stages, designs: entered.designs, kind, amount }
   shares = match calendar.open_through(edit tx, bill.month()) {
-    some(period) => books.shares_of(edit tx, keeper, bill, period)
+    some(open) => books.shares_of(edit tx, keeper, bill, open)
     none => archive.load_shares(edit tx, keeper, bill)
   }
 

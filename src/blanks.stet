@@ -10,7 +10,7 @@ import ./designs
 import ./money { Euros }
 import ./real_cost { Quote }
 import ./stages { Allowance, Route, Stage, Step }
-import ./stock { Totals }
+import ./stock { StageTotals }
 import ./tiles { Tiles }
 
 pub fn add_routes(edit router: http.Router<Text>) {
@@ -19,10 +19,10 @@ pub fn add_routes(edit router: http.Router<Text>) {
 
 data Order is http.Query { tiles: Tiles }
 
-type Basis = observed | allowance
+type YieldBasis = observed | allowance
 
 // A stage passes on `survive` of every `out_of` tiles.
-data Yield { basis: Basis, survive: Size, out_of: Size } where survive <= out_of, out_of > 0
+data Yield { basis: YieldBasis, survive: Size, out_of: Size } where survive <= out_of, out_of > 0
 
 data Suggestion is Json { tiles: Int, blanks: Int, stages: List<StagePlan>, provisional: Bool }
 
@@ -52,7 +52,7 @@ fn suggest(caller: MaybeBookkeeper, edit tx: Tx, id: Int, order: Order) -> Coste
 }
 
 // `totals` has an item for each stage of the route.
-fn plan(order: Tiles, route: Route, totals: [Totals]) -> Suggestion {
+fn plan(order: Tiles, route: Route, totals: [StageTotals]) -> Suggestion {
   require totals.size == route.size
 
   // The blanks fill the order, and one fewer wouldn't. So do the tiles that each stage needs.
@@ -116,7 +116,7 @@ fn plan(order: Tiles, route: Route, totals: [Totals]) -> Suggestion {
 }
 
 // Unfinished tiles aren't counted, since they may yet break. Unusual loss is.
-fn yield_of(seen: Totals, allowance: Allowance) -> Yield {
+fn yield_of(seen: StageTotals, allowance: Allowance) -> Yield {
   out_of = seen.passed_on + seen.broken
   if out_of > 0 {
     return Yield { basis: :observed, survive: seen.passed_on, out_of }
@@ -161,7 +161,7 @@ spec fn is_just_enough(tiles: Int, order: Int, yields: [Yield]) -> Bool {
 }
 
 // With nothing to go by, the share that breaks is the allowance.
-spec fn is_yield_of(yield: Yield, seen: Totals, step: Step) -> Bool {
+spec fn is_yield_of(yield: Yield, seen: StageTotals, step: Step) -> Bool {
   lost = yield.out_of - yield.survive
   if seen.passed_on == 0 and seen.broken == 0 {
     yield.basis is :allowance and lost * 10_000 == yield.out_of * step.allowance_percent.units

@@ -29,7 +29,7 @@ test "any order gets a suggestion, unless nearly every tile breaks" (
   route: Route = Stage.all.map(stage => Step { stage, allowance_percent: 100 })
   totals = Stage.all.map(stage => {
     Seen { passed_on, broken } = seen[Int(stage)]
-    Totals { stage, received: passed_on + broken, passed_on, broken, on_hand: 0 }
+    StageTotals { stage, received: passed_on + broken, passed_on, broken, on_hand: 0 }
   })
 
   expect plan(order, route, totals).blanks >= order

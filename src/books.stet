@@ -6,40 +6,39 @@ import ./access { Bookkeeper }
 import ./activity { Months, Scope }
 import ./allocation { Bill, Effort, Share, SharedBill }
 import ./archive
-import ./calendar { Period }
+import ./calendar { OpenMonths }
 import ./designs { Design }
 import ./sheets { Activity, Sheet }
 import ./stages { Route, Stage }
 import ./tiles { EquivalentTiles }
 import ./valuation { Kind, Source }
 
-// Returns the sheets of the period's last month, and that month's bills. `all` has every design.
+// Returns the sheets of the last of these months, and that month's bills. `all` has every design.
 pub fn whole_month(
   edit tx: Tx,
   keeper: Bookkeeper,
   all: [Design],
-  period: Period,
+  open: OpenMonths,
 ) -> (List<Sheet>, List<SharedBill>) {
-  var books = load(edit tx, keeper, all, period)
-  shared = charge(edit books, activity.load_bills(edit tx, keeper, period), period.through)
-  (books.map((_, book) => book.sheet(period.through)), shared)
+  var books = load(edit tx, keeper, all, open)
+  shared = charge(edit books, activity.load_bills(edit tx, keeper, open), open.through)
+  (books.map((_, ledger) => ledger.sheet(open.through)), shared)
 }
 
 // Returns one design's sheet. It only reads those other designs that it shares a bill with.
-pub fn one_sheet(edit tx: Tx, keeper: Bookkeeper, design: Design, period: Period) -> Sheet {
+pub fn one_sheet(edit tx: Tx, keeper: Bookkeeper, design: Design, open: OpenMonths) -> Sheet {
   id = design.id.value
-  bills =
-    activity.load_bills(edit tx, keeper, period).filter(bill => bill.covers(id, design.stages))
+  bills = activity.load_bills(edit tx, keeper, open).filter(bill => bill.covers(id, design.stages))
   sharing = if bills.is_empty() { [copy design] } else { designs_in(edit tx, bills) }
-  var books = load(edit tx, keeper, sharing, period)
-  _ = charge(edit books, bills, period.through)
-  book = books.get(id) else panic("each of the bills covers the design")
-  book.sheet(period.through)
+  var books = load(edit tx, keeper, sharing, open)
+  _ = charge(edit books, bills, open.through)
+  ledger = books.get(id) else panic("each of the bills covers the design")
+  ledger.sheet(open.through)
 }
 
-// Returns the shares of a standing bill in the period's last month.
-pub fn shares_of(edit tx: Tx, keeper: Bookkeeper, bill: Bill, period: Period) -> List<Share> {
-  books = load(edit tx, keeper, designs_in(edit tx, [copy bill]), period)
+// Returns the shares of a standing bill in the last of these months.
+pub fn shares_of(edit tx: Tx, keeper: Bookkeeper, bill: Bill, open: OpenMonths) -> List<Share> {
+  books = load(edit tx, keeper, designs_in(edit tx, [copy bill]), open)
   allocation.share(bill.amount, efforts(bill, books, measure(books)))
 }
 
@@ -50,23 +49,23 @@ fn designs_in(edit tx: Tx, bills: [Bill]) -> List<Design> {
 }
 
 // One design's open months.
-data Book { route: Route, opening: Sheet, recorded: Months }
+data Ledger { route: Route, opening: Sheet, recorded: Months }
 
 // By design id, in order.
-type Books = Map<Int, Book>
+type Books = Map<Int, Ledger>
 
-fn load(edit tx: Tx, keeper: Bookkeeper, wanted: [Design], period: Period) -> Books {
-  openings = match period.after {
+fn load(edit tx: Tx, keeper: Bookkeeper, wanted: [Design], open: OpenMonths) -> Books {
+  openings = match open.after {
     some(last) => archive.load(edit tx, keeper, last, wanted)
     none => wanted.map(design => sheets.blank(design.stages))
   }
 
   design_ids = wanted.map(design => design.id.value)
-  var recorded = activity.load(edit tx, keeper, Scope { period, design_ids })
+  var recorded = activity.load(edit tx, keeper, Scope { open, design_ids })
   var books = Books()
   for at, opening in take openings {
     id = design_ids[at]
-    books[id] = Book {
+    books[id] = Ledger {
       route: wanted[at].stages,
       opening,
       recorded: recorded.swap_remove(id) else Months(),
@@ -77,7 +76,7 @@ fn load(edit tx: Tx, keeper: Bookkeeper, wanted: [Design], period: Period) -> Bo
 }
 
 // A month with no activity closes as it opened, so it's skipped unless it's the one that's wanted.
-fn Book.sheet(self, to: YearMonth) -> Sheet {
+fn Ledger.sheet(self, to: YearMonth) -> Sheet {
   claim valuation.is_even(result.balance)
   claim if sheets.costs_move_forward(@opening, @route) { sheets.costs_move_forward(result, @route) }
 
@@ -89,7 +88,7 @@ fn Book.sheet(self, to: YearMonth) -> Sheet {
   sheet
 }
 
-fn Book.next(self, month: YearMonth, last: Sheet) -> Sheet {
+fn Ledger.next(self, month: YearMonth, last: Sheet) -> Sheet {
   done = @route.map(step => @recorded.get(month)?.get(step.stage) else Activity {})
   sheets.next(@route, month, last, done)
 }
@@ -97,7 +96,7 @@ fn Book.next(self, month: YearMonth, last: Sheet) -> Sheet {
 // One design's work. Months that had no activity had none, and are left out.
 type Work = Map<(YearMonth, Stage, Kind), EquivalentTiles>
 
-fn Book.work(self) -> Work {
+fn Ledger.work(self) -> Work {
   var work = Work(), last = @opening
   for month in @recorded.keys().sorted() {
     sheet = @next(month, last)
@@ -114,7 +113,7 @@ fn Book.work(self) -> Work {
 }
 
 fn measure(books: Books) -> Map<Int, Work> {
-  Map.of_pairs(books.map((id, book) => (id, book.work())))
+  Map.of_pairs(books.map((id, ledger) => (id, ledger.work())))
 }
 
 // Adds each bill's shares to the costs that were recorded, and returns the bills of one month.
@@ -153,9 +152,9 @@ fn charge(edit books: Books, bills: [Bill], wanted: YearMonth) -> List<SharedBil
 fn efforts(bill: Bill, books: Books, work: Map<Int, Work>) -> List<Effort> {
   var covered = List<Effort>()
   for design_id in bill.designs?.sorted() else books.keys() {
-    book = books.get(design_id) else panic("a bill's designs are loaded with it")
-    done = work.get(design_id) else panic("each book's work is measured")
-    for step in book.route {
+    ledger = books.get(design_id) else panic("a bill's designs are loaded with it")
+    done = work.get(design_id) else panic("each ledger's work is measured")
+    for step in ledger.route {
       if not bill.stages.has(step.stage) { continue }
       covered.push(Effort {
         design_id,
@@ -170,6 +169,6 @@ fn efforts(bill: Bill, books: Books, work: Map<Int, Work>) -> List<Effort> {
 }
 
 fn at(edit books: Books, design_id: Int, month: YearMonth, stage: Stage) -> edit Activity {
-  edit book = books.get(design_id) else panic("a bill's designs are loaded with it")
-  book.recorded.get_or_insert(month, Map()).get_or_insert(stage, Activity {})
+  edit ledger = books.get(design_id) else panic("a bill's designs are loaded with it")
+  ledger.recorded.get_or_insert(month, Map()).get_or_insert(stage, Activity {})
 }

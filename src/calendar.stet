@@ -26,12 +26,12 @@ pub fn is_closed(month: YearMonth, closed_through: YearMonth?) -> Bool {
 }
 
 // The months from the one after `after` up to and including `through`.
-pub data Period { after: YearMonth?, through: YearMonth }
+pub data OpenMonths { after: YearMonth?, through: YearMonth }
 
 // Returns the open months up to this one, or none if it's closed.
-pub fn open_through(edit tx: Tx, month: YearMonth) -> Period? {
+pub fn open_through(edit tx: Tx, month: YearMonth) -> OpenMonths? {
   after = last_closed(edit tx)
-  if is_closed(month, after) { none } else { Period { after, through: month } }
+  if is_closed(month, after) { none } else { OpenMonths { after, through: month } }
 }
 
 // Fails unless an entry for this day may be added or voided.

@@ -27,12 +27,12 @@ pub fn add_routes(edit router: http.Router<Text>) {
   router.change("DELETE /entries/:id", void_entry)
 }
 
-type Kind = start | transfer | breakage | repainting | count
-Kind is Json
-Kind is Row
+type EntryKind = start | transfer | breakage | repainting | count
+EntryKind is Json
+EntryKind is Row
 
 data NewEntry {
-  kind: Kind,
+  kind: EntryKind,
   day: Day,
   stage: Stage,
   tiles: Int,
@@ -45,7 +45,7 @@ data NewEntry {
 data Entry is Json, Row {
   id: Id<Entries>,
   design_id: Int,
-  kind: Kind,
+  kind: EntryKind,
   day: Date,
   stage: Stage,
   to_stage: Stage?,

@@ -11,7 +11,7 @@ import ./activity
 import ./allocation { SharedBill }
 import ./archive
 import ./books
-import ./calendar { Month, Period }
+import ./calendar { Month, OpenMonths }
 import ./designs { Design }
 import ./sheets { Sheet, StageSheet }
 import ./stages { Stage }
@@ -88,7 +88,7 @@ fn show_sheet(keeper: Bookkeeper, edit tx: Tx, id: Int, month: Month) -> SheetRe
   design = designs.find(edit tx, id)
   open = calendar.open_through(edit tx, month)
   Sheet { balance, stages } = match open {
-    some(period) => books.one_sheet(edit tx, keeper, design, period)
+    some(months) => books.one_sheet(edit tx, keeper, design, months)
     none => archive.load(edit tx, keeper, month, [copy design])[0]
   }
 
@@ -119,7 +119,7 @@ fn close_month(keeper: Bookkeeper, edit tx: Tx, month: Month) -> MonthReport {
   summarize(month, is_closed: true, all, closing, bills)
 }
 
-fn check_is_next_to_close(edit tx: Tx, keeper: Bookkeeper, month: YearMonth) -> Period {
+fn check_is_next_to_close(edit tx: Tx, keeper: Bookkeeper, month: YearMonth) -> OpenMonths {
   if month >= calendar.today().year_month() {
     fail error.conflict("{calendar.spell_month(month)} hasn't ended.", code: "month_not_over")
   }
@@ -135,7 +135,7 @@ fn check_is_next_to_close(edit tx: Tx, keeper: Bookkeeper, month: YearMonth) -> 
     fail error.conflict("Close {calendar.spell_month(first)} first.", code: "earlier_month_open")
   }
 
-  Period { after: last_closed, through: month }
+  OpenMonths { after: last_closed, through: month }
 }
 
 // Only the latest can be reopened, since each later one opened with its figures.

@@ -41,7 +41,7 @@ RealCost is Json { writes_null = true }
 Part is Json { writes_null = true }
 
 // What a design finished, and lost, in some of the closed months.
-data Totals is Row { finished_tiles: Size, finished_goods: Euros, unusual_loss: Euros }
+data ClosedTotals is Row { finished_tiles: Size, finished_goods: Euros, unusual_loss: Euros }
 data Finished is Row { source: Source, amount: Euros }
 
 fn show_real_cost(keeper: Bookkeeper, edit tx: Tx, id: Int, period: Period) -> RealCost {
@@ -50,7 +50,8 @@ fn show_real_cost(keeper: Bookkeeper, edit tx: Tx, id: Int, period: Period) -> R
     error.check(from <= to, "The period ends before it begins.", code: "empty_period")
   }
 
-  Totals { finished_tiles, finished_goods, unusual_loss } = totals(edit tx, keeper, design, period)
+  ClosedTotals { finished_tiles, finished_goods, unusual_loss } =
+    totals(edit tx, keeper, design, period)
   finished = tx.all<Finished>("""
     select spent_in, kind, sum(passed_on) as amount from {access.closed_lines(keeper)}
     where {is_wanted(design, period)} and stage = {last_stage(design)}
@@ -75,8 +76,8 @@ fn show_real_cost(keeper: Bookkeeper, edit tx: Tx, id: Int, period: Period) -> R
   }
 }
 
-fn totals(edit tx: Tx, keeper: Bookkeeper, design: Design, period: Period) -> Totals {
-  row.required(tx.one<Totals>("""
+fn totals(edit tx: Tx, keeper: Bookkeeper, design: Design, period: Period) -> ClosedTotals {
+  row.required(tx.one<ClosedTotals>("""
     select coalesce(sum(finished_goods), 0) as finished_goods, coalesce(sum(unusual_loss), 0) as unusual_loss,
       (select coalesce(sum(passed_on), 0) from {access.closed_stages(keeper)}
         where {is_wanted(design, period)} and stage = {last_stage(design)}) as finished_tiles
@@ -132,7 +133,7 @@ fn unfinished_at_last_close(edit tx: Tx, keeper: Bookkeeper, design: Design) -> 
     else 0
 }
 
-fn order_cost(order: Tiles, closed: Totals) -> OrderCost {
+fn order_cost(order: Tiles, closed: ClosedTotals) -> OrderCost {
   spec goods = closed.finished_goods.units
   spec goods_and_loss = goods + closed.unusual_loss.units
   claim is_rounded_once(result.cost, order * goods, closed.finished_tiles)
@@ -157,7 +158,7 @@ fn order_cost(order: Tiles, closed: Totals) -> OrderCost {
     result.cost is some(cost) and cost <= with_loss
   }
 
-  Totals { finished_tiles, finished_goods, unusual_loss } = closed
+  ClosedTotals { finished_tiles, finished_goods, unusual_loss } = closed
   OrderCost {
     cost: scale(finished_goods, finished_tiles, order),
     cost_with_unusual_loss: scale(finished_goods + unusual_loss, finished_tiles, order),

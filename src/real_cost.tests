@@ -176,16 +176,26 @@ test "a cost of over a trillion is null, and the blanks are still given" {
 
 test "each amount is held to the limit by itself, once it's rounded" {
   // These come to a third of a cent over the limit, and two thirds.
-  closed = Totals { finished_tiles: 3, finished_goods: 3_000_000_000_000.01, unusual_loss: 0.01 }
+  closed = ClosedTotals {
+    finished_tiles: 3,
+    finished_goods: 3_000_000_000_000.01,
+    unusual_loss: 0.01,
+  }
+
   expect order_cost(1, closed)
     == OrderCost { cost: 1_000_000_000_000, cost_with_unusual_loss: none }
 }
 
 test "an order is costed exactly, even if its tiles times the cents wouldn't fit in an Int" {
-  closed = Totals { finished_tiles: 300_000_000, finished_goods: 1_000_000_000, unusual_loss: 1 }
+  closed = ClosedTotals {
+    finished_tiles: 300_000_000,
+    finished_goods: 1_000_000_000,
+    unusual_loss: 1,
+  }
+
   expect order_cost(100_000_000, closed)
     == OrderCost { cost: 333_333_333.33, cost_with_unusual_loss: 333_333_333.67 }
-  expect order_cost(100_000_000, Totals { ..closed, finished_tiles: 1 })
+  expect order_cost(100_000_000, ClosedTotals { ..closed, finished_tiles: 1 })
     == OrderCost { cost: none, cost_with_unusual_loss: none }
 }
 

@@ -171,7 +171,7 @@ fn stage_months(
   route: Route,
   last: Sheet,
   activity: [Activity],
-  stocks: [Stock],
+  stocks: [Stocktake],
 ) -> List<StageMonth> {
   List.filled_by(route.size, at => StageMonth {
     step: route[at],
@@ -182,9 +182,14 @@ fn stage_months(
   })
 }
 
-data Stock { opening: Size, received: Size, piles: Batch, broken: Batch, needs_count: Bool }
+data Stocktake { opening: Size, received: Size, piles: Batch, broken: Batch, needs_count: Bool }
 
-fn take_stocks(route: [Step], month: YearMonth, last: Sheet, activity: [Activity]) -> List<Stock> {
+fn take_stocks(
+  route: [Step],
+  month: YearMonth,
+  last: Sheet,
+  activity: [Activity],
+) -> List<Stocktake> {
   List.filled_by(activity.size, at => {
     received = activity[at].started + if at > 0 { activity[at - 1].passed_on } else { 0 }
     has_moved = received > 0 or activity[at].passed_on > 0 or activity[at].broken.tiles > 0
@@ -214,7 +219,7 @@ fn take_stock(
   activity: Activity,
   received: Size,
   is_active: Bool,
-) -> Stock {
+) -> Stocktake {
   opening = Batch { tiles: last.tiles.unfinished, work: last.tiles.unfinished_equivalent.units }
   on_hand: Size = opening.tiles + received - activity.passed_on - activity.broken.tiles
   seen = activity.last_count?.piles else opening
@@ -224,7 +229,7 @@ fn take_stock(
     seen.work.mul_div(on_hand, seen.tiles, :floor) else panic("a tile has at most 100 of work")
   }
 
-  Stock {
+  Stocktake {
     opening: opening.tiles,
     received,
     piles: Batch { tiles: on_hand, work },
@@ -268,7 +273,7 @@ pub fn needs_count(
 
 // `activity` is this stage's, and then the later ones'. All repainting is the painting stage's
 // work, wherever the tiles are.
-fn outcome(stage: Stage, activity: [Activity], stock: Stock) -> Outcome {
+fn outcome(stage: Stage, activity: [Activity], stock: Stocktake) -> Outcome {
   own = activity[0]
   plain = Outcome { passed_on: own.passed_on, unfinished: stock.piles, broken: stock.broken }
   if stage != :painting { return plain }
@@ -279,7 +284,7 @@ fn outcome(stage: Stage, activity: [Activity], stock: Stock) -> Outcome {
   }
 }
 
-fn tile_flow(stock: Stock, month: StageMonth, repainted: Size) -> TileFlow {
+fn tile_flow(stock: Stocktake, month: StageMonth, repainted: Size) -> TileFlow {
   ordinary_breakage = month.outcome.ordinary_breakage(month.step.allowance_percent)
   TileFlow {
     opening: stock.opening,

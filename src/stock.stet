@@ -16,7 +16,7 @@ pub fn add_routes(edit router: http.Router<Text>) {
 }
 
 // A stage's tiles, from the design's first entry until now.
-pub data Totals is Json, Row {
+pub data StageTotals is Json, Row {
   stage: Stage,
   received: Size,
   passed_on: Size,
@@ -24,7 +24,7 @@ pub data Totals is Json, Row {
   on_hand: Size,
 }
 
-data Stock is Json { stages: List<Totals> }
+data Stock is Json { stages: List<StageTotals> }
 
 fn show_stock(_: Worker, edit tx: Tx, id: Int) -> Stock {
   design = designs.find(edit tx, id)
@@ -34,7 +34,7 @@ fn show_stock(_: Worker, edit tx: Tx, id: Int) -> Stock {
 data Moved is Row { stage: Stage, started: Size = 0, passed_on: Size = 0, broken: Size = 0 }
 
 // Returns an item for each of the design's stages, in order.
-pub fn totals(edit tx: Tx, design: Design) -> List<Totals> {
+pub fn totals(edit tx: Tx, design: Design) -> List<StageTotals> {
   moves = tx.all<Moved>("""
     select stage,
       coalesce(sum(tiles) filter (where kind = 'start'), 0) as started,
@@ -43,12 +43,12 @@ pub fn totals(edit tx: Tx, design: Design) -> List<Totals> {
     from {access.standing_entries()} where design_id = {design.id} group by stage
     """)
 
-  var stages = List<Totals>()
+  var stages = List<StageTotals>()
   for step in design.stages {
     moved = moves.first_where(each => each.stage == step.stage) else Moved { stage: step.stage }
     Moved { stage, started, passed_on, broken } = moved
     received = started + (stages.last()?.passed_on else 0)
-    stages.push(Totals {
+    stages.push(StageTotals {
       stage,
       received,
       passed_on,

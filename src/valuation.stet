@@ -66,29 +66,29 @@ pub fn add_up(balances: [Balance]) -> Balance {
 // `lines` has a list for each stage.
 pub data Valuation { balance: Balance, lines: List<List<Line>> }
 
-// `route` has the design's stages, in order.
-pub fn value(route: [StageMonth]) -> Valuation {
+// `months` has an item for each of the design's stages, in order.
+pub fn value(months: [StageMonth]) -> Valuation {
   spec sums = result.balance
   claim is_even(sums)
 
   // No figure is a plug: each is the total of what went in, or of the lines that came out.
-  claim sums.opening.units == route.sum(month => cents(month.opening))
-  claim sums.new_costs.units == route.sum(month => month.materials.units + month.wages.units)
+  claim sums.opening.units == months.sum(month => cents(month.opening))
+  claim sums.new_costs.units == months.sum(month => month.materials.units + month.wages.units)
   claim sums.unfinished_work.units == result.lines.sum(lines => cents_unfinished(lines))
   claim sums.unusual_loss.units == result.lines.sum(lines => cents_lost(lines))
   claim if result.lines.last() is some(last) { sums.finished_goods.units == cents_passed_on(last) }
 
-  claim result.lines == carry(route)
-  claim every at, lines in result.lines { lines.all(line => is_fair(line, route[at])) }
-  claim if goes_forward(route) {
-    every at, lines in result.lines { has_nothing_after(lines, route[at].step.stage) }
+  claim result.lines == carry(months)
+  claim every at, lines in result.lines { lines.all(line => is_fair(line, months[at])) }
+  claim if goes_forward(months) {
+    every at, lines in result.lines { has_nothing_after(lines, months[at].step.stage) }
   }
 
-  lines = carry(route)
+  lines = carry(months)
   Valuation {
     balance: Balance {
-      opening: route.sum(month => total(month.opening)),
-      new_costs: route.sum(month => month.materials + month.wages),
+      opening: months.sum(month => total(month.opening)),
+      new_costs: months.sum(month => month.materials + month.wages),
       finished_goods: total(leaving(lines)),
       unfinished_work: lines.sum(stage => stage.sum(line => line.split.unfinished)),
       unusual_loss: lines.sum(stage => stage.sum(line => line.split.unusual_loss)),
@@ -104,20 +104,20 @@ fn total(costs: [Cost]) -> Euros {
 }
 
 // A stage's lines depend on nothing but its own month and the stages before it.
-fn carry(route: [StageMonth]) -> List<List<Line>> {
-  claim result.size == route.size
-  claim every at in 0..route.size { result[at] == value_stage(route[at], leaving(result[..at])) }
-  claim cents_in(route) == cents_out(result)
-  claim if goes_forward(route) {
-    every at, lines in result { has_nothing_after(lines, route[at].step.stage) }
+fn carry(months: [StageMonth]) -> List<List<Line>> {
+  claim result.size == months.size
+  claim every at in 0..months.size { result[at] == value_stage(months[at], leaving(result[..at])) }
+  claim cents_in(months) == cents_out(result)
+  claim if goes_forward(months) {
+    every at, lines in result { has_nothing_after(lines, months[at].step.stage) }
   }
 
   var lines = List<List<Line>>()
-  for done, month in route {
-    invariant lines.size == done and cents_in(route[..done]) == cents_out(lines)
-    invariant every at in 0..done { lines[at] == value_stage(route[at], leaving(lines[..at])) }
-    invariant if goes_forward(route) {
-      every at in 0..done { has_nothing_after(lines[at], route[at].step.stage) }
+  for done, month in months {
+    invariant lines.size == done and cents_in(months[..done]) == cents_out(lines)
+    invariant every at in 0..done { lines[at] == value_stage(months[at], leaving(lines[..at])) }
+    invariant if goes_forward(months) {
+      every at in 0..done { has_nothing_after(lines[at], months[at].step.stage) }
     }
 
     lines.push(value_stage(month, leaving(lines)))
@@ -255,9 +255,9 @@ pub spec fn counts_whole(source: Source, stage: Stage) -> Bool {
 }
 
 // Whether the stages are in order, and none opens with a later one's cost.
-pub spec fn goes_forward(route: [StageMonth]) -> Bool {
-  route.all(month => were_spent_by(month.opening, month.step.stage))
-    and every at in 1..route.size { Int(route[at - 1].step.stage) < Int(route[at].step.stage) }
+pub spec fn goes_forward(months: [StageMonth]) -> Bool {
+  months.all(month => were_spent_by(month.opening, month.step.stage))
+    and every at in 1..months.size { Int(months[at - 1].step.stage) < Int(months[at].step.stage) }
 }
 
 spec fn were_spent_by(costs: [Cost], stage: Stage) -> Bool {
@@ -286,9 +286,9 @@ spec fn cents_leaving(stages: [List<Line>]) -> Int {
   if stages.last() is some(last) { cents_passed_on(last) } else { 0 }
 }
 
-spec fn cents_in(route: [StageMonth]) -> Int {
-  route.sum(month => cents(month.opening))
-    + route.sum(month => month.materials.units + month.wages.units)
+spec fn cents_in(months: [StageMonth]) -> Int {
+  months.sum(month => cents(month.opening))
+    + months.sum(month => month.materials.units + month.wages.units)
 }
 
 spec fn cents_out(stages: [List<Line>]) -> Int {
@@ -310,11 +310,11 @@ pub proof fn later_stages_are_ignored(a: [StageMonth], b: [StageMonth], reached:
   }
 }
 
-proof fn agree_up_to(route: [StageMonth], a: [List<Line>], b: [List<Line>], reached: Size) {
-  require reached <= route.size, reached <= a.size, reached <= b.size
-  require every at in 0..reached { a[at] == value_stage(route[at], leaving(a[..at])) }
-  require every at in 0..reached { b[at] == value_stage(route[at], leaving(b[..at])) }
+proof fn agree_up_to(months: [StageMonth], a: [List<Line>], b: [List<Line>], reached: Size) {
+  require reached <= months.size, reached <= a.size, reached <= b.size
+  require every at in 0..reached { a[at] == value_stage(months[at], leaving(a[..at])) }
+  require every at in 0..reached { b[at] == value_stage(months[at], leaving(b[..at])) }
   claim a[..reached] == b[..reached]
 
-  if reached > 0 { agree_up_to(route, a, b, reached - 1) }
+  if reached > 0 { agree_up_to(months, a, b, reached - 1) }
 }
