@@ -7,9 +7,23 @@ import ./access { Bookkeeper }
 import ./allocation { Bill }
 import ./calendar { OpenMonths }
 import ./money { Euros }
-import ./sheets { Activity, Count }
 import ./stages { Stage }
 import ./tiles { Batch, Pile }
+
+// What was recorded for one stage in one month.
+pub data Activity {
+  started: Size = 0,
+  passed_on: Size = 0,
+  broken: Batch = Batch {},
+  repainted: Batch = Batch {},
+  last_moved: Date? = none,  // the last day on which tiles came, left or broke
+  last_count: LastCount? = none,
+  materials: Euros = 0,
+  wages: Euros = 0,
+  is_billed_for_work: Bool = false,  // whether a share of a bill depends on its piles' progress
+} where last_moved is not none or passed_on + broken.tiles == 0
+
+pub data LastCount { day: Date, piles: Batch }
 
 pub data Scope { open: OpenMonths, design_ids: List<Int> }
 
@@ -36,7 +50,7 @@ pub fn load(edit tx: Tx, keeper: Bookkeeper, scope: Scope) -> Map<Int, Months> {
       work: piles.value.sum(pile => pile.tiles * pile.percent_done),
     }
 
-    at(edit designs, place).last_count = Count { day, piles: batch }
+    at(edit designs, place).last_count = LastCount { day, piles: batch }
   }
 
   for spent in load_costs(edit tx, keeper, scope) {

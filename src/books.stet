@@ -3,12 +3,12 @@
 import time { YearMonth }
 import server/db { Tx }
 import ./access { Bookkeeper }
-import ./activity { Months, Scope }
+import ./activity { Activity, Months, Scope }
 import ./allocation { Bill, Effort, Share, SharedBill }
 import ./archive
 import ./calendar { OpenMonths }
 import ./designs { Design }
-import ./sheets { Activity, Sheet }
+import ./sheets { Sheet }
 import ./stages { Route, Stage }
 import ./tiles { EquivalentTiles }
 import ./valuation { Kind, Source }

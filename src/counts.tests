@@ -1,9 +1,10 @@
 // When a stage needs a count.
 import keys
 import server/scenarios
+import ./activity { Activity }
 import ./money { Euros }
 import ./samples { batch, count, february, first_month, january, march, on, route }
-import ./sheets { Activity, TileFlow }
+import ./sheets { TileFlow }
 import ./stages { Stage }
 import ./valuation { Balance, Kind }
 import ./workshop {

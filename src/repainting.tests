@@ -1,8 +1,9 @@
 // Which tiles pay for repainting.
 import keys
 import server/scenarios
+import ./activity { Activity }
 import ./samples { batch, february, first_month, on, route }
-import ./sheets { Activity }
+import ./sheets
 import ./splits { Split }
 import ./tiles { Outcome }
 import ./valuation { Balance }

@@ -1,6 +1,7 @@
 // Figures for the tests that call a calculation directly, with no server.
 import time { Date, YearMonth }
-import ./sheets { Activity, Count, Sheet }
+import ./activity { Activity, LastCount }
+import ./sheets { Sheet }
 import ./stages { Step }
 import ./tiles { Batch }
 
@@ -15,7 +16,7 @@ pub const march = YearMonth { year: 2027, month: 3 }
 
 pub fn on(day: Int) -> Date { Date.of(2027, 1, day) else panic("it's a day in January") }
 pub fn batch(tiles: Size, percent: Size) -> Batch { Batch { tiles, work: tiles * percent } }
-pub fn count(day: Int, piles: Batch) -> Count { Count { day: on(day), piles } }
+pub fn count(day: Int, piles: Batch) -> LastCount { LastCount { day: on(day), piles } }
 
 // 600 tiles are painted and wait for the kiln, and 400 are half painted. Each takes 2.00 to paint.
 pub fn first_month() -> Sheet {

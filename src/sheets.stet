@@ -1,27 +1,13 @@
 // A design's cost sheet for one month: where its tiles went, and where its costs went.
 import json { Json }
 import sql { Row }
-import time { Date, YearMonth }
-import ./money { Euros }
+import time { YearMonth }
+import ./activity { Activity }
 import ./splits
 import ./stages { Allowance, Route, Stage, Step, Weight }
-import ./tiles { Batch, EquivalentTiles, Outcome }
+import ./stocktaking { Stocktake }
+import ./tiles { Batch, EquivalentTiles }
 import ./valuation { Balance, Kind, Line, Source, StageMonth }
-
-// What was recorded for one stage in one month.
-pub data Activity {
-  started: Size = 0,
-  passed_on: Size = 0,
-  broken: Batch = Batch {},
-  repainted: Batch = Batch {},
-  last_moved: Date? = none,  // the last day on which tiles came, left or broke
-  last_count: Count? = none,
-  materials: Euros = 0,
-  wages: Euros = 0,
-  is_billed_for_work: Bool = false,  // whether a share of a bill depends on its piles' progress
-} where last_moved is not none or passed_on + broken.tiles == 0
-
-pub data Count { day: Date, piles: Batch }
 
 pub data TileFlow is Json, Row {
   opening: Size = 0,
@@ -48,6 +34,14 @@ pub data Sheet { balance: Balance, stages: List<StageSheet> }
 pub fn Sheet.is_blank(self) -> Bool {
   @balance == Balance {}
     and @stages.all(stage => stage.tiles == TileFlow {} and not stage.needs_count)
+}
+
+// Returns the piles that each stage ended the month with.
+pub fn Sheet.piles(self) -> List<Batch> {
+  @stages.map(stage => Batch {
+    tiles: stage.tiles.unfinished,
+    work: stage.tiles.unfinished_equivalent.units,
+  })
 }
 
 pub fn Sheet.uncounted(self) -> List<Stage> {
@@ -83,8 +77,7 @@ pub fn blank(route: [Step]) -> Sheet {
   }
 }
 
-// Returns the month's sheet, given the one before. The activity can't take more tiles from a stage
-// than it has, which stock.stet sees to.
+// Returns the month's sheet, given the one before.
 pub fn next(route: Route, month: YearMonth, last: Sheet, activity: [Activity]) -> Sheet {
   require last.stages.size == route.size, activity.size == route.size
 
@@ -150,7 +143,7 @@ pub fn next(route: Route, month: YearMonth, last: Sheet, activity: [Activity]) -
     }
   }
 
-  stocks = take_stocks(route, month, last, activity)
+  stocks = stocktaking.take_stocks(route, last.piles(), activity)
   months = stage_months(route, last, activity, stocks)
   prove if costs_move_forward(last, route) { valuation.goes_forward(months) }
   valued = valuation.value(months)
@@ -160,8 +153,14 @@ pub fn next(route: Route, month: YearMonth, last: Sheet, activity: [Activity]) -
       stage: route[at].stage,
       allowance_percent: route[at].allowance_percent,
       weight: route[at].weight,
-      needs_count: stocks[at].needs_count,
-      tiles: tile_flow(stocks[at], months[at], activity[at].repainted.tiles),
+      needs_count: needs_count(
+        month,
+        activity[at],
+        stocks[at].outcome.unfinished.tiles,
+        is_active(stocks[at], activity[at]),
+        needed_before: last.stages[at].needs_count,
+      ),
+      tiles: tile_flow(stocks[at], route[at].allowance_percent, activity[at].repainted.tiles),
       costs: valued.lines[at],
     }),
   }
@@ -175,77 +174,36 @@ fn stage_months(
 ) -> List<StageMonth> {
   List.filled_by(route.size, at => StageMonth {
     step: route[at],
-    outcome: outcome(route[at].stage, activity[at..], stocks[at]),
+    outcome: stocks[at].outcome,
     opening: valuation.carried_forward(last.stages[at].costs),
     materials: activity[at].materials,
     wages: activity[at].wages,
   })
 }
 
-data Stocktake { opening: Size, received: Size, piles: Batch, broken: Batch, needs_count: Bool }
-
-fn take_stocks(
-  route: [Step],
-  month: YearMonth,
-  last: Sheet,
-  activity: [Activity],
-) -> List<Stocktake> {
-  List.filled_by(activity.size, at => {
-    received = activity[at].started + if at > 0 { activity[at - 1].passed_on } else { 0 }
-    has_moved = received > 0 or activity[at].passed_on > 0 or activity[at].broken.tiles > 0
-
-    // Repainting shares painting's costs with its piles, even if none of their tiles moved.
-    has_repainted =
-      route[at].stage is :painting and activity[at..].any(done => done.repainted.tiles > 0)
-
-    // Piles can be worked on all month without a tile moving, at a bill's cost or the design's own.
-    is_paid_for = activity[at].is_billed_for_work
-      or activity[at].wages > 0
-      or (activity[at].materials > 0 and not route[at].stage.has_materials_from_start)
-    take_stock(
-      month,
-      last.stages[at],
-      activity[at],
-      received,
-      is_active: has_moved or has_repainted or is_paid_for,
-    )
-  })
-}
-
-// The entries say how many tiles are unfinished, and the latest count says how far along they are.
-fn take_stock(
-  month: YearMonth,
-  last: StageSheet,
-  activity: Activity,
-  received: Size,
-  is_active: Bool,
-) -> Stocktake {
-  opening = Batch { tiles: last.tiles.unfinished, work: last.tiles.unfinished_equivalent.units }
-  on_hand: Size = opening.tiles + received - activity.passed_on - activity.broken.tiles
-  seen = activity.last_count?.piles else opening
-  work = if seen.tiles == 0 {
-    0
-  } else {
-    seen.work.mul_div(on_hand, seen.tiles, :floor) else panic("a tile has at most 100 of work")
-  }
-
-  Stocktake {
+fn tile_flow(stock: Stocktake, allowance: Allowance, repainted: Size) -> TileFlow {
+  Stocktake { opening, received, outcome, .. } = stock
+  ordinary_breakage = outcome.ordinary_breakage(allowance)
+  TileFlow {
     opening: opening.tiles,
     received,
-    piles: Batch { tiles: on_hand, work },
-    broken: holding(activity.broken, missing: opening.work - activity.passed_on * 100 - work),
-    needs_count: needs_count(month, activity, on_hand, is_active, needed_before: last.needs_count),
+    passed_on: outcome.passed_on,
+    ordinary_breakage,
+    unusual_loss: outcome.broken.tiles - ordinary_breakage,
+    unfinished: outcome.unfinished.tiles,
+    unfinished_equivalent: EquivalentTiles.units(outcome.unfinished.work),
+    repainted,
   }
 }
 
-// Nobody can tell which pile a broken tile came from. So work that's missing from the opening piles
-// is taken to have broken, unless too few tiles did to hold it.
-fn holding(broken: Batch, missing: Int) -> Batch {
-  if broken.work < missing <= broken.tiles * 100 {
-    Batch { ..broken, work: missing }
-  } else {
-    broken
-  }
+fn is_active(stock: Stocktake, activity: Activity) -> Bool {
+  Stocktake { stage, received, outcome, .. } = stock
+  has_moved = received > 0 or outcome.passed_on > 0 or outcome.broken.tiles > 0
+  has_repainted = outcome.repainted.tiles > 0 or outcome.repainted_for_next.tiles > 0
+  is_paid_for = activity.is_billed_for_work
+    or activity.wages > 0
+    or (activity.materials > 0 and not stage.has_materials_from_start)
+  has_moved or has_repainted or is_paid_for
 }
 
 // Work goes on after the last tiles move, so only a count on the month's last day can say what
@@ -268,33 +226,6 @@ pub fn needs_count(
     (some(count), _) => count.piles.tiles != on_hand
     (none, some(_)) => false
     (none, none) => needed_before
-  }
-}
-
-// `activity` is this stage's, and then the later ones'. All repainting is the painting stage's
-// work, wherever the tiles are.
-fn outcome(stage: Stage, activity: [Activity], stock: Stocktake) -> Outcome {
-  own = activity[0]
-  plain = Outcome { passed_on: own.passed_on, unfinished: stock.piles, broken: stock.broken }
-  if stage != :painting { return plain }
-  Outcome {
-    ..plain,
-    repainted: own.repainted,
-    repainted_for_next: activity.get(1)?.repainted else Batch {},
-  }
-}
-
-fn tile_flow(stock: Stocktake, month: StageMonth, repainted: Size) -> TileFlow {
-  ordinary_breakage = month.outcome.ordinary_breakage(month.step.allowance_percent)
-  TileFlow {
-    opening: stock.opening,
-    received: stock.received,
-    passed_on: month.outcome.passed_on,
-    ordinary_breakage,
-    unusual_loss: month.outcome.broken.tiles - ordinary_breakage,
-    unfinished: stock.piles.tiles,
-    unfinished_equivalent: EquivalentTiles.units(stock.piles.work),
-    repainted,
   }
 }
 
@@ -453,13 +384,12 @@ pub proof fn later_costs_are_ignored(
   }
 
   if next(route, month, last_a, a) returns _ and next(route, month, last_b, b) returns _ {
-    months_a = stage_months(route, last_a, a, take_stocks(route, month, last_a, a))
-    months_b = stage_months(route, last_b, b, take_stocks(route, month, last_b, b))
+    stocks_a = stocktaking.take_stocks(route, last_a.piles(), a)
+    stocks_b = stocktaking.take_stocks(route, last_b.piles(), b)
+    months_a = stage_months(route, last_a, a, stocks_a)
+    months_b = stage_months(route, last_b, b, stocks_b)
     prove every at in 0..reached { a[at] == b[at] and last_a.stages[at] == last_b.stages[at] }
-    prove every at in 0..reached {
-      take_stocks(route, month, last_a, a)[at] == take_stocks(route, month, last_b, b)[at]
-    }
-
+    prove every at in 0..reached { stocks_a[at] == stocks_b[at] }
     prove every at in 0..reached { months_a[at] == months_b[at] }
     valuation.later_stages_are_ignored(months_a, months_b, reached)
   }

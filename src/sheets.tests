@@ -28,12 +28,6 @@ test "breakage that holds missing work doesn't cancel the month's repainting" {
   expect painting_work(lost, Activity { repainted: batch(40, 50) }) == 20
 }
 
-test "breakage holds missing work up to a whole tile's each, and never less than was entered" {
-  for (missing, held) in [(-1, 300), (299, 300), (301, 301), (1000, 1000), (1001, 300)] {
-    expect holding(batch(10, 30), missing) == Batch { tiles: 10, work: held }
-  }
-}
-
 test "for pressing's materials, the work is the tiles started" {
   pressing: Route = [Step { stage: :pressing, allowance_percent: 5 }]
   last = next(pressing, january, blank(pressing), [
