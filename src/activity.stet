@@ -9,6 +9,7 @@ import ./calendar { OpenMonths }
 import ./money { Euros }
 import ./stages { Stage }
 import ./tiles { Batch, Pile }
+import ./valuation { Kind }
 
 // What was recorded for one stage in one month.
 pub data Activity {
@@ -18,12 +19,22 @@ pub data Activity {
   repainted: Batch = Batch {},
   last_moved: Date? = none,  // the last day on which tiles came, left or broke
   last_count: LastCount? = none,
-  materials: Euros = 0,
-  wages: Euros = 0,
-  is_billed_for_work: Bool = false,  // whether a share of a bill depends on its piles' progress
+  materials: Spending = Spending {},
+  wages: Spending = Spending {},
 } where last_moved is not none or passed_on + broken.tiles == 0
 
 pub data LastCount { day: Date, piles: Batch }
+
+// The stage's own costs of one kind, with its shares of bills. It `is_billed` if a bill of that
+// kind covers it, whether or not it has a share.
+pub data Spending { amount: Euros = 0, is_billed: Bool = false }
+
+pub fn Activity.spending(self, kind: Kind) -> edit Spending {
+  match kind {
+    :materials => @materials
+    :wages => @wages
+  }
+}
 
 pub data Scope { open: OpenMonths, design_ids: List<Int> }
 
@@ -55,8 +66,8 @@ pub fn load(edit tx: Tx, keeper: Bookkeeper, scope: Scope) -> Map<Int, Months> {
 
   for spent in load_costs(edit tx, keeper, scope) {
     edit activity = at(edit designs, spent.place)
-    activity.materials = spent.materials
-    activity.wages = spent.wages
+    activity.materials.amount = spent.materials
+    activity.wages.amount = spent.wages
   }
 
   designs

@@ -11,7 +11,7 @@ import ./designs { Design }
 import ./sheets { Sheet }
 import ./stages { Route, Stage }
 import ./tiles { EquivalentTiles }
-import ./valuation { Kind, Source }
+import ./valuation { Kind }
 
 // Returns the sheets of the last of these months, and that month's bills. `all` has every design.
 pub fn whole_month(
@@ -125,21 +125,13 @@ fn charge(edit books: Books, bills: [Bill], wanted: YearMonth) -> List<SharedBil
   var shared = List<SharedBill>()
   for bill in bills {
     covered = efforts(bill, books, work)
-
-    // Piles can be worked on all month without a tile moving, and only a count shows that.
     for Effort { design_id, stage, .. } in covered {
-      if valuation.basis_of(Source { spent_in: stage, kind: bill.kind }, stage) is :work_done {
-        at(edit books, design_id, bill.month(), stage).is_billed_for_work = true
-      }
+      at(edit books, design_id, bill.month(), stage).spending(bill.kind).is_billed = true
     }
 
     shares = allocation.share(bill.amount, covered)
     for Share { design_id, stage, amount, .. } in shares {
-      edit done = at(edit books, design_id, bill.month(), stage)
-      match bill.kind {
-        :materials => done.materials += amount
-        :wages => done.wages += amount
-      }
+      at(edit books, design_id, bill.month(), stage).spending(bill.kind).amount += amount
     }
 
     if bill.month() == wanted { shared.push(SharedBill { id: bill.id, shares }) }

@@ -1,11 +1,11 @@
-// When a stage needs a count.
 import keys
 import server/scenarios
-import ./activity { Activity }
+import ./activity { Activity, Spending }
 import ./money { Euros }
 import ./samples { batch, count, february, first_month, january, march, on, route }
 import ./sheets { TileFlow }
 import ./stages { Stage }
+import ./tiles { Outcome }
 import ./valuation { Balance, Kind }
 import ./workshop {
   Book, add_design, add_painted, balance, bill, bill_shares, close, owner, painting, saved,
@@ -210,7 +210,7 @@ test "piles that nobody touches keep their value, and needn't be counted again" 
 }
 
 test "until piles are counted again, they're taken to be as far along as they were" {
-  moved = Activity { passed_on: 100, last_moved: on(9), wages: 100 }
+  moved = Activity { passed_on: 100, last_moved: on(9), wages: Spending { amount: 100 } }
   sheet = sheets.next(route, february, first_month(), [moved, Activity { last_moved: on(9) }])
   expect sheet.stages[0].tiles.unfinished_equivalent == 150
   expect sheet.stages[0].costs[1].split.passed_on == 200
@@ -219,8 +219,13 @@ test "until piles are counted again, they're taken to be as far along as they we
     .all(stage => stage.needs_count)
 }
 
+fn painting_stock(on_hand: Size, passed_on: Size) -> Stocktake {
+  outcome = Outcome { passed_on, unfinished: batch(on_hand, 0) }
+  Stocktake { stage: :painting, opening: batch(on_hand + passed_on, 0), received: 0, outcome }
+}
+
 test "a count has to agree with the entries, and be on the month's last day if tiles are left" {
-  for (day, counted, on_hand, is_needed) in [
+  for (day, counted, on_hand, expected) in [
     (31, 7, 7, false),
     (30, 7, 7, true),
     (20, 7, 7, true),
@@ -232,15 +237,16 @@ test "a count has to agree with the entries, and be on the month's last day if t
     (19, 7, 0, false),
   ] {
     activity = Activity { last_moved: on(20), last_count: count(day, batch(counted, 0)) }
-    expect sheets.needs_count(january, activity, on_hand, is_active: true, needed_before: false)
-      == is_needed
+    stock = painting_stock(on_hand, passed_on: 1)
+    expect is_needed(january, stock, activity, needed_before: false) == expected
   }
 }
 
 test "an idle stage's count may be on any day, but has to agree with the entries" {
   (day, counted, needed_before) = (each(1, 31), each(6, 7), each(false, true))
   activity = Activity { last_count: count(day, batch(counted, 0)) }
-  expect sheets.needs_count(january, activity, 7, is_active: false, needed_before) == (counted != 7)
+  expect is_needed(january, painting_stock(7, passed_on: 0), activity, needed_before)
+    == (counted != 7)
 }
 
 test "a repainting in the kiln doesn't settle a wrong count of an empty painting stage" {

@@ -1,7 +1,7 @@
 // Which tiles pay for repainting.
 import keys
 import server/scenarios
-import ./activity { Activity }
+import ./activity { Activity, Spending }
 import ./samples { batch, february, first_month, on, route }
 import ./sheets
 import ./splits { Split }
@@ -48,7 +48,10 @@ test "the cost of repainting the next stage's tiles goes back with them" {
 test "tiles that come back from the kiln take their repainting with them" {
   fired = Activity { passed_on: 600, repainted: batch(50, 100), last_moved: on(9) }
 
-  sheet = sheets.next(route, february, first_month(), [Activity { wages: 100 }, fired])
+  sheet = sheets.next(route, february, first_month(), [
+    Activity { wages: Spending { amount: 100 } },
+    fired,
+  ])
   expect sheet.stages[0].costs[1].split.repainting == 100
   expect sheet.balance
     == Balance { opening: 1600, new_costs: 100, finished_goods: 1300, unfinished_work: 400 }

@@ -1,6 +1,6 @@
 // Figures for the tests that call a calculation directly, with no server.
 import time { Date, YearMonth }
-import ./activity { Activity, LastCount }
+import ./activity { Activity, LastCount, Spending }
 import ./sheets { Sheet }
 import ./stages { Step }
 import ./tiles { Batch }
@@ -26,7 +26,7 @@ pub fn first_month() -> Sheet {
       passed_on: 600,
       last_moved: on(20),
       last_count: count(31, batch(400, 50)),
-      wages: 1600,
+      wages: Spending { amount: 1600 },
     },
     Activity { last_moved: on(20), last_count: count(31, batch(600, 0)) },
   ])

@@ -3,6 +3,7 @@ import json { Json }
 import sql { Row }
 import time { YearMonth }
 import ./activity { Activity }
+import ./counts
 import ./splits
 import ./stages { Allowance, Route, Stage, Step, Weight }
 import ./stocktaking { Stocktake }
@@ -54,7 +55,7 @@ pub fn StageSheet.work(self, last: StageSheet, kind: Kind) -> EquivalentTiles {
   own = Source { spent_in: @stage, kind }
   line = @costs.first_where(each => each.source == own)
     else panic("a stage has a line for each of its own costs")
-  opening = match valuation.basis_of(own, @stage) {
+  opening = match valuation.own_basis(@stage, kind) {
     :whole_tiles => last.tiles.unfinished * 100
     :work_done => last.tiles.unfinished_equivalent.units
   }
@@ -89,7 +90,8 @@ pub fn next(route: Route, month: YearMonth, last: Sheet, activity: [Activity]) -
   // A month opens with just what the last one left, and it balances.
   spec sums = result.balance
   claim sums.opening.units == last.stages.sum(stage => valuation.cents_unfinished(stage.costs))
-  claim sums.new_costs.units == activity.sum(done => done.materials.units + done.wages.units)
+  claim sums.new_costs.units
+    == activity.sum(done => done.materials.amount.units + done.wages.amount.units)
   claim valuation.is_even(sums)
   claim sums.unfinished_work.units
     == result.stages.sum(stage => valuation.cents_unfinished(stage.costs))
@@ -127,18 +129,12 @@ pub fn next(route: Route, month: YearMonth, last: Sheet, activity: [Activity]) -
       or keeps_its_costs(stage)
   }
 
-  // A stage that holds tiles, and had moves, repainting or a bill, needs just such a count.
+  // A stage that holds tiles needs just such a count if it had moves or repainting, or if its work
+  // was paid for. Otherwise that work would be found in a later month, and paid for again.
   claim every at, stage in result.stages {
     if stage.tiles.unfinished > 0
-        and (had_moves_or_repainting(stage, activity, at) or activity[at].is_billed_for_work) {
-      stage.needs_count == not is_counted(stage.tiles, activity[at], month)
-    }
-  }
-
-  // So does one whose work was paid for, however the cost was entered. Otherwise that work would be
-  // found in a later month, and paid for again.
-  claim every at, stage in result.stages {
-    if stage.tiles.unfinished > 0 and paid_for_work(stage.stage, activity[at]) {
+        and (had_moves_or_repainting(stage, activity, at)
+          or paid_for_work(stage.stage, activity[at])) {
       stage.needs_count == not is_counted(stage.tiles, activity[at], month)
     }
   }
@@ -153,13 +149,7 @@ pub fn next(route: Route, month: YearMonth, last: Sheet, activity: [Activity]) -
       stage: route[at].stage,
       allowance_percent: route[at].allowance_percent,
       weight: route[at].weight,
-      needs_count: needs_count(
-        month,
-        activity[at],
-        stocks[at].outcome.unfinished.tiles,
-        is_active(stocks[at], activity[at]),
-        needed_before: last.stages[at].needs_count,
-      ),
+      needs_count: counts.is_needed(month, stocks[at], activity[at], last.stages[at].needs_count),
       tiles: tile_flow(stocks[at], route[at].allowance_percent, activity[at].repainted.tiles),
       costs: valued.lines[at],
     }),
@@ -176,8 +166,8 @@ fn stage_months(
     step: route[at],
     outcome: stocks[at].outcome,
     opening: valuation.carried_forward(last.stages[at].costs),
-    materials: activity[at].materials,
-    wages: activity[at].wages,
+    materials: activity[at].materials.amount,
+    wages: activity[at].wages.amount,
   })
 }
 
@@ -193,39 +183,6 @@ fn tile_flow(stock: Stocktake, allowance: Allowance, repainted: Size) -> TileFlo
     unfinished: outcome.unfinished.tiles,
     unfinished_equivalent: EquivalentTiles.units(outcome.unfinished.work),
     repainted,
-  }
-}
-
-fn is_active(stock: Stocktake, activity: Activity) -> Bool {
-  Stocktake { stage, received, outcome, .. } = stock
-  has_moved = received > 0 or outcome.passed_on > 0 or outcome.broken.tiles > 0
-  has_repainted = outcome.repainted.tiles > 0 or outcome.repainted_for_next.tiles > 0
-  is_paid_for = activity.is_billed_for_work
-    or activity.wages > 0
-    or (activity.materials > 0 and not stage.has_materials_from_start)
-  has_moved or has_repainted or is_paid_for
-}
-
-// Work goes on after the last tiles move, so only a count on the month's last day can say what
-// share of an active stage's costs is its piles'.
-pub fn needs_count(
-  month: YearMonth,
-  activity: Activity,
-  on_hand: Size,
-  is_active: Bool,
-  needed_before: Bool,
-) -> Bool {
-  if is_active and on_hand > 0 {
-    count = activity.last_count else return true
-    return count.day != month.last_day() or count.piles.tiles != on_hand
-  }
-
-  // An idle or empty stage's count only has to agree, and is set aside if tiles moved after it.
-  match (activity.last_count, activity.last_moved) {
-    (some(count), some(moved)) if count.day < moved => false
-    (some(count), _) => count.piles.tiles != on_hand
-    (none, some(_)) => false
-    (none, none) => needed_before
   }
 }
 
@@ -264,9 +221,11 @@ spec fn had_moves_or_repainting(stage: StageSheet, activity: [Activity], at: Int
     or (stage.stage is :painting and repainted + sent_back > 0)
 }
 
-// Whether the stage had any cost but pressing's materials, which go by the tiles started.
+// Whether the stage had any cost or bill but for pressing's materials, which go by tiles started.
 spec fn paid_for_work(stage: Stage, done: Activity) -> Bool {
-  done.wages + done.materials > if stage is :pressing { done.materials } else { 0 }
+  has_wages = done.wages.amount > 0 or done.wages.is_billed
+  has_materials = done.materials.amount > 0 or done.materials.is_billed
+  has_wages or (has_materials and stage is not :pressing)
 }
 
 spec fn keeps_its_costs(stage: StageSheet) -> Bool {

@@ -200,13 +200,13 @@ fn pool(month: StageMonth, received: [Cost]) -> List<Pool> {
 }
 
 // Every tile in a stage has had all of the earlier stages' work.
-pub fn basis_of(source: Source, stage: Stage) -> Basis {
-  if source.spent_in != stage { return :whole_tiles }
-  if source.kind is :materials and stage.has_materials_from_start {
-    :whole_tiles
-  } else {
-    :work_done
-  }
+fn basis_of(source: Source, stage: Stage) -> Basis {
+  if source.spent_in == stage { own_basis(stage, source.kind) } else { :whole_tiles }
+}
+
+// How a stage's tiles bear what it spends itself.
+pub fn own_basis(stage: Stage, kind: Kind) -> Basis {
+  if kind is :materials and stage.has_materials_from_start { :whole_tiles } else { :work_done }
 }
 
 // ## What the claims mean
