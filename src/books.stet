@@ -8,8 +8,10 @@ import ./allocation { Bill, Effort, Share, SharedBill }
 import ./archive
 import ./calendar { OpenMonths }
 import ./designs { Design }
+import ./measuring
 import ./sheets { Sheet }
 import ./stages { Route, Stage }
+import ./stocktaking
 import ./tiles { EquivalentTiles }
 import ./valuation { Kind }
 
@@ -84,29 +86,32 @@ fn Ledger.sheet(self, to: YearMonth) -> Sheet {
   months.push_unique(to)
 
   var sheet = @opening
-  for month in months { sheet = @next(month, sheet) }
+  for month in months {
+    sheet = sheets.next(@route, month, sheet, @activity_in(month))
+  }
+
   sheet
 }
 
-fn Ledger.next(self, month: YearMonth, last: Sheet) -> Sheet {
-  done = @route.map(step => @recorded.get(month)?.get(step.stage) else Activity {})
-  sheets.next(@route, month, last, done)
+fn Ledger.activity_in(self, month: YearMonth) -> List<Activity> {
+  @route.map(step => @recorded.get(month)?.get(step.stage) else Activity {})
 }
 
 // One design's work. Months that had no activity had none, and are left out.
 type Work = Map<(YearMonth, Stage, Kind), EquivalentTiles>
 
+// Work goes by tiles alone, so only the piles are carried from month to month.
 fn Ledger.work(self) -> Work {
-  var work = Work(), last = @opening
+  var work = Work(), piles = @opening.piles()
   for month in @recorded.keys().sorted() {
-    sheet = @next(month, last)
-    for at, stage in sheet.stages {
+    stocks = stocktaking.take_stocks(@route, piles, @activity_in(month))
+    for stock in stocks {
       for kind in Kind.all {
-        work[(month, stage.stage, kind)] = stage.work(last.stages[at], kind)
+        work[(month, stock.stage, kind)] = measuring.work(stock, kind)
       }
     }
 
-    last = sheet
+    piles = stocktaking.piles_left(stocks)
   }
 
   work

@@ -8,7 +8,7 @@ import ./splits
 import ./stages { Allowance, Route, Stage, Step, Weight }
 import ./stocktaking { Stocktake }
 import ./tiles { Batch, EquivalentTiles }
-import ./valuation { Balance, Kind, Line, Source, StageMonth }
+import ./valuation { Balance, Line, StageMonth }
 
 pub data TileFlow is Json, Row {
   opening: Size = 0,
@@ -47,21 +47,6 @@ pub fn Sheet.piles(self) -> List<Batch> {
 
 pub fn Sheet.uncounted(self) -> List<Stage> {
   @stages.filter(stage => stage.needs_count).map(stage => stage.stage)
-}
-
-// Returns the work that was done in the stage that month, as its own costs of this kind measure it.
-// `self` has to come from `next`, and `last` is the same stage a month before.
-pub fn StageSheet.work(self, last: StageSheet, kind: Kind) -> EquivalentTiles {
-  own = Source { spent_in: @stage, kind }
-  line = @costs.first_where(each => each.source == own)
-    else panic("a stage has a line for each of its own costs")
-  opening = match valuation.own_basis(@stage, kind) {
-    :whole_tiles => last.tiles.unfinished * 100
-    :work_done => last.tiles.unfinished_equivalent.units
-  }
-
-  // A count can find piles less far along than the last one did.
-  EquivalentTiles.units(max(line.equivalent_tiles.units - opening, 0))
 }
 
 // Returns the sheet of a month in which the design had no tiles and no costs.
@@ -276,14 +261,14 @@ spec fn follows_tiles(
 }
 
 // Breakage holds at least the work that has gone from the opening piles, if its tiles could.
-spec fn breakage_work(entered: Batch, tiles: TileFlow, last: TileFlow) -> Int {
+pub spec fn breakage_work(entered: Batch, tiles: TileFlow, last: TileFlow) -> Int {
   gone =
     last.unfinished_equivalent.units - tiles.passed_on * 100 - tiles.unfinished_equivalent.units
   if gone <= entered.tiles * 100 { max(entered.work, gone) } else { entered.work }
 }
 
 // All repainting is painting's work, whatever becomes of the tiles.
-spec fn repainting_work(stage: StageSheet, activity: [Activity], at: Int) -> Int {
+pub spec fn repainting_work(stage: StageSheet, activity: [Activity], at: Int) -> Int {
   if stage.stage != :painting { return 0 }
   (activity.get(at)?.repainted.work else 0) + (activity.get(at + 1)?.repainted.work else 0)
 }
@@ -295,30 +280,6 @@ spec fn repainting_broken(stage: StageSheet, done: Activity) -> Int {
     done.repainted.work
   } else {
     0
-  }
-}
-
-// A stage's work goes by its tiles alone. So no cost changes it, and a stage isn't charged again
-// for what an earlier month did to its piles.
-pub proof fn work_is_what_was_done(
-  route: Route,
-  month: YearMonth,
-  last: Sheet,
-  activity: [Activity],
-  at: Size,
-  kind: Kind,
-) {
-  require last.stages.size == route.size, activity.size == route.size, at < route.size
-  claim if next(route, month, last, activity) returns sheet
-      and sheet.stages[at].work(last.stages[at], kind) returns work {
-    stage = sheet.stages[at]
-    done = activity[at].passed_on * 100
-      + breakage_work(activity[at].broken, stage.tiles, last.stages[at].tiles)
-      + repainting_work(stage, activity, at)
-      + stage.tiles.unfinished_equivalent.units
-      - last.stages[at].tiles.unfinished_equivalent.units
-    is_clay = stage.stage is :pressing and kind is :materials
-    work.units == if is_clay { stage.tiles.received * 100 } else { max(done, 0) }
   }
 }
 

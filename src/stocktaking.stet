@@ -14,6 +14,11 @@ pub fn take_stocks(route: [Step], openings: [Batch], activity: [Activity]) -> Li
   })
 }
 
+// Returns the next month's `openings`.
+pub fn piles_left(stocks: [Stocktake]) -> List<Batch> {
+  stocks.map(stock => stock.outcome.unfinished)
+}
+
 // `activity` is this stage's, and then the later ones'.
 fn take_stock(stage: Stage, opening: Batch, received: Size, activity: [Activity]) -> Stocktake {
   own = activity[0]

@@ -1,9 +1,10 @@
-import ./samples { batch, count, february, first_month, january, on, route }
+import ./samples { batch, count, first_month, on, route }
+import ./stages { Step }
+import ./tiles { Batch }
 
 // Returns painting's work in February, which opens with 400 tiles that are half painted.
 fn painting_work(painting: Activity, firing: Activity = Activity {}) -> EquivalentTiles {
-  last = first_month()
-  next(route, february, last, [painting, firing]).stages[0].work(last.stages[0], :wages)
+  work(stocktaking.take_stocks(route, first_month().piles(), [painting, firing])[0], :wages)
 }
 
 test "a stage's work is what was done that month, with its breakage and repainting" {
@@ -30,11 +31,13 @@ test "breakage that holds missing work doesn't cancel the month's repainting" {
 
 test "for pressing's materials, the work is the tiles started" {
   pressing: Route = [Step { stage: :pressing, allowance_percent: 5 }]
-  last = next(pressing, january, blank(pressing), [
-    Activity { started: 100, last_moved: on(9), last_count: count(31, batch(100, 20)) },
-  ])
+  first = stocktaking.take_stocks(
+    pressing,
+    [Batch {}],
+    [Activity { started: 100, last_moved: on(9), last_count: count(31, batch(100, 20)) }],
+  )
 
-  sheet = next(pressing, february, last, [
+  second = stocktaking.take_stocks(pressing, stocktaking.piles_left(first), [
     Activity {
       started: 50,
       passed_on: 30,
@@ -44,6 +47,6 @@ test "for pressing's materials, the work is the tiles started" {
     },
   ])
 
-  expect sheet.stages[0].work(last.stages[0], :materials) == 50
-  expect sheet.stages[0].work(last.stages[0], :wages) == 30 + 55 - 20
+  expect work(second[0], :materials) == 50
+  expect work(second[0], :wages) == 30 + 55 - 20
 }
