@@ -41,12 +41,17 @@ pub data Scope { open: OpenMonths, design_ids: List<Int> }
 // One design's activity. Months and stages that had none are left out.
 pub type Months = Map<YearMonth, Map<Stage, Activity>>
 
+// Returns a stage's activity in one month, which is added if it had none.
+pub fn of_stage(edit months: Months, month: YearMonth, stage: Stage) -> edit Activity {
+  months.get_or_insert(month, Map()).get_or_insert(stage, Activity {})
+}
+
 // Returns the activity by design id.
 pub fn load(edit tx: Tx, keeper: Bookkeeper, scope: Scope) -> Map<Int, Months> {
   var designs = Map<Int, Months>()
 
   for moved in load_moves(edit tx, scope) {
-    at(edit designs, moved.place) = Activity {
+    of_place(edit designs, moved.place) = Activity {
       started: moved.started,
       passed_on: moved.passed_on,
       broken: Batch { tiles: moved.broken, work: moved.broken_work },
@@ -61,11 +66,11 @@ pub fn load(edit tx: Tx, keeper: Bookkeeper, scope: Scope) -> Map<Int, Months> {
       work: piles.value.sum(pile => pile.tiles * pile.percent_done),
     }
 
-    at(edit designs, place).last_count = LastCount { day, piles: batch }
+    of_place(edit designs, place).last_count = LastCount { day, piles: batch }
   }
 
   for spent in load_costs(edit tx, keeper, scope) {
-    edit activity = at(edit designs, spent.place)
+    edit activity = of_place(edit designs, spent.place)
     activity.materials.amount = spent.materials
     activity.wages.amount = spent.wages
   }
@@ -75,11 +80,9 @@ pub fn load(edit tx: Tx, keeper: Bookkeeper, scope: Scope) -> Map<Int, Months> {
 
 data Place is Row { design_id: Int, month: Date, stage: Stage }
 
-fn at(edit designs: Map<Int, Months>, place: Place) -> edit Activity {
-  designs
-    .get_or_insert(place.design_id, Map())
-    .get_or_insert(place.month.year_month(), Map())
-    .get_or_insert(place.stage, Activity {})
+fn of_place(edit designs: Map<Int, Months>, place: Place) -> edit Activity {
+  edit months = designs.get_or_insert(place.design_id, Map())
+  of_stage(edit months, place.month.year_month(), place.stage)
 }
 
 fn is_in(open: OpenMonths) -> sql.Fragment<OpenMonths> {

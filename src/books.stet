@@ -1,9 +1,12 @@
-// Works out the open months, from the last closed one's sheets. A bill ties designs together, since
-// each one's share depends on the others' work. Costs never change work, so it's measured first.
+// Works out the open months, from the last closed one's sheets.
+//
+// A bill ties designs together, since each one's share depends on the others' work. Costs never
+// change work, so the steps are to `measure` it, to `allocate` each bill by it and `charge` the
+// shares as costs, and only then to make each `sheet`.
 import time { YearMonth }
 import server/db { Tx }
 import ./access { Bookkeeper }
-import ./activity { Activity, Months, Scope }
+import ./activity { Activity, Months, Scope, Spending }
 import ./allocation { Bill, Effort, Share, SharedBill }
 import ./archive
 import ./calendar { OpenMonths }
@@ -23,7 +26,19 @@ pub fn whole_month(
   open: OpenMonths,
 ) -> (List<Sheet>, List<SharedBill>) {
   var books = load(edit tx, keeper, all, open)
-  shared = charge(edit books, activity.load_bills(edit tx, keeper, open), open.through)
+  bills = activity.load_bills(edit tx, keeper, open)
+  work = if bills.is_empty() { Map<Int, Work>() } else { measure(books) }
+
+  // Earlier months' shares aren't kept, since there may be millions of them.
+  var shared = List<SharedBill>()
+  for bill in bills {
+    allocated = allocate(bill, books, work)
+    charge(edit books, bill, allocated)
+    if bill.month() == open.through {
+      shared.push(SharedBill { id: bill.id, shares: allocated.shares })
+    }
+  }
+
   (books.map((_, ledger) => ledger.sheet(open.through)), shared)
 }
 
@@ -33,7 +48,9 @@ pub fn one_sheet(edit tx: Tx, keeper: Bookkeeper, design: Design, open: OpenMont
   bills = activity.load_bills(edit tx, keeper, open).filter(bill => bill.covers(id, design.stages))
   sharing = if bills.is_empty() { [copy design] } else { designs_in(edit tx, bills) }
   var books = load(edit tx, keeper, sharing, open)
-  _ = charge(edit books, bills, open.through)
+  work = measure(books)
+  for bill in bills { charge(edit books, bill, allocate(bill, books, work)) }
+
   ledger = books.get(id) else panic("each of the bills covers the design")
   ledger.sheet(open.through)
 }
@@ -41,7 +58,7 @@ pub fn one_sheet(edit tx: Tx, keeper: Bookkeeper, design: Design, open: OpenMont
 // Returns the shares of a standing bill in the last of these months.
 pub fn shares_of(edit tx: Tx, keeper: Bookkeeper, bill: Bill, open: OpenMonths) -> List<Share> {
   books = load(edit tx, keeper, designs_in(edit tx, [copy bill]), open)
-  allocation.share(bill.amount, efforts(bill, books, measure(books)))
+  allocate(bill, books, measure(books)).shares
 }
 
 fn designs_in(edit tx: Tx, bills: [Bill]) -> List<Design> {
@@ -49,6 +66,8 @@ fn designs_in(edit tx: Tx, bills: [Bill]) -> List<Design> {
   for bill in bills { ids.extend(bill.designs else return designs.all(edit tx)) }
   designs.with_ids(edit tx, ids.keys())
 }
+
+// ## Ledgers
 
 // One design's open months.
 data Ledger { route: Route, opening: Sheet, recorded: Months }
@@ -97,6 +116,8 @@ fn Ledger.activity_in(self, month: YearMonth) -> List<Activity> {
   @route.map(step => @recorded.get(month)?.get(step.stage) else Activity {})
 }
 
+// ## From work to costs
+
 // One design's work. Months that had no activity had none, and are left out.
 type Work = Map<(YearMonth, Stage, Kind), EquivalentTiles>
 
@@ -121,32 +142,11 @@ fn measure(books: Books) -> Map<Int, Work> {
   Map.of_pairs(books.map((id, ledger) => (id, ledger.work())))
 }
 
-// Adds each bill's shares to the costs that were recorded, and returns the bills of one month.
-// `books` has to have every design that they cover.
-fn charge(edit books: Books, bills: [Bill], wanted: YearMonth) -> List<SharedBill> {
-  if bills.is_empty() { return [] }
-  work = measure(books)
+// The stages that a bill covers, in order of design id and then stage, and their shares of it.
+data Allocated { covered: List<Effort>, shares: List<Share> }
 
-  var shared = List<SharedBill>()
-  for bill in bills {
-    covered = efforts(bill, books, work)
-    for Effort { design_id, stage, .. } in covered {
-      at(edit books, design_id, bill.month(), stage).spending(bill.kind).is_billed = true
-    }
-
-    shares = allocation.share(bill.amount, covered)
-    for Share { design_id, stage, amount, .. } in shares {
-      at(edit books, design_id, bill.month(), stage).spending(bill.kind).amount += amount
-    }
-
-    if bill.month() == wanted { shared.push(SharedBill { id: bill.id, shares }) }
-  }
-
-  shared
-}
-
-// Returns the stages that the bill covers, in order of design id and then stage.
-fn efforts(bill: Bill, books: Books, work: Map<Int, Work>) -> List<Effort> {
+// `books` has to have every design that the bill covers.
+fn allocate(bill: Bill, books: Books, work: Map<Int, Work>) -> Allocated {
   var covered = List<Effort>()
   for design_id in bill.designs?.sorted() else books.keys() {
     ledger = books.get(design_id) else panic("a bill's designs are loaded with it")
@@ -162,10 +162,22 @@ fn efforts(bill: Bill, books: Books, work: Map<Int, Work>) -> List<Effort> {
     }
   }
 
-  covered
+  shares = allocation.share(bill.amount, covered)
+  Allocated { covered, shares }
 }
 
-fn at(edit books: Books, design_id: Int, month: YearMonth, stage: Stage) -> edit Activity {
+// Records the bill in the spending of each stage that it covers, even one that has no share.
+fn charge(edit books: Books, bill: Bill, allocated: Allocated) {
+  for Effort { design_id, stage, .. } in allocated.covered {
+    spending_for(edit books, bill, design_id, stage).is_billed = true
+  }
+
+  for Share { design_id, stage, amount, .. } in allocated.shares {
+    spending_for(edit books, bill, design_id, stage).amount += amount
+  }
+}
+
+fn spending_for(edit books: Books, bill: Bill, design_id: Int, stage: Stage) -> edit Spending {
   edit ledger = books.get(design_id) else panic("a bill's designs are loaded with it")
-  ledger.recorded.get_or_insert(month, Map()).get_or_insert(stage, Activity {})
+  activity.of_stage(edit ledger.recorded, bill.month(), stage).spending(bill.kind)
 }
