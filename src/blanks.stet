@@ -7,8 +7,7 @@ import server/http
 import server/verbs { Verbs }
 import ./access { MaybeBookkeeper }
 import ./designs
-import ./money { Euros }
-import ./real_cost { Quote }
+import ./real_cost { OrderCost }
 import ./stages { Allowance, Route, Stage, Step }
 import ./stock { StageTotals }
 import ./tiles { Tiles }
@@ -29,26 +28,15 @@ data Suggestion is Json { tiles: Int, blanks: Int, stages: List<StagePlan>, prov
 // It's `provisional` while too few of the stage's tiles have come through to trust its yield.
 data StagePlan { stage: Stage, needs: Int, yield: Yield, provisional: Bool }
 
-// A foreman's has only the suggestion. For anyone else, an amount that can't be given is null.
-data CostedSuggestion is Json {
-  suggestion: format.Flat<Suggestion>,
-  cost: Euros?? = none,
-  cost_with_unusual_loss: Euros?? = none,
-  cost_is_provisional: Bool? = none,
-}
+data CostedSuggestion is Json { suggestion: format.Flat<Suggestion>, cost: format.Flat<OrderCost> }
 
-fn suggest(caller: MaybeBookkeeper, edit tx: Tx, id: Int, order: Order) -> CostedSuggestion {
+// A foreman gets the suggestion alone, since even a null cost would tell him something about money.
+fn suggest(caller: MaybeBookkeeper, edit tx: Tx, id: Int, order: Order) -> http.Response {
   design = designs.find(edit tx, id)
   suggestion = format.Flat(plan(order.tiles, design.stages, stock.totals(edit tx, design)))
-  keeper = caller.keeper else return CostedSuggestion { suggestion }
-
-  Quote { amounts, is_provisional } = real_cost.of_order(edit tx, keeper, design, order.tiles)
-  CostedSuggestion {
-    suggestion,
-    cost: some(amounts.cost),
-    cost_with_unusual_loss: some(amounts.cost_with_unusual_loss),
-    cost_is_provisional: is_provisional,
-  }
+  keeper = caller.keeper else return http.json(200, json.encode(suggestion.value))
+  cost = format.Flat(real_cost.of_order(edit tx, keeper, design, order.tiles))
+  http.json(200, json.encode(CostedSuggestion { suggestion, cost }))
 }
 
 // `totals` has an item for each stage of the route.

@@ -109,19 +109,16 @@ fn per_tile(amount: Euros, tiles: Size) -> PerTile? {
 
 // ## An order's cost
 
-pub data OrderCost { cost: Euros?, cost_with_unusual_loss: Euros? }
-
-// It's provisional while the amounts leave out more unfinished work than they have finished goods.
-pub data Quote { amounts: OrderCost, is_provisional: Bool }
+// An amount that can't be given is null. They're provisional while they leave out more unfinished
+// work than they have finished goods.
+pub data OrderCost { cost: Euros?, cost_with_unusual_loss: Euros?, cost_is_provisional: Bool }
+pub OrderCost is Json { writes_null = true }
 
 const max_order_cost: Euros = 1_000_000_000_000
 
-pub fn of_order(edit tx: Tx, keeper: Bookkeeper, design: Design, order: Tiles) -> Quote {
+pub fn of_order(edit tx: Tx, keeper: Bookkeeper, design: Design, order: Tiles) -> OrderCost {
   closed = totals(edit tx, keeper, design, Period { from: none, to: none })
-  Quote {
-    amounts: order_cost(order, closed),
-    is_provisional: unfinished_at_last_close(edit tx, keeper, design) > closed.finished_goods,
-  }
+  order_cost(order, closed, unfinished_at_last_close(edit tx, keeper, design))
 }
 
 // A design has no row if no month is closed, or if its sheet was blank.
@@ -133,7 +130,7 @@ fn unfinished_at_last_close(edit tx: Tx, keeper: Bookkeeper, design: Design) -> 
     else 0
 }
 
-fn order_cost(order: Tiles, closed: ClosedTotals) -> OrderCost {
+fn order_cost(order: Tiles, closed: ClosedTotals, unfinished_work: Euros) -> OrderCost {
   spec goods = closed.finished_goods.units
   spec goods_and_loss = goods + closed.unusual_loss.units
   claim is_rounded_once(result.cost, order * goods, closed.finished_tiles)
@@ -162,6 +159,7 @@ fn order_cost(order: Tiles, closed: ClosedTotals) -> OrderCost {
   OrderCost {
     cost: scale(finished_goods, finished_tiles, order),
     cost_with_unusual_loss: scale(finished_goods + unusual_loss, finished_tiles, order),
+    cost_is_provisional: unfinished_work > finished_goods,
   }
 }
 

@@ -182,8 +182,11 @@ test "each amount is held to the limit by itself, once it's rounded" {
     unusual_loss: 0.01,
   }
 
-  expect order_cost(1, closed)
-    == OrderCost { cost: 1_000_000_000_000, cost_with_unusual_loss: none }
+  expect order_cost(1, closed, unfinished_work: 0) == OrderCost {
+    cost: 1_000_000_000_000,
+    cost_with_unusual_loss: none,
+    cost_is_provisional: false,
+  }
 }
 
 test "an order is costed exactly, even if its tiles times the cents wouldn't fit in an Int" {
@@ -193,10 +196,14 @@ test "an order is costed exactly, even if its tiles times the cents wouldn't fit
     unusual_loss: 1,
   }
 
-  expect order_cost(100_000_000, closed)
-    == OrderCost { cost: 333_333_333.33, cost_with_unusual_loss: 333_333_333.67 }
-  expect order_cost(100_000_000, ClosedTotals { ..closed, finished_tiles: 1 })
-    == OrderCost { cost: none, cost_with_unusual_loss: none }
+  expect order_cost(100_000_000, closed, unfinished_work: 0) == OrderCost {
+    cost: 333_333_333.33,
+    cost_with_unusual_loss: 333_333_333.67,
+    cost_is_provisional: false,
+  }
+
+  expect order_cost(100_000_000, ClosedTotals { ..closed, finished_tiles: 1 }, unfinished_work: 0)
+    == OrderCost { cost: none, cost_with_unusual_loss: none, cost_is_provisional: false }
 }
 
 // ## When an order's cost is provisional
