@@ -1,5 +1,6 @@
 // The sheets and the bills' shares of closed months. They're stored, and not worked out again, so
 // that they outlast a change to an allowance, to a weight or to the code.
+import format
 import sql { Row }
 import time { Date, YearMonth }
 import server/db { Tx }
@@ -36,9 +37,9 @@ pub fn save(
     if sheet.is_blank() { continue }
     key = Key { month: month.first_day(), design_id: all[at].id.value }
     balances.push(BalanceRow { key, balance: sheet.balance })
-    for StageSheet { stage, allowance_percent, weight, tiles, costs, .. } in sheet.stages {
-      stages.push(StageRow { key, step: Step { stage, allowance_percent, weight }, tiles })
-      for line in costs { lines.push(LineRow { key, stage, line }) }
+    for StageSheet { step, tiles, costs, .. } in sheet.stages {
+      stages.push(StageRow { key, step: step.value, tiles })
+      for line in costs { lines.push(LineRow { key, stage: step.value.stage, line }) }
     }
   }
 
@@ -76,15 +77,14 @@ pub fn load(edit tx: Tx, keeper: Bookkeeper, month: YearMonth, wanted: [Design])
     "select * from {access.closed_stages(keeper)} where {is_wanted} order by stage"
   ) {
     edit sheet = stored.get(key.design_id) else panic("a stage's row refers to its design's")
-    Step { stage, allowance_percent, weight } = step
-    sheet.stages.push(StageSheet { stage, allowance_percent, weight, tiles })
+    sheet.stages.push(StageSheet { step: format.Flat(step), tiles })
   }
 
   for row in tx.all<LineRow>(
     "select * from {access.closed_lines(keeper)} where {is_wanted} order by spent_in, kind"
   ) {
     edit sheet = stored.get(row.key.design_id) else panic("a line refers to its design's row")
-    edit stage = sheet.stages.first_where(each => each.stage == row.stage)
+    edit stage = sheet.stages.first_where(each => each.stage() == row.stage)
       else panic("a line refers to its stage's row")
     stage.costs.push(row.line)
   }

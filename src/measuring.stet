@@ -41,7 +41,7 @@ pub proof fn work_is_what_was_done(
       + sheets.repainting_work(stage, activity, at)
       + stage.tiles.unfinished_equivalent.units
       - last.stages[at].tiles.unfinished_equivalent.units
-    is_clay = stage.stage is :pressing and kind is :materials
+    is_clay = stage.stage() is :pressing and kind is :materials
     measured.units == if is_clay { stage.tiles.received * 100 } else { max(done, 0) }
   }
 

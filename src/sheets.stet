@@ -1,11 +1,12 @@
 // A design's cost sheet for one month: where its tiles went, and where its costs went.
+import format
 import json { Json }
 import sql { Row }
 import time { YearMonth }
 import ./activity { Activity }
 import ./counts
 import ./splits
-import ./stages { Allowance, Route, Stage, Step, Weight }
+import ./stages { Allowance, Route, Stage, Step }
 import ./stocktaking { Stocktake }
 import ./tiles { Batch, EquivalentTiles }
 import ./valuation { Balance, Line, StageMonth }
@@ -22,13 +23,13 @@ pub data TileFlow is Json, Row {
 }
 
 pub data StageSheet is Json {
-  stage: Stage,
-  allowance_percent: Allowance,
-  weight: Weight,
+  step: format.Flat<Step>,
   needs_count: Bool = false,  // If it does, how far along its piles are is an estimate.
   tiles: TileFlow = TileFlow {},
   costs: List<Line> = [],
 }
+
+pub fn StageSheet.stage(self) -> Stage { @step.value.stage }
 
 pub data Sheet { balance: Balance, stages: List<StageSheet> }
 
@@ -46,21 +47,14 @@ pub fn Sheet.piles(self) -> List<Batch> {
 }
 
 pub fn Sheet.uncounted(self) -> List<Stage> {
-  @stages.filter(stage => stage.needs_count).map(stage => stage.stage)
+  @stages.filter(stage => stage.needs_count).map(stage => stage.stage())
 }
 
 // Returns the sheet of a month in which the design had no tiles and no costs.
 pub fn blank(route: [Step]) -> Sheet {
   claim costs_move_forward(result, route)
 
-  Sheet {
-    balance: Balance {},
-    stages: route.map(step => StageSheet {
-      stage: step.stage,
-      allowance_percent: step.allowance_percent,
-      weight: step.weight,
-    }),
-  }
+  Sheet { balance: Balance {}, stages: route.map(step => StageSheet { step: format.Flat(step) }) }
 }
 
 // Returns the month's sheet, given the one before.
@@ -87,11 +81,9 @@ pub fn next(route: Route, month: YearMonth, last: Sheet, activity: [Activity]) -
   // Each stage shows the tiles that were recorded, and splits their breakage at its own allowance.
   // Each of its costs then follows the tiles that it shows.
   claim every at, stage in result.stages {
-    stage.stage == route[at].stage
-      and stage.allowance_percent == route[at].allowance_percent
-      and stage.weight == route[at].weight
+    stage.step.value == route[at]
       and shows_tiles(stage.tiles, last.stages[at].tiles, activity, at)
-      and keeps_allowance(stage.tiles, stage.allowance_percent)
+      and keeps_allowance(stage.tiles, route[at].allowance_percent)
   }
 
   claim every at, stage in result.stages {
@@ -119,7 +111,7 @@ pub fn next(route: Route, month: YearMonth, last: Sheet, activity: [Activity]) -
   claim every at, stage in result.stages {
     if stage.tiles.unfinished > 0
         and (had_moves_or_repainting(stage, activity, at)
-          or paid_for_work(stage.stage, activity[at])) {
+          or paid_for_work(stage.stage(), activity[at])) {
       stage.needs_count == not is_counted(stage.tiles, activity[at], month)
     }
   }
@@ -131,9 +123,7 @@ pub fn next(route: Route, month: YearMonth, last: Sheet, activity: [Activity]) -
   Sheet {
     balance: valued.balance,
     stages: List.filled_by(route.size, at => StageSheet {
-      stage: route[at].stage,
-      allowance_percent: route[at].allowance_percent,
-      weight: route[at].weight,
+      step: format.Flat(route[at]),
       needs_count: counts.is_needed(month, stocks[at], activity[at], last.stages[at].needs_count),
       tiles: tile_flow(stocks[at], route[at].allowance_percent, activity[at].repainted.tiles),
       costs: valued.lines[at],
@@ -176,7 +166,7 @@ fn tile_flow(stock: Stocktake, allowance: Allowance, repainted: Size) -> TileFlo
 // Whether the sheet has the route's stages, and none of them holds a cost of a later one.
 pub spec fn costs_move_forward(sheet: Sheet, route: [Step]) -> Bool {
   sheet.stages.size == route.size and every at, stage in sheet.stages {
-    stage.stage == route[at].stage and valuation.has_nothing_after(stage.costs, stage.stage)
+    stage.stage() == route[at].stage and valuation.has_nothing_after(stage.costs, stage.stage())
   }
 }
 
@@ -203,7 +193,7 @@ spec fn had_moves_or_repainting(stage: StageSheet, activity: [Activity], at: Int
   TileFlow { received, passed_on, ordinary_breakage, unusual_loss, repainted, .. } = stage.tiles
   sent_back = activity.get(at + 1)?.repainted.tiles else 0
   received + passed_on + ordinary_breakage + unusual_loss > 0
-    or (stage.stage is :painting and repainted + sent_back > 0)
+    or (stage.stage() is :painting and repainted + sent_back > 0)
 }
 
 // Whether the stage had any cost or bill but for pressing's materials, which go by tiles started.
@@ -238,7 +228,7 @@ spec fn follows_tiles(
 ) -> Bool {
   done = activity.get(at) else return false
   tiles = stage.tiles
-  is_whole = valuation.counts_whole(line.source, stage.stage)
+  is_whole = valuation.counts_whole(line.source, stage.stage())
   broken = if is_whole { done.broken.tiles * 100 } else { breakage_work(done.broken, tiles, last) }
   unfinished = if is_whole { tiles.unfinished * 100 } else { tiles.unfinished_equivalent.units }
   repainted = if is_whole { 0 } else { repainting_work(stage, activity, at) }
@@ -269,14 +259,14 @@ pub spec fn breakage_work(entered: Batch, tiles: TileFlow, last: TileFlow) -> In
 
 // All repainting is painting's work, whatever becomes of the tiles.
 pub spec fn repainting_work(stage: StageSheet, activity: [Activity], at: Int) -> Int {
-  if stage.stage != :painting { return 0 }
+  if stage.stage() != :painting { return 0 }
   (activity.get(at)?.repainted.work else 0) + (activity.get(at + 1)?.repainted.work else 0)
 }
 
 // Painting's own goes with its breakage, if it passed on no tile and none of its piles has begun.
 spec fn repainting_broken(stage: StageSheet, done: Activity) -> Int {
   has_begun = stage.tiles.passed_on > 0 or stage.tiles.unfinished_equivalent > 0
-  if stage.stage is :painting and done.broken.tiles > 0 and not has_begun {
+  if stage.stage() is :painting and done.broken.tiles > 0 and not has_begun {
     done.repainted.work
   } else {
     0
