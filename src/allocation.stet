@@ -2,14 +2,16 @@
 import json { Json }
 import sql { Row }
 import time { Date, YearMonth }
+import server/row_ids { Id }
+import ./access { Bills }
 import ./money { Euros }
 import ./stages { Stage, Step, Weight }
 import ./tiles { EquivalentTiles }
 import ./valuation { Kind }
 
-// With no `designs` it covers every design.
-pub data Bill is Row {
-  id: Int,
+// With no `designs` it covers every design, even one that's added later.
+pub data Bill is Json, Row {
+  id: Id<Bills>,
   day: Date,
   stages: List<Stage>,
   designs: List<Int>?,

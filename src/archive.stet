@@ -96,6 +96,6 @@ pub fn load(edit tx: Tx, keeper: Bookkeeper, month: YearMonth, wanted: [Design])
 pub fn load_shares(edit tx: Tx, keeper: Bookkeeper, bill: Bill) -> List<Share> {
   tx.all<Share>("""
     select * from {access.closed_shares(keeper)}
-    where month = {bill.month().first_day()} and bill_id = {bill.id} order by design_id, stage
+    where month = {bill.month().first_day()} and bill_id = {bill.id.value} order by design_id, stage
     """)
 }

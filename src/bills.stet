@@ -3,20 +3,18 @@ import error
 import format
 import json { Json }
 import sql { Row }
-import time { Date }
 import server/db { Page, Tx }
 import server/http { Created }
 import server/owned
 import server/row
-import server/row_ids { Id }
 import server/verbs { Verbs }
-import ./access { Bills, Bookkeeper }
+import ./access { Bookkeeper }
 import ./allocation { Bill, Share }
 import ./archive
 import ./books
 import ./calendar { Day }
 import ./designs
-import ./money { Amount, Euros }
+import ./money { Amount }
 import ./notes { Note }
 import ./stages { Stage }
 import ./valuation { Kind }
@@ -31,12 +29,7 @@ pub fn add_routes(edit router: http.Router<Text>) {
 }
 
 data EnteredBill is Json, Row {
-  id: Id<Bills>,
-  day: Date,
-  stages: List<Stage>,
-  designs: List<Int>?,  // With none it covers every design, even one that's added later.
-  kind: Kind,
-  amount: Euros,
+  bill: format.Flat<Bill>,
   note: Text?,
   recorded_by: Int,
   voided_by: Int?,
@@ -90,8 +83,7 @@ fn show_bill(keeper: Bookkeeper, edit tx: Tx, id: Int) -> BillReport {
   entered = error.found(tx.find<EnteredBill>(access.bills(keeper), id))
   if entered.voided_by is not none { return BillReport { bill: format.Flat(entered), shares: [] } }
 
-  EnteredBill { day, stages, kind, amount, .. } = entered
-  bill = Bill { id, day, stages, designs: entered.designs, kind, amount }
+  bill = entered.bill.value
   shares = match calendar.open_through(edit tx, bill.month()) {
     some(open) => books.shares_of(edit tx, keeper, bill, open)
     none => archive.load_shares(edit tx, keeper, bill)
@@ -101,9 +93,9 @@ fn show_bill(keeper: Bookkeeper, edit tx: Tx, id: Int) -> BillReport {
 }
 
 fn void_bill(keeper: Bookkeeper, edit tx: Tx, id: Int) {
-  bill = error.found(tx.find<EnteredBill>(access.bills(keeper), id))
-  if bill.voided_by is not none { return }
-  calendar.check_is_open(edit tx, bill.day)
+  entered = error.found(tx.find<EnteredBill>(access.bills(keeper), id))
+  if entered.voided_by is not none { return }
+  calendar.check_is_open(edit tx, entered.bill.value.day)
   voided_by = access.account_id(keeper.caller)
   tx.must_change("update {access.bills(keeper)} set voided_by = {voided_by} where id = {id}")
 }

@@ -35,7 +35,7 @@ pub fn whole_month(
     allocated = allocate(bill, books, work)
     charge(edit books, bill, allocated)
     if bill.month() == open.through {
-      shared.push(SharedBill { id: bill.id, shares: allocated.shares })
+      shared.push(SharedBill { id: bill.id.value, shares: allocated.shares })
     }
   }
 
