@@ -25,8 +25,8 @@ pub data Activity {
 
 pub data LastCount { day: Date, piles: Batch }
 
-// The stage's own costs of one kind, with its shares of bills. It `is_billed` if a bill of that
-// kind covers it, whether or not it has a share.
+// The stage's own costs of one kind, with its shares of bills. `is_billed` tells counts.stet that a
+// bill of that kind covers the stage, which may have no share of it.
 pub data Spending { amount: Euros = 0, is_billed: Bool = false }
 
 pub fn Activity.spending(self, kind: Kind) -> edit Spending {

@@ -10,6 +10,7 @@ import ./activity { Activity, Months, Scope, Spending }
 import ./allocation { Bill, Effort, Share, SharedBill }
 import ./archive
 import ./calendar { OpenMonths }
+import ./counts
 import ./designs { Design }
 import ./measuring
 import ./sheets { Sheet }
@@ -166,9 +167,11 @@ fn allocate(bill: Bill, books: Books, work: Map<Int, Work>) -> Allocated {
   Allocated { covered, shares }
 }
 
-// Records the bill in the spending of each stage that it covers, even one that has no share.
+// Records the bill in the spending of each stage that it covers.
 fn charge(edit books: Books, bill: Bill, allocated: Allocated) {
   for Effort { design_id, stage, .. } in allocated.covered {
+    // This is only for speed: an idle design's month can then still be skipped.
+    if not counts.is_called_for_by(stage, bill.kind) { continue }
     spending_for(edit books, bill, design_id, stage).is_billed = true
   }
 

@@ -41,11 +41,16 @@ fn has_repainting(stock: Stocktake) -> Bool {
   stock.outcome.repainted.tiles > 0 or stock.outcome.repainted_for_next.tiles > 0
 }
 
-// Piles can be worked on all month without a tile moving, and only a count shows that. So a bill
-// calls for one even if the stage has no share of it yet. Pressing's materials don't go by work.
+// A bill calls for a count even if the stage has no share of it yet, since the count may find work.
 fn pays_for_work(stage: Stage, activity: Activity) -> Bool {
   Kind.all.any(kind => {
     Spending { amount, is_billed } = activity.spending(kind)
-    (amount > 0 or is_billed) and valuation.own_basis(stage, kind) is :work_done
+    (amount > 0 or is_billed) and is_called_for_by(stage, kind)
   })
+}
+
+// Whether a cost or a bill of this kind calls for a count. Piles can be worked on all month without
+// a tile moving, and only a count shows that. But pressing's materials go by the tiles started.
+pub fn is_called_for_by(stage: Stage, kind: Kind) -> Bool {
+  valuation.own_basis(stage, kind) is :work_done
 }
