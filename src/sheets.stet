@@ -196,7 +196,7 @@ spec fn had_moves_or_repainting(stage: StageSheet, activity: [Activity], at: Int
     or (stage.stage() is :painting and repainted + sent_back > 0)
 }
 
-// Whether the stage had any cost or bill but for pressing's materials, which go by tiles started.
+// Whether the stage had any cost or bill, other than for pressing's materials.
 spec fn paid_for_work(stage: Stage, done: Activity) -> Bool {
   has_wages = done.wages.amount > 0 or done.wages.is_billed
   has_materials = done.materials.amount > 0 or done.materials.is_billed
