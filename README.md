@@ -5,7 +5,7 @@ This program keeps the cost books of a tile workshop. It's an HTTP service, on P
 ## Running it
 It needs Postgres 14 or later. `stet build` writes the program to tmp/main, which takes its database from DATABASE_URL, takes the owner's token from OWNER_TOKEN, and listens on HOST and PORT (127.0.0.1:8080).
 
-Its main job is to close a month. This example starts it on an empty development database, records November for one design, closes that month and asks what an order will take. The comments say what the replies show.
+Its main job is to close a month. This example starts it on the development database, which has to be empty. It records November for one design, closes that month and asks what an order will take. The comments say what the replies show.
 
     export OWNER_TOKEN=$(openssl rand -hex 16)
     stet run > server.log 2>&1 &
